@@ -1,0 +1,29 @@
+// Splats for other modules' tests.
+import random
+import vectors { Vec3, vec3 }
+import extra/space { Quat }
+import ./splat { Splat }
+
+pub fn ball(position: Vec3<F32>, size: F32, color: Vec3<F32>, opacity: F32 = 0.9) -> Splat {
+  Splat { position, size: vec3(size, size, size), rotation: Quat.identity(), color, opacity }
+}
+
+fn between(edit rng: random.Rng, low: F32, high: F32) -> F32 {
+  low + (high - low) * F32(rng.float())
+}
+
+fn vector(edit rng: random.Rng, low: F32, high: F32) -> Vec3<F32> {
+  vec3(between(edit rng, low, high), between(edit rng, low, high), between(edit rng, low, high))
+}
+
+// Returns splats of all shapes and colors, whose centers are from -1 to 1 on each axis.
+pub fn cloud(count: Size, seed: Int) -> List<Splat> {
+  var rng = random.new(seed)
+  List.filled_by(count, _ => Splat {
+    position: vector(edit rng, -1.0, 1.0),
+    size: vector(edit rng, -5.0, -1.5).map(x => x.exp()),
+    rotation: Quat.from_rotation_vector(vector(edit rng, -3.0, 3.0)),
+    color: vector(edit rng, 0.0, 1.0),
+    opacity: between(edit rng, 0.01, 0.99),
+  })
+}

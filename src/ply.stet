@@ -1,0 +1,152 @@
+// Reads and writes captures in the binary PLY that Gaussian splat trainers and viewers use.
+//
+// A text header lists the properties of each vertex, and a row of numbers follows for each. Sizes
+// are stored as logarithms, opacity as a logit, and color as a spherical harmonic's coefficient.
+import parallel
+import vectors { Vec3, vec3 }
+import extra/space { Quat }
+import ./splat { Splat }
+
+const property_names: List<Text> = [
+  "x", "y", "z", "f_dc_0", "f_dc_1", "f_dc_2", "opacity",
+  "scale_0", "scale_1", "scale_2", "rot_0", "rot_1", "rot_2", "rot_3",
+]
+
+const property_count = 14
+const color_per_coefficient: F32 = 0.28209479
+
+pub type Invalid =
+  | not_ply
+  | not_binary
+  | bad_header_line(Size)
+  | missing_property(Text)
+  | wrong_length
+  | bad_splat(Size)
+
+pub Invalid is Shown {
+  fn text(self) -> Text {
+    match self {
+      :not_ply => "it isn't a PLY file"
+      :not_binary => "only binary little-endian PLY is supported"
+      :bad_header_line(line) => "line {line} of the header isn't that of a splat capture"
+      :missing_property(name) => "its splats have no float property named {name}"
+      :wrong_length => "its length doesn't match the number of splats in its header"
+      :bad_splat(number) => "splat {number} has a value that isn't a usable number"
+    }
+  }
+}
+
+// Where the rows are, and where each of `property_names` is in a row.
+type Layout {
+  start: Size,
+  count: Size,
+  row_size: Size,
+  offsets: List<Size>,
+  has_other_elements: Bool,
+}
+
+table number_size(type_name: Str) -> Size? {
+  "char" or "uchar" or "int8" or "uint8"     => 1
+  "short" or "ushort" or "int16" or "uint16" => 2
+  "int" or "uint" or "int32" or "uint32" or "float" or "float32" => 4
+  "double" or "float64"                      => 8
+  else                                       => none
+}
+
+fn read_header(file: [u8]) -> Layout {
+  if not file.starts_with("ply") { fail Invalid.not_ply }
+  var at: Size = 0, line_number: Size = 0, row_size: Size = 0, count: Size? = none
+  var floats = Map<Text, Size>(), is_binary = false, has_other_elements = false
+  loop {
+    length = file[at..].find('\n') else fail Invalid.not_ply
+    line = file[at..at + length].utf8_lossy()
+    at += length + 1
+    line_number += 1
+    bad_line = Invalid.bad_header_line(line_number)
+    match line.words().list() {
+      ["end_header"] => break
+      [] | ["ply"] | ["comment", ..] | ["obj_info", ..] => {}
+      ["format", name, _] => is_binary = name == "binary_little_endian"
+      ["element", "vertex", digits] if count is none => {
+        count = Size.of(digits.parse_digits(10) else fail bad_line) else fail bad_line
+      }
+      ["element", _, _] if count is not none => has_other_elements = true
+      ["property", ..] if has_other_elements => {}
+      ["property", type_name, name] if count is not none => {
+        if type_name is "float" | "float32" { floats[name] = row_size }
+        row_size += number_size(type_name) else fail bad_line
+      }
+      else => fail bad_line
+    }
+  }
+
+  if not is_binary { fail Invalid.not_binary }
+  offsets = property_names.map(name => floats.get(name) else fail Invalid.missing_property(name))
+  Layout {
+    start: at,
+    count: count else fail Invalid.not_ply,
+    row_size,
+    offsets,
+    has_other_elements,
+  }
+}
+
+// Returns none for a NaN, an infinite position, size or color, or a rotation that's all zeros.
+fn from_values(v: [F32; property_count]) -> Splat? {
+  position = vec3(v[0], v[1], v[2])
+  coefficients = vec3(v[3], v[4], v[5])
+  opacity = 1.0 / (1.0 + (-v[6]).exp())
+  size = vec3(v[7].exp(), v[8].exp(), v[9].exp())
+  rotation = try Quat { parts: [v[11], v[12], v[13], v[10]] }.normalize()
+  if opacity.is_nan()
+      or not (position.is_finite() and size.is_finite() and coefficients.is_finite()) {
+    return none
+  }
+
+  // Viewers draw a negative color as black.
+  color = coefficients.map(c => max(0.5 + c * color_per_coefficient, 0.0))
+  Splat { position, size, rotation, color, opacity }
+}
+
+fn to_values(splat: Splat) -> [F32; property_count] {
+  at = splat.position
+  color = splat.color.map(c => (c - 0.5) / color_per_coefficient)
+  logit = (splat.opacity / (1.0 - splat.opacity)).ln()
+  size = splat.size.map(s => s.ln())
+  [x, y, z, w] = splat.rotation.parts
+  [at.x, at.y, at.z, color.x, color.y, color.z, logit, size.x, size.y, size.z, w, x, y, z]
+}
+
+pub fn decode(file: [u8]) -> List<Splat> {
+  layout = read_header(file)
+  rows = file[layout.start..]
+  length = layout.count.checked_mul(layout.row_size) else fail Invalid.wrong_length
+  if length > rows.size or (length < rows.size and not layout.has_other_elements) {
+    fail Invalid.wrong_length
+  }
+
+  parallel.filled_by(layout.count, i => {
+    var values = [F32(0); property_count]
+    for k in 0..property_count {
+      values[k] = F32.from_bits(rows.load_le32(i * layout.row_size + layout.offsets[k]))
+    }
+
+    from_values(values) else fail Invalid.bad_splat(i + 1)
+  })
+}
+
+pub fn encode(splats: [Splat]) -> List<u8> {
+  var header = "ply\nformat binary_little_endian 1.0\nelement vertex {splats.size}\n"
+  for name in property_names { header.add("property float {name}\n") }
+  header.add("end_header\n")
+
+  start = header.size
+  row_size = 4 * property_count
+  var file = header.into_bytes()
+  file.grow_by(splats.size * row_size, 0)
+  file[start..].parallel_chunks(row_size, (at, edit row) => {
+    for k, value in to_values(splats[at / row_size]) { row.store_le32(4 * k, value.bits()) }
+  })
+
+  file
+}

@@ -1,0 +1,76 @@
+import ./fixtures { cloud }
+
+const plain_row: [F32; 14] = [
+  1.0, 2.0, 3.0, 0.0, 1.0, -9.0, 0.0, 0.0, -1.0, 1.0, 2.0, 0.0, 0.0, 0.0,
+]
+
+fn file_with(row: [F32], first_lines: Str = "", last_lines: Str = "") -> List<u8> {
+  names = property_names.map(name => "property float {name}\n").join("")
+  start = "ply\nformat binary_little_endian 1.0\nelement vertex 1\n"
+  var file = concat([start, first_lines, names, last_lines, "end_header\n"])
+  for value in row { file.put_le32(value.bits()) }
+  file
+}
+
+fn changed(index: Int, value: F32) -> List<u8> {
+  var row = plain_row
+  row[index] = value
+  file_with(row)
+}
+
+test "a row, worked by hand" {
+  [splat] = decode(file_with(plain_row)) else panic("expected one splat")
+  expect splat.position == vec3(1.0, 2.0, 3.0) and splat.opacity == 0.5
+  expect (splat.color - vec3<F32>(0.5, 0.7820948, 0.0)).length() < 1e-6
+  expect (splat.size - vec3<F32>(1.0, 0.3678794, 2.7182817)).length() < 1e-6
+  expect splat.rotation.parts == [0.0, 0.0, 0.0, 1.0]
+}
+
+test "other properties and elements are skipped" {
+  first = "comment from a phone\r\nproperty double time\n"
+  last = "property float f_rest_0\nelement face 0\nproperty list uchar int corners\n"
+  expect decode(file_with([7.0, 7.0] + plain_row + [7.0, 7.0], first, last))
+    == decode(file_with(plain_row))
+}
+
+test "what's written reads back" (count: u8, seed: Int) {
+  splats = cloud(count, seed)
+  read_back = decode(encode(splats))
+  expect read_back.size == splats.size
+  for i, splat in read_back {
+    expect splat.position == splats[i].position
+    expect (splat.axes().x - splats[i].axes().x).length() < 1e-5
+    expect (splat.size - splats[i].size).length() < 1e-5
+    expect (splat.color - splats[i].color).length() < 1e-5
+    expect splat.opacity.is_near(splats[i].opacity, 1e-5)
+  }
+}
+
+test "a fully solid splat and a perfectly flat one are accepted" {
+  expect decode(changed(6, F32.infinity()))[0].opacity == 1.0
+  expect decode(changed(7, -F32.infinity()))[0].size.x == 0.0
+}
+
+test "unusable numbers are refused" {
+  expect decode(changed(each(0..14), F32.nan())) fails :bad_splat(1)
+  expect decode(changed(each(0, 3, 7, 11), F32.infinity())) fails :bad_splat(1)
+  expect decode(changed(10, 0.0)) fails :bad_splat(1)
+}
+
+test "a wrong header or length is refused" {
+  file = file_with(plain_row)
+  expect decode("hello\n") fails :not_ply
+  expect decode(file.replace("binary_little_endian", "ascii")) fails :not_binary
+  expect decode(file.replace("float opacity", "uchar opacity")) fails :missing_property("opacity")
+  expect decode(file.replace("vertex 1", "vertex -1")) fails :bad_header_line(3)
+  expect decode(file.replace("vertex 1", "vertex 70000000000000000")) fails :wrong_length
+  expect decode(file[..file.size - 1]) fails :wrong_length
+  expect decode(file + [0]) fails :wrong_length
+}
+
+test "damage never panics" (position: u16, byte: u8?) {
+  var file = file_with(plain_row)
+  at = Int(position) % file.size
+  if byte is some(value) { file[at] = value } else { file.truncate(at) }
+  _ = decode(file) catch _ { [] }
+}

@@ -1,0 +1,17 @@
+// One translucent, oriented blob: a 3D Gaussian with a color.
+import vectors { Vec3 }
+import extra/space { Mat3, Quat }
+
+pub data Splat {
+  position: Vec3<F32>,
+  size: Vec3<F32>,  // the standard deviation along each of its own axes
+  rotation: Quat<F32>,
+  color: Vec3<F32>,  // red, green and blue, where 1 is a screen's brightest
+  opacity: F32,      // at its center, from 0 to 1
+}
+
+// Returns a matrix whose columns are the splat's axes, each as long as its size that way.
+pub fn Splat.axes(self) -> Mat3<F32> {
+  turn = Mat3.from_quat(@rotation)
+  Mat3 { x: turn.x * @size.x, y: turn.y * @size.y, z: turn.z * @size.z }
+}
