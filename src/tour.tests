@@ -1,0 +1,37 @@
+const ahead = `"from": [0, 0, 0], "toward": [0, 0, -1]`
+
+fn problem(viewpoint: Str, more: Str = "") -> Text {
+  _ = decode(`{"viewpoints": [{` + viewpoint + "}]" + more + "}") catch e { return "{e}" }
+  "accepted"
+}
+
+test "a viewpoint needs only two points, and a tour reads back" {
+  tour = decode(`{"viewpoints": [{` + ahead + "}]}")
+  expect tour.viewpoints[0].width == 640 and tour.keepsakes.is_empty()
+  expect decode(encode(tour)) == tour
+}
+
+test "looking along -z, x is right and y is up" {
+  turn = facing([0.0, 0.0, 0.0], [0.0, 0.0, -5.0], [0.0, 1.0, 0.0]) else panic("it's valid")
+  expect turn.apply(vec3(1.0, 2.0, -3.0)) == vec3(1.0, -2.0, 3.0)
+}
+
+test "mistakes are refused" {
+  expect decode(`{"viewpoints": []}`) fails json.Error { .. }
+  expect problem(`"from": [1, 1, 1], "toward": [1, 1, 1]`).contains("another point")
+  expect problem(`"from": [0, 0, 0], "toward": [0, 2, 0]`).contains("not along up")
+  expect problem(ahead + `, "degrees": 180`).contains("1 to 170")
+  expect problem(ahead + `, "width": 0`).contains("width")
+  expect problem(ahead, `, "keepsake": []`).contains("keepsake")
+  expect problem(ahead, `, "keepsakes": [{"name": "a", "low": [0, 2, 0], "high": [1, 1, 1]}]`)
+    .contains("low is above high")
+}
+
+test "a keepsake's boundary is inside it" (axis: vectors.Axis) {
+  box = Keepsake { name: "clock", low: [0.1, 0.2, 0.3], high: [1.0, 2.0, 3.0] }
+  expect box.contains(vector(box.low)) and box.contains(vector(box.high))
+  var below = copy box.low, above = copy box.high
+  below[axis] = below[axis].nextafter(-9.0)
+  above[axis] = above[axis].nextafter(9.0)
+  expect not box.contains(vector(below)) and not box.contains(vector(above))
+}
