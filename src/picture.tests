@@ -1,0 +1,28 @@
+import codec
+
+fn column(bytes: List<u8>) -> Picture { Picture { width: 1, height: bytes.size / 3, bytes } }
+
+test "a PNG is the same as one made with Python's zlib" {
+  expect codec.hex(column([10, 20, 30, 40, 50, 255]).to_png())
+    == "89504e470d0a1a0a0000000d494844520000000100000002080200000016e321700000001349"
+      + "4441547801010800f7ff000a141e002832ff03370196359a83340000000049454e44ae426082"
+}
+
+test "a stream that fills its block exactly ends with an empty one" {
+  stream = stored_zlib(List.filled(65_535, 255))
+  expect stream[2..7] == [0, 255, 255, 0, 0]
+  expect stream[7 + 65_535..] == [1, 0, 0, 255, 255, 0x68, 0xa5, 0x0d, 0xf3]
+}
+
+test "a comparison has before, after and their difference" {
+  both = comparison(column([10, 20, 0, 1, 1, 1]), column([11, 18, 200, 1, 1, 1]))
+  expect both.row(0) == [10, 20, 0, 11, 18, 200, 4, 8, 255]
+  expect both.row(1) == [1, 1, 1, 1, 1, 1, 0, 0, 0]
+}
+
+test "likeness, worked by hand" {
+  expect likeness(column([1, 2, 3]), column([1, 2, 3])) is none
+  expect likeness(column([0, 0, 255]), column([255, 255, 0])) == 0.0
+  expect likeness(column([1, 2, 3]), column([2, 1, 4])) is some(ratio)
+    and ratio.is_near(48.13, 0.01)
+}
