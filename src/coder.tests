@@ -1,0 +1,64 @@
+import random
+
+type Item = number(Number) | difference(Difference) | bits(Number, Width)
+
+fn written(items: [Item]) -> List<u8> {
+  var writer = Writer(), model = Model()
+  for item in items {
+    match item {
+      :number(value) => writer.number(edit model, value)
+      :difference(value) => writer.difference(edit model, value)
+      :bits(value, width) => writer.bits(value, width)
+    }
+  }
+
+  writer.finish()
+}
+
+fn expect_to_read(bytes: [u8], items: [Item]) {
+  var reader = Reader(bytes), model = Model()
+  for item in items {
+    (found, wanted) = match item {
+      :number(value) => (reader.number(edit model), value)
+      :difference(value) => (reader.difference(edit model), value)
+      :bits(value, width) => (reader.bits(width), value % (1 << width))
+    }
+
+    expect found == wanted
+  }
+
+  expect reader.is_at_end()
+}
+
+test "reading undoes writing" (items: List<Item>) { expect_to_read(written(items), items) }
+
+test "a long stream with every width reads back" {
+  var rng = random.new(1)
+  items = List.filled_by(20_000, i => Item.number(rng.below(1 << (i % 61))))
+  expect_to_read(written(items), items)
+}
+
+test "a carry passes through words that are all ones" {
+  var writer = Writer { words: [7, 0xffff, 0xffff], low: widest + 5 }
+  writer.carry()
+  expect writer.words == [8, 0, 0] and writer.low == 5
+}
+
+test "a surprise after a long run reads back, and the run costs almost nothing" {
+  items = List.filled(5000, Item.number(each(0, 3))) + [:number(1 << 59), :number(1)]
+  expect written(items).size < 100
+  expect_to_read(written(items), items)
+}
+
+test "a stream that's cut short is refused" {
+  items = List.filled_by(20, i => Item.number(i * i))
+  bytes = written(items)
+  expect expect_to_read(bytes[..each(0..bytes.size)], items) fails Damaged {}
+}
+
+test "any bytes can be read without a panic" (bytes: List<u8>) {
+  var reader = Reader(bytes) catch _ { return }, model = Model()
+  for _ in 0..50 {
+    _ = reader.difference(edit model) catch _ { return }
+  }
+}
