@@ -27,3 +27,16 @@ pub fn cloud(count: Size, seed: Int) -> List<Splat> {
     opacity: between(edit rng, 0.01, 0.99),
   })
 }
+
+// Returns how far apart two splats' extents are, as a fraction of the first one's longest axis. It
+// compares how far they reach in many directions, so it doesn't matter how their axes are numbered.
+pub fn outline_error(a: Splat, b: Splat) -> F32 {
+  var rng = random.new(0), worst: F32 = 0.0
+  for _ in 0..20 {
+    direction = vector(edit rng, -1.0, 1.0).normalize_or_zero()
+    reaches = [a, b].map(one => one.axes().transpose().apply(direction).length())
+    worst = max(worst, (reaches[0] - reaches[1]).abs())
+  }
+
+  worst / a.size.max_abs_component()
+}

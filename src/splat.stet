@@ -15,3 +15,8 @@ pub fn Splat.axes(self) -> Mat3<F32> {
   turn = Mat3.from_quat(@rotation)
   Mat3 { x: turn.x * @size.x, y: turn.y * @size.y, z: turn.z * @size.z }
 }
+
+// Returns the second longest of its sizes, which is how wide it looks from most sides.
+pub fn Splat.girth(self) -> F32 {
+  max(min(@size.x, @size.y), min(max(@size.x, @size.y), @size.z))
+}
