@@ -1,0 +1,148 @@
+// Codes a run of rounded splats, or of shapes, as one stream of the range coder.
+//
+// Each field of a splat is stored as its difference from the splat before. Any order reads back,
+// but spatial order is far shorter, since neighbors are alike.
+import ./coder { Damaged, Model, Reader, Writer }
+import ./grid { Cell }
+import ./rounded { Amount, Channel, Grade, Rounded, ShapeSource }
+import ./shape { Shape, Shortfall, TurnPart }
+
+type Models {
+  count: Model = Model(),
+  shell: Model = Model(),
+  level: Model = Model(),
+  key: Model = Model(),
+  grade: Model = Model(),
+  channels: [[Model; 5]; 7] = [[Model(); 5]; 7],  // for each grade
+  source: [Model; 7] = [Model(); 7],
+  middle: Model = Model(),
+  thin: Model = Model(),
+}
+
+const before_first = Rounded {
+  cell: Cell { shell: 0, level: 0, key: 0 },
+  grade: 0,
+  amounts: [0; 5],
+  source: :shared(0),
+}
+
+fn expected_amount(previous: Rounded, channel: Channel, grade: Grade) -> Int {
+  channel.in_steps_of(grade, previous.fine_amount(channel))
+}
+
+// A larger splat tends to have a larger cell.
+fn expected_level(previous: Rounded, fine_size: Int) -> Int {
+  growth = fine_size - previous.fine_amount(:size)
+  previous.cell.level + (growth + shape.steps_per_doubling / 2).floor_div(shape.steps_per_doubling)
+}
+
+fn key_mask(level: grid.Level) -> grid.Key { (1 << (grid.key_bits - 3 * level)) - 1 }
+
+fn write_shape(edit writer: Writer, edit models: Models, outline: Shape) {
+  writer.number(edit models.middle, outline.middle)
+  writer.number(edit models.thin, outline.thin)
+  writer.bits(outline.pivot, 2)
+  for part in outline.turn { writer.bits(part, 10) }
+}
+
+fn read_shape(edit reader: Reader, edit models: Models) -> Shape {
+  middle = Shortfall.of(reader.number(edit models.middle)) else fail Damaged {}
+  thin = Shortfall.of(reader.number(edit models.thin)) else fail Damaged {}
+  pivot = reader.bits(2)
+  var turn: [TurnPart; 3] = [0; 3]
+  for k in 0..3 { turn[k] = reader.bits(10) }
+  Shape { middle, thin, pivot, turn }
+}
+
+fn write_splat(edit writer: Writer, edit models: Models, previous: Rounded, splat: Rounded) {
+  (grade, cell) = (splat.grade, splat.cell)
+  writer.difference(edit models.grade, grade - previous.grade)
+  for channel in Channel.all {
+    change = splat.amounts[Int(channel)] - expected_amount(previous, channel, grade)
+    writer.difference(edit models.channels[grade][Int(channel)], change)
+  }
+
+  writer.difference(edit models.shell, cell.shell - previous.cell.shell)
+  writer.difference(
+    edit models.level,
+    cell.level - expected_level(previous, splat.fine_amount(:size)),
+  )
+
+  // A step back, as at the start of a shell, wraps around.
+  writer.number(
+    edit models.key,
+    (cell.key - previous.cell.key_at(cell.level)) & key_mask(cell.level),
+  )
+  match splat.source {
+    :shared(index) => writer.number(edit models.source[grade], index + 1)
+    :own(outline) => {
+      writer.number(edit models.source[grade], 0)
+      write_shape(edit writer, edit models, outline)
+    }
+  }
+}
+
+fn read_splat(edit reader: Reader, edit models: Models, previous: Rounded) -> Rounded {
+  grade = Grade.of(previous.grade + reader.difference(edit models.grade)) else fail Damaged {}
+  var splat = Rounded { ..before_first, grade }
+  for channel in Channel.all {
+    change = reader.difference(edit models.channels[grade][Int(channel)])
+    amount = expected_amount(previous, channel, grade) + change
+    splat.amounts[Int(channel)] = Amount.of(amount) else fail Damaged {}
+  }
+
+  shell_change = reader.difference(edit models.shell)
+  shell = grid.Shell.of(previous.cell.shell + shell_change) else fail Damaged {}
+  level_change = reader.difference(edit models.level)
+  level = grid.Level.of(expected_level(previous, splat.fine_amount(:size)) + level_change)
+    else fail Damaged {}
+  key = (previous.cell.key_at(level) + reader.number(edit models.key)) & key_mask(level)
+  splat.cell = Cell { shell, level, key }
+
+  choice = reader.number(edit models.source[grade])
+  splat.source = if choice == 0 {
+    :own(read_shape(edit reader, edit models))
+  } else {
+    :shared(Size.of(choice - 1) else fail Damaged {})
+  }
+
+  splat
+}
+
+pub fn encode_splats(splats: [Rounded]) -> List<u8> {
+  var writer = Writer(), models = Models {}, previous = before_first
+  writer.number(edit models.count, splats.size)
+  for splat in splats {
+    write_splat(edit writer, edit models, previous, splat)
+    previous = splat
+  }
+
+  writer.finish()
+}
+
+// The count isn't used to reserve memory, so a false one just runs into the end of the bytes.
+pub fn decode_splats(bytes: [u8]) -> List<Rounded> {
+  var reader = Reader(bytes), models = Models {}, previous = before_first
+  var splats = List<Rounded>()
+  for _ in 0..reader.number(edit models.count) {
+    previous = read_splat(edit reader, edit models, previous)
+    splats.push(previous)
+  }
+
+  if not reader.is_at_end() { fail Damaged {} }
+  splats
+}
+
+pub fn encode_shapes(shapes: [Shape]) -> List<u8> {
+  var writer = Writer(), models = Models {}
+  writer.number(edit models.count, shapes.size)
+  for outline in shapes { write_shape(edit writer, edit models, outline) }
+  writer.finish()
+}
+
+pub fn decode_shapes(bytes: [u8]) -> List<Shape> {
+  var reader = Reader(bytes), models = Models {}, shapes = List<Shape>()
+  for _ in 0..reader.number(edit models.count) { shapes.push(read_shape(edit reader, edit models)) }
+  if not reader.is_at_end() { fail Damaged {} }
+  shapes
+}
