@@ -1,0 +1,99 @@
+// The packed file. Numbers are little-endian, and a varint is LEB128.
+//
+//   5 bytes   "SPLT", and then the version, which is 1
+//   12 bytes  the origin of the grid, as three F32s
+//   a stream  the codebook of shapes
+//   a section the keepsake splats
+//   a section the other splats
+//   4 bytes   the CRC-32 of all that came before
+//
+// A stream is a varint for its length, and then the bytes that block.stet makes. A section is a
+// varint for how many streams it has, and then those. They're independent, so they can be written
+// and read on all cores.
+import crc
+import cursor
+import leb128
+import parallel
+import vectors { Vec3, vec3 }
+import ./block
+import ./rounded { Rounded }
+import ./shape { Shape }
+import ./splat { Splat }
+
+const magic = "SPLT"
+const version = 1
+const splats_per_stream = 16_384
+
+pub data Scene {
+  origin: Vec3<F32>,
+  codebook: List<Shape> = [],
+  keepsakes: List<Rounded>,
+  others: List<Rounded> = [],
+}
+
+pub table Unreadable | message: Str {
+  not_packed         | "it isn't a packed room"
+  other_version      | "it was packed by another version of this command"
+  damaged            | "it's damaged or incomplete"
+}
+
+fn write_section(edit file: List<u8>, splats: [Rounded]) {
+  streams = parallel.map(splats.chunks(splats_per_stream).list(), run => block.encode_splats(run))
+  leb128.put(edit file, u64(streams.size))
+  for stream in streams { cursor.put_length_prefixed(edit file, stream) }
+}
+
+fn read_section(edit input: cursor.Cursor) -> List<Rounded> {
+  var streams = List<[u8]>()
+  for _ in 0..input.varint_size() { streams.push(input.length_prefixed()) }
+  parallel.map(streams, stream => block.decode_splats(stream)).flatten()
+}
+
+pub fn Scene.encode(self) -> List<u8> {
+  var file = copy magic.bytes
+  file.push(version)
+  for axis in 0..3 { file.put_le32(@origin.component(axis).bits()) }
+  cursor.put_length_prefixed(edit file, block.encode_shapes(@codebook))
+  write_section(edit file, @keepsakes)
+  write_section(edit file, @others)
+  file.put_le32(crc.crc32(0, file))
+  file
+}
+
+fn read_body(body: [u8]) -> Scene {
+  var input = cursor.new(body)
+  _ = input.bytes(magic.size + 1)
+  origin =
+    vec3(F32.from_bits(input.le32()), F32.from_bits(input.le32()), F32.from_bits(input.le32()))
+  codebook = block.decode_shapes(input.length_prefixed())
+  keepsakes = read_section(edit input)
+  others = read_section(edit input)
+  if not (input.is_at_end() and origin.is_finite()) { fail Unreadable.damaged }
+  Scene { origin, codebook, keepsakes, others }
+}
+
+pub fn decode(file: [u8]) -> Scene {
+  if not file.starts_with(magic) { fail Unreadable.not_packed }
+  if file.size < magic.size + 5 { fail Unreadable.damaged }
+  if file[magic.size] != version { fail Unreadable.other_version }
+  body = file[..file.size - 4]
+  if crc.crc32(0, body) != file.load_le32(body.size) { fail Unreadable.damaged }
+  read_body(body) catch _ { fail Unreadable.damaged }
+}
+
+fn Scene.restore(self, splat: Rounded) -> Splat {
+  outline = match splat.source {
+    :shared(index) => @codebook.get(index) else fail Unreadable.damaged
+    :own(own) => own
+  }
+
+  splat.restore(@origin, outline)
+}
+
+// Returns the keepsakes' splats, and then the others.
+pub fn Scene.splats(self) -> List<Splat> {
+  parallel.map(@keepsakes, splat => @restore(splat))
+    + parallel.map(@others, splat => @restore(splat))
+}
+
+pub fn unpack(file: [u8]) -> List<Splat> { decode(file).splats() }
