@@ -19,6 +19,7 @@ pub type Camera {
 // A splat on a picture. At an offset of (dx, dy) from its center, its opacity has fallen by a
 // factor of exp(xx·dx² + xy·dx·dy + yy·dy²).
 pub data Sprite {
+  source: u32,  // the splat's index
   x: F32,
   y: F32,
   xx: F32,
@@ -53,7 +54,7 @@ fn pixels_near(center: F32, reach: F32, count: Side) -> (u16, u16) {
 }
 
 // Returns none if the splat touches no pixel.
-pub inline fn Camera.project(self, splat: Splat) -> Sprite? {
+pub inline fn Camera.project(self, splat: Splat, source: u32) -> Sprite? {
   seen = @turn.apply(splat.position - @position)
   if not (seen.z > nearest_depth and splat.opacity >= faintest) { return none }
   zoom = @focal_length / seen.z
@@ -81,6 +82,7 @@ pub inline fn Camera.project(self, splat: Splat) -> Sprite? {
   (top, bottom) = pixels_near(y, deviations * variance_y.sqrt(), @height)
   if left >= right or top >= bottom { return none }
   Sprite {
+    source,
     x,
     y,
     xx: 0.5 * variance_y / determinant,

@@ -1,4 +1,5 @@
-// A small renderer, which blends splats from front to back over black.
+// A small renderer, which blends splats from front to back over black, and measures how much of
+// each one is seen.
 //
 // A picture is cut into bands of rows, one for each core at a time, and a band into square tiles.
 // A tile's row is one vector, and a tile stops as soon as nothing more can show through it.
@@ -59,6 +60,10 @@ inline fn Tile.coverage(self, sprite: Sprite, y: Int) -> Row {
   alphas
 }
 
+inline fn Tile.rows_of(self, sprite: Sprite) -> (Int, Int) {
+  (max(Int(sprite.top) - @top, 0), min(Int(sprite.bottom) - @top, tile_side))
+}
+
 inline fn Tile.is_covered(self) -> Bool {
   var lit = u32(0)
   for y in 0..tile_side {
@@ -75,7 +80,8 @@ simd fn Tile.paint(edit self, sprites: [Sprite], order: [u32]) {
   for done, index in order {
     if done % 32 == 0 and @is_covered() { return }
     sprite = sprites[index]
-    for y in max(Int(sprite.top) - @top, 0)..min(Int(sprite.bottom) - @top, tile_side) {
+    (first_row, end_row) = @rows_of(sprite)
+    for y in first_row..end_row {
       alphas = @coverage(sprite, y)
       for k in 0..tile_side {
         share = alphas[k] * @light[y][k]
@@ -93,7 +99,7 @@ fn project_all(camera: Camera, splats: [Splat]) -> List<List<List<Sprite>>> {
   parallel.filled_by(splats.size.ceil_div(batch_size), batch => {
     var bands = List.filled(camera.height.ceil_div(tile_side), List<Sprite>())
     for index in batch * batch_size..min((batch + 1) * batch_size, splats.size) {
-      sprite = camera.project(splats[index]) else continue
+      sprite = camera.project(splats[index], u32(index)) else continue
       for band in Int(sprite.top) / tile_side..Int(sprite.bottom).ceil_div(tile_side) {
         bands[band].push(sprite)
       }
@@ -147,4 +153,72 @@ pub fn draw(camera: Camera, splats: [Splat]) -> Picture {
   })
 
   Picture { width: camera.width, height: camera.height, bytes }
+}
+
+// How much of a splat is seen, added up over pixels.
+pub data Sight {
+  weight: F32 = 0.0,    // its share of each pixel's color
+  contrast: F32 = 0.0,  // that share, times the squared difference of its color from the pixel's
+}
+
+pub Sight is vector
+
+// Follows the light through a painted tile again, now that its colors are known.
+simd fn Tile.measure(edit self, sprites: [Sprite], order: [u32], edit sights: [Sight]) {
+  for done, index in order {
+    if done % 32 == 0 and @is_covered() { return }
+    sprite = sprites[index]
+    (first_row, end_row) = @rows_of(sprite)
+    var weights: Row = [0.0; tile_side], contrasts: Row = [0.0; tile_side]
+    for y in first_row..end_row {
+      alphas = @coverage(sprite, y)
+      for k in 0..tile_side {
+        share = alphas[k] * @light[y][k]
+        @light[y][k] -= share
+        red = sprite.color.x - @red[y][k]
+        green = sprite.color.y - @green[y][k]
+        blue = sprite.color.z - @blue[y][k]
+        weights[k] += share
+        contrasts[k] += share * (red * red + green * green + blue * blue)
+      }
+    }
+
+    sights[index] += Sight { weight: total(weights), contrast: total(contrasts) }
+  }
+}
+
+inline fn total(row: Row) -> F32 {
+  var quarter = [F32(0); 4]
+  for k in 0..4 {
+    quarter[k] = (row[k] + row[k + 4]) + (row[k + 8] + row[k + 12])
+  }
+
+  (quarter[0] + quarter[1]) + (quarter[2] + quarter[3])
+}
+
+// Returns how much of each splat is seen, from all of the cameras together.
+pub fn measure(cameras: [Camera], splats: [Splat]) -> List<Sight> {
+  var totals = List.filled(splats.size, Sight {})
+  for camera in cameras {
+    batches = project_all(camera, splats)
+    bands = parallel.filled_by(camera.height.ceil_div(tile_side), number => {
+      band = Band.new(camera, batches, number)
+      var sights = List.filled(band.sprites.size, Sight {})
+      for column, order in band.tiles {
+        var tile = Tile.new(camera, column * tile_side, number * tile_side)
+        light = tile.light
+        tile.paint(band.sprites, order)
+        tile.light = light
+        tile.measure(band.sprites, order, edit sights)
+      }
+
+      List.filled_by(sights.size, i => (band.sprites[i].source, sights[i]))
+    })
+
+    for band in bands {
+      for (source, sight) in band { totals[source] += sight }
+    }
+  }
+
+  totals
 }

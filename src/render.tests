@@ -98,3 +98,37 @@ test "falloff is close to exp" {
     expect falloff(F32(i) / 200.0).is_near((F32(-i) / 200.0).exp(), 4e-4)
   }
 }
+
+test "measuring matches a plain renderer" (
+  width: SmallSide,
+  height: SmallSide,
+  count: Few,
+  seed: Int,
+) {
+  splats = cloud(count, seed)
+  var weights = List.filled(count, 0.0), contrasts = List.filled(count, 0.0)
+  for y in 0..height {
+    for x in 0..width {
+      shares = plain_shares(splats, width, height, x, y)
+      color = plain_color(splats, shares)
+      for i, share in shares {
+        weights[i] += share
+        contrasts[i] += share * (splats[i].color.to_f64() - color).length_squared()
+      }
+    }
+  }
+
+  // The fixed part allows for a few pixels on the edge of being too faint.
+  for i, sight in measure([viewer(width, height)], splats) {
+    expect F64(sight.weight).is_near(weights[i], 0.02 + 0.005 * weights[i])
+    expect F64(sight.contrast).is_near(contrasts[i], 0.02 + 0.005 * contrasts[i])
+  }
+}
+
+test "a hidden splat isn't seen, and two viewpoints add up" {
+  wall = List.filled(40, ball(vec3(0.0, 0.0, 1.0), 9.0, red))
+  splats = wall + [ball(vec3(0.0, 0.0, 0.0), 0.3, blue)]
+  once = measure([viewer(16, 16)], splats)
+  expect once[0].weight > 200.0 and once[40].weight == 0.0
+  expect measure([viewer(16, 16), viewer(16, 16)], splats)[0].weight == 2.0 * once[0].weight
+}
