@@ -1,5 +1,4 @@
 import vectors { Vec3, vec3 }
-import extra/space { Quat }
 import ./fixtures { ball, cloud }
 import ./tour { Viewpoint }
 

@@ -1,0 +1,85 @@
+import ./fixtures { ball, cloud, outline_error }
+import ./tour { Keepsake, Viewpoint }
+
+const ahead = Viewpoint { from: [0.0, 0.0, 3.0], toward: [0.0, 0.0, 0.0], width: 32, height: 24 }
+const away = Viewpoint { ..ahead, toward: [0.0, 0.0, 9.0] }
+const corner = Keepsake { name: "corner", low: [0.0, 0.0, -1.0], high: [1.0, 1.0, 1.0] }
+const gray: Vec3<F32> = vec3(0.5, 0.5, 0.5)
+
+fn needed_for(capture: [Splat], plan: Tour) -> Size {
+  _ = pack(capture, plan, 0) catch TooSmall(refusal) { return refusal.needed }
+  panic("no file is empty")
+}
+
+fn looks_the_same(a: Splat, b: Splat) -> Bool {
+  (a.position - b.position).max_abs_component() <= a.girth() / 16.0
+    and (a.color - b.color).max_abs_component() < 0.004
+    and a.opacity.is_near(b.opacity, 0.004)
+    and outline_error(a, b) < 0.035
+}
+
+type Few = Int where 0 <= it <= 40
+type Spare = Int where 0 <= it <= 600
+
+test "keepsakes survive any budget, seen or not" (
+  count: Few,
+  seed: Int,
+  spare: Spare,
+  is_seen: Bool,
+) {
+  capture = cloud(count, seed)
+  plan = Tour { viewpoints: [if is_seen { ahead } else { away }], keepsakes: [corner] }
+  most_bytes = needed_for(capture, plan) + spare
+  file = pack(capture, plan, most_bytes)
+  expect file.size <= most_bytes
+
+  var unpacked = scene.unpack(file)
+  for splat in capture.filter(one => one.position.x >= 0.0 and one.position.y >= 0.0) {
+    found = unpacked.find_where(one => looks_the_same(splat, one)) else panic("a keepsake is lost")
+    _ = unpacked.swap_remove(found)
+  }
+}
+
+test "the size that's reported is exactly enough" {
+  capture = cloud(each(0, 1, 100), 1)
+  plan = Tour { viewpoints: [ahead], keepsakes: [corner] }
+  needed = needed_for(capture, plan)
+  expect pack(capture, plan, needed).size == needed
+  expect pack(capture, plan, needed - 1) fails TooSmall { .. }
+}
+
+test "identical, invisible keepsakes in overlapping regions each stay one splat" {
+  capture = List.filled(50, ball(gray, 0.0, gray, opacity: 0.0))
+  plan = Tour { viewpoints: [ahead], keepsakes: [corner, corner] }
+  expect scene.unpack(pack(capture, plan, each(needed_for(capture, plan), 9999))).size == 50
+}
+
+test "a large budget keeps everything" {
+  capture = cloud(200, 2)
+  expect scene.unpack(pack(capture, Tour { viewpoints: [each(ahead, away)] }, 100_000)).size == 200
+}
+
+test "a small budget goes to what's in view" {
+  in_view = cloud(100, 3)
+  behind = in_view.map(one => Splat { ..one, position: one.position + vec3<F32>(0.0, 0.0, 6.0) })
+  unpacked = scene.unpack(pack(behind + in_view, Tour { viewpoints: [ahead] }, 400))
+  expect unpacked.size > 10 and unpacked.count(one => one.position.z > 3.0) <= 1
+}
+
+test "the other splats are in spatial order" {
+  packed = scene.decode(pack(cloud(300, 4), Tour { viewpoints: [ahead] }, 2000))
+  expect packed.others.size > 50 and packed.others.map(one => one.cell.rank()).is_sorted()
+}
+
+test "splats of extreme place, size and color are packed" {
+  var capture = cloud(20, 5)
+  for place in [F32(0), 3.0, 3e38, -3e38] {
+    for size in [F32(0), 1e-30, 1.0, 3e38] {
+      capture.push(ball(vec3(0.0, 0.0, place), size, gray * size, opacity: min(size, 1.0)))
+    }
+  }
+
+  most_bytes = each(100, 300, 100_000)
+  file = pack(capture, Tour { viewpoints: [ahead] }, most_bytes)
+  expect file.size <= most_bytes and not scene.unpack(file).is_empty()
+}
