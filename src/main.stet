@@ -1,16 +1,31 @@
 // The command line and the files. The other modules use no ports.
 import cli
 import io
+import settings
 import system
+import ./camera { Camera }
+import ./pack
+import ./picture
 import ./ply
+import ./render
 import ./sample
 import ./scene
-import ./tour
+import ./splat { Splat }
+import ./tour { Tour }
+
+const packed_name = "room.splats"
 
 // Shrinks a captured room of splats to fit a budget.
 type Command =
+  | pack(capture: cli.File, Pack)     // shrink a PLY capture, and draw how it compares
   | unpack(packed: cli.File, Unpack)  // turn a packed room into a PLY file for a splat viewer
   | sample(Sample)                    // make up a room and a tour, to try the other commands on
+
+data Pack {
+  tour: cli.File,  // a JSON file of viewpoints and keepsake regions
+  budget: Text,    // the most that the packed file may take, such as 750000, 750KB or 8MiB
+  out: cli.File,   // the folder for room.splats and the comparison pictures
+}
 
 data Unpack {
   out: cli.File,  // the PLY file to write, which mustn't exist yet
@@ -24,10 +39,107 @@ data Sample {
 type SampleSize = Int where 0 <= it <= 100_000_000
 
 Command is cli.Cli
+
+Pack is cli.Cli {
+  tour as "-t --tour FILE", budget as "-b --budget SIZE", out as "-o --out FOLDER"
+}
+
 Unpack is cli.Cli { out as "-o --out FILE" }
 Sample is cli.Cli { out as "-o --out FOLDER" }
 
 type Refusal { exit_code: u8 = 2, message: Text }
+
+fn read_capture(file: cli.File) -> List<Splat> {
+  contents = io.read(file.path())
+  ply.decode(contents) catch e { fail Refusal { message: "{file}: {e}" } }
+}
+
+fn read_tour(file: cli.File) -> Tour {
+  contents = io.read(file.path())
+  tour.decode(contents) catch e { fail Refusal { message: "{file}: {e}" } }
+}
+
+fn picture_name(number: Int) -> Text { "view-{number}.png" }
+
+fn is_picture_name(name: Str) -> Bool {
+  number = name.trim_prefix("view-").trim_suffix(".png").parse_digits(10) else return false
+  number > 0 and name == picture_name(number)
+}
+
+// Returns the pictures that an earlier run left in the folder.
+fn earlier_pictures(folder: Path) -> List<Text> {
+  names = io.list_names(folder) catch io.Error { reason: :missing, .. } { return [] }
+  names.filter(name => is_picture_name(name)).map(name => "{name}")
+}
+
+fn refuse_to_replace(input: Path, folder: Path, names: [Text]) {
+  for name in names {
+    if io.is_same_file(input, "{folder}/{name}") {
+      fail Refusal { message: "the output {name} would replace an input" }
+    }
+  }
+}
+
+// A region with nothing in it was probably marked in the wrong place.
+fn describe_keepsakes(capture: [Splat], plan: Tour) {
+  for region in plan.keepsakes {
+    count = capture.count(splat => region.contains(splat.position))
+    name = system.unquoted_line(region.name)
+    if count == 0 {
+      Log.line("splatpack: warning: no splat is inside {name}, so it protects nothing")
+    } else {
+      Console.print("{name}: {splat_count(count)} protected")
+    }
+  }
+}
+
+fn splat_count(count: Int) -> Text {
+  "{count.with_commas()} {if count == 1 { "splat" } else { "splats" }}"
+}
+
+fn save_pictures(folder: Path, plan: Tour, capture: [Splat], unpacked: [Splat]) {
+  for i, view in plan.viewpoints {
+    (before, after) = (render.draw(Camera(view), capture), render.draw(Camera(view), unpacked))
+    name = picture_name(i + 1)
+    io.save("{folder}/{name}", picture.comparison(before, after).to_png())
+    verdict =
+      picture.likeness(before, after).map(ratio => "{ratio.to_fixed(1)} dB") else "identical"
+    Console.print("{name}: {verdict}")
+  }
+}
+
+fn pack_room(capture_file: cli.File, options: Pack) {
+  budget = Size.of(settings.SizeBase.decimal.parse_size(options.budget) else -1)
+    else fail Refusal { message: "--budget must be a size, such as 750000, 750KB or 8MiB" }
+  folder = options.out.path()
+  stale = earlier_pictures(folder)
+  refuse_to_replace(capture_file.path(), folder, stale + [packed_name])
+  refuse_to_replace(options.tour.path(), folder, stale + [packed_name])
+  plan = read_tour(options.tour)
+  capture = read_capture(capture_file)
+  describe_keepsakes(capture, plan)
+
+  file = pack.pack(capture, plan, budget) catch pack.TooSmall(least) {
+    fail Refusal {
+      exit_code: 1,
+      message: "the protected regions alone need {least.needed} bytes, for {splat_count(least.splats)}, "
+        + "but the budget is {budget}",
+    }
+  }
+
+  // The pictures are drawn from the file's own bytes. The old ones go first, so that an interrupted
+  // run never leaves a picture of another file.
+  unpacked = scene.unpack(file) catch _ { panic("a file that was just packed can be read") }
+  io.make_folders(folder)
+  for name in stale { io.remove("{folder}/{name}") }
+  io.save("{folder}/{packed_name}", file)
+  Console.print(
+    "{packed_name}: {unpacked.size.with_commas()} of {splat_count(capture.size)}, "
+      + "in {file.size.with_commas()} of {budget.with_commas()} bytes"
+  )
+
+  save_pictures(folder, plan, capture, unpacked)
+}
 
 // It never replaces a file, which might be the original capture.
 fn unpack(packed: cli.File, options: Unpack) {
@@ -47,6 +159,7 @@ fn write_sample(options: Sample) {
 
 fn run(command: Command) {
   match command {
+    :pack(capture, options) => pack_room(capture, options)
     :unpack(packed, options) => unpack(packed, options)
     :sample(options) => write_sample(options)
   }

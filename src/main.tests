@@ -4,10 +4,20 @@ import server/scenarios { CommandResult, read_file, read_file_bytes, run_command
 
 fn bytes_of(path: Str) -> List<u8> { read_file_bytes(path) else panic("{path} is missing") }
 
+// The sample's tour, with just two tiny pictures.
+fn small_tour() -> Tour {
+  whole = sample.room_tour()
+  Tour {
+    ..whole,
+    viewpoints: whole.viewpoints[..2].map(view => tour.Viewpoint { ..view, width: 24, height: 16 }),
+  }
+}
+
 // Runs the commands on a machine that has a small sample room in the folder `home`.
 fn with_room(commands: fn()) {
   scenarios.run(main, autostart: false, () => {
     expect run_command("sample --out home --splats 600") == CommandResult {}
+    write_file("small.json", tour.encode(small_tour()))
     commands()
   })
 }
@@ -38,5 +48,80 @@ test "unpack writes a PLY file, and refuses what it can't read" with scenarios {
     expect run_command("unpack a.ply -o b.ply") == refusal("a.ply: it isn't a packed room")
     expect run_command("unpack none -o b.ply") == refusal("none: no such file or folder")
     expect read_file_bytes("b.ply") is none
+  })
+}
+
+fn pack_into(
+  budget: Str,
+  capture: Str = "home/room.ply",
+  plan: Str = "small.json",
+) -> CommandResult {
+  run_command("pack {capture} --tour {plan} --budget {budget} --out tablet")
+}
+
+test "pack fits the budget, and its pictures show the file that it wrote" with scenarios {
+  with_room(() => {
+    outcome = pack_into("2KB")
+    file = bytes_of("tablet/room.splats")
+    expect outcome.exit_code == 0 and outcome.stderr == "" and 1900 <= file.size <= 2000
+    expect outcome.stdout.contains("of 600 splats, in {file.size.with_commas()} of 2,000 bytes")
+    for i, view in small_tour().viewpoints {
+      before = render.draw(Camera(view), ply.decode(bytes_of("home/room.ply")))
+      after = render.draw(Camera(view), scene.unpack(file))
+      expect before != after
+      expect bytes_of("tablet/view-{i + 1}.png") == picture.comparison(before, after).to_png()
+    }
+  })
+}
+
+test "a budget that's too small writes nothing, and names one that works" with scenarios {
+  with_room(() => {
+    outcome = pack_into("10")
+    expect outcome.exit_code == 1 and read_file("tablet/room.splats") is none
+    expect outcome.stderr.starts_with("splatpack: the protected regions alone need ")
+    needed = outcome.stderr.words().list()[6].to_int() else panic("expected a number")
+    expect pack_into("{needed - 1}").exit_code == 1
+    expect pack_into("{needed}").exit_code == 0 and bytes_of("tablet/room.splats").size == needed
+  })
+}
+
+test "an earlier run's pictures are removed, and nothing else is" with scenarios {
+  with_room(() => {
+    expect pack_into("1KB").exit_code == 0
+    for name in ["view-3.png", "view-03.png", "view-from-the-porch.png"] {
+      write_file("tablet/{name}", "old")
+    }
+
+    expect pack_into("1KB").exit_code == 0
+    expect read_file("tablet/view-3.png") is none
+    expect read_file("tablet/view-03.png") == "old"
+      and read_file("tablet/view-from-the-porch.png") == "old"
+  })
+}
+
+test "an input is never replaced" with scenarios {
+  name = each("room.splats", "view-1.png", "view-9.png")
+  with_room(() => {
+    expect run_command("sample --out tablet --splats 1").exit_code == 0
+    write_file("tablet/{name}", bytes_of("home/room.ply"))
+    refused = refusal("the output {name} would replace an input")
+    expect pack_into("1KB", capture: "home/../tablet/{name}") == refused
+    expect pack_into("1KB", plan: "tablet/{name}") == refused
+    expect bytes_of("tablet/{name}") == bytes_of("home/room.ply")
+  })
+}
+
+test "mistakes in pack's inputs are explained" with scenarios {
+  with_room(() => {
+    expect pack_into("lots") == refusal("--budget must be a size, such as 750000, 750KB or 8MiB")
+    expect pack_into("1KB", capture: "small.json") == refusal("small.json: it isn't a PLY file")
+    write_file("none.json", `{"viewpoints": []}`)
+    expect pack_into("1KB", plan: "none.json")
+      == refusal(`none.json: "viewpoints": needs at least one viewpoint`)
+
+    attic = tour.Keepsake { name: "the attic", low: [0.0, 50.0, 0.0], high: [1.0, 51.0, 1.0] }
+    write_file("attic.json", tour.encode(Tour { ..small_tour(), keepsakes: [attic] }))
+    expect pack_into("1KB", plan: "attic.json").stderr
+      == "splatpack: warning: no splat is inside the attic, so it protects nothing\n"
   })
 }
