@@ -5,10 +5,10 @@ import vectors { Vec3, vec3 }
 import ./budget
 import ./camera { Camera }
 import ./candidate { Candidate }
+import ./codebook
 import ./keepsakes
 import ./render
 import ./scene { Scene }
-import ./shape { Shape }
 import ./splat { Splat }
 import ./tour { Tour }
 
@@ -42,12 +42,15 @@ fn candidates(capture: [Splat], plan: Tour) -> List<Candidate> {
 
 fn scene_at(price: F64, all: [Candidate], base: Scene) -> Scene {
   chosen = parallel.filter(all, one => one.error_if_dropped() > price * bits_per_splat)
+  book = codebook.train(chosen)
   var others = parallel.map(chosen, one => {
-    one.round(base.origin, price, one.splat.size.max_abs_component(), :own(Shape.of(one.splat)))
+    (source, size) = book.choose(one, price)
+    one.round(base.origin, price, size, source)
   })
 
+  shapes = book.keep_used(edit others)
   parallel.sort_by_int(edit others, splat => splat.cell.rank())
-  Scene { ..base, others }
+  Scene { ..base, codebook: shapes, others }
 }
 
 fn keepsakes_alone(capture: [Splat], plan: Tour) -> Scene {
