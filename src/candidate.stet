@@ -13,8 +13,14 @@ import ./splat { Splat }
 
 const unseen_share = 1e-3  // how much a splat counts when it's out of sight, compared with in view
 const least_weight = 1e-9
-const least_contrast = 0.004  // Even on a plain wall, a splat that's moved can leave a gap.
-const hole_error = 0.1        // for each unit of weight that's dropped
+const least_contrast = 0.0015  // Even on a plain wall, a splat that's moved can leave a gap.
+const exposure = 4e-5          // A hidden splat that grows can come into view.
+const hole_error = 0.1         // for each unit of weight that's dropped
+
+// These scale the steps that colors and positions are rounded to.
+const color_slack = 1.5
+const position_slack = 4.0
+const widest_step = 1.5  // in the splat's own widths
 
 pub data Candidate {
   splat: Splat,
@@ -41,7 +47,7 @@ pub fn Candidate.new(splat: Splat, sight: Sight, cameras: [Camera]) -> Candidate
   Candidate {
     splat,
     weight,
-    detail: contrast + least_contrast * weight,
+    detail: contrast + least_contrast * weight + exposure * in_view,
     blur: camera.blur * pixel * pixel,
   }
 }
@@ -57,10 +63,10 @@ pub fn Candidate.round(
   size: F32,
   source: ShapeSource,
 ) -> Rounded {
-  color_step = 2.7 * (price / @weight).sqrt()
+  color_step = color_slack * (price / @weight).sqrt()
   grade: Grade = (512.0 * color_step).log2().round().to_int_clamped(0, rounded.coarsest_grade)
   width = (F64(@splat.girth()).powi(2) + @blur).sqrt()
-  position_step = width * (4.0 * (price / @detail).sqrt()).clamp(1.0 / 16.0, 1.5)
+  position_step = width * (position_slack * (price / @detail).sqrt()).clamp(1.0 / 16.0, widest_step)
   cell = grid.locate(origin, @splat.position).widened(F32(position_step))
   rounded.round(@splat, cell, grade, size, source)
 }

@@ -14,7 +14,7 @@ const most_examples = 32_768
 const deepest = 12
 const fewest_to_split = 48  // splats, below which two more shapes don't pay for themselves
 const own_shape_bits = 48.0
-const mismatch_error = 2.0
+const mismatch_error = 1.0
 
 // `form` is the rounded shape's, and `center` is the exact average that it was made from.
 type Entry { shape: Shape, form: Symmetric, center: Symmetric, children: (Size, Size)? = none }

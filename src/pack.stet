@@ -6,13 +6,13 @@ import ./budget
 import ./camera { Camera }
 import ./candidate { Candidate }
 import ./codebook
+import ./grid
 import ./keepsakes
+import ./merging { Forest }
 import ./render
 import ./scene { Scene }
 import ./splat { Splat }
 import ./tour { Tour }
-
-const bits_per_splat = 45.0
 
 // `needed` is the size of a file that has only the keepsakes, which have `splats` splats.
 pub data TooSmall { needed: Size, splats: Size }
@@ -29,19 +29,24 @@ fn middle_of(capture: [Splat]) -> Vec3<F32> {
   vec3(x, y, z)
 }
 
-fn candidates(capture: [Splat], plan: Tour) -> List<Candidate> {
+// Keepsakes take part in the measuring, since they hide what's behind them, but they never enter
+// the forest, which is the only place where a splat is merged or dropped.
+fn forest_of_others(capture: [Splat], plan: Tour, origin: Vec3<F32>) -> Forest {
   cameras = plan.viewpoints.map(view => Camera(view))
   sights = render.measure(cameras, capture)
-  var others = List<Size>()
-  for i, splat in capture {
-    if not keepsakes.is_protected(splat, plan.keepsakes) { others.push(i) }
-  }
-
-  parallel.map(others, i => Candidate(capture[i], sights[i], cameras))
+  ranked =
+    parallel.filled_by(capture.size, i => (grid.locate(origin, capture[i].position).rank(), i))
+  var others =
+    parallel.filter(ranked, ((_, i)) => not keepsakes.is_protected(capture[i], plan.keepsakes))
+  parallel.sort_by_int(edit others, ((rank, _)) => rank)
+  merging.grow(others.size, at => {
+    (_, i) = others[at]
+    Candidate(capture[i], sights[i], cameras)
+  })
 }
 
-fn scene_at(price: F64, all: [Candidate], base: Scene) -> Scene {
-  chosen = parallel.filter(all, one => one.error_if_dropped() > price * bits_per_splat)
+fn scene_at(price: F64, forest: Forest, base: Scene) -> Scene {
+  chosen = forest.cut(price)
   book = codebook.train(chosen)
   var others = parallel.map(chosen, one => {
     (source, size) = book.choose(one, price)
@@ -67,6 +72,6 @@ pub fn pack(capture: [Splat], plan: Tour, most_bytes: Size) -> List<u8> {
     fail TooSmall { needed: smallest.size, splats: base.keepsakes.size }
   }
 
-  all = candidates(capture, plan)
-  budget.fill(most_bytes, smallest, price => scene_at(price, all, base).encode())
+  forest = forest_of_others(capture, plan, base.origin)
+  budget.fill(most_bytes, smallest, price => scene_at(price, forest, base).encode())
 }

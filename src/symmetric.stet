@@ -73,3 +73,27 @@ pub fn Symmetric.principal_axes(self) -> (Vec3<F64>, Quat<F32>) {
   rotation = Quat.from_mat3(axes) else panic("turning the axes keeps them at right angles")
   (vec3(m.xx, m.yy, m.zz).map(value => max(value, 0.0)), rotation.to_f32())
 }
+
+pub inline fn Symmetric.plus_diagonal(self, amount: F64) -> Symmetric {
+  Symmetric { ..self, xx: @xx + amount, yy: @yy + amount, zz: @zz + amount }
+}
+
+// Returns the inverse times the determinant.
+pub inline fn Symmetric.adjugate(self) -> Symmetric {
+  Symmetric {
+    xx: @yy * @zz - @yz * @yz,
+    yy: @xx * @zz - @xz * @xz,
+    zz: @xx * @yy - @xy * @xy,
+    xy: @xz * @yz - @xy * @zz,
+    xz: @xy * @yz - @xz * @yy,
+    yz: @xy * @xz - @xx * @yz,
+  }
+}
+
+// Returns the squared length of `v` in standard deviations, where this matrix is a covariance.
+pub inline fn Symmetric.distance_squared(self, v: Vec3<F64>) -> F64 {
+  (a, o) = (@adjugate(), outer(v))
+  determinant = @xx * a.xx + @xy * a.xy + @xz * a.xz
+  (a.xx * o.xx + a.yy * o.yy + a.zz * o.zz + 2.0 * (a.xy * o.xy + a.xz * o.xz + a.yz * o.yz))
+    / determinant
+}

@@ -15,3 +15,9 @@ test "principal_axes undoes stretching" (x: Value, y: Value, z: Value, exponent:
   (found, rotation) = matrix.principal_axes()
   expect (stretching(found, rotation) - matrix).square() <= 1e-10 * matrix.square()
 }
+
+test "distance is measured in standard deviations" (seed: Int) {
+  rotation = cloud(1, seed)[0].rotation
+  offset = rotation.rotate(vec3(1.0, 4.0, 9.0)).to_f64()
+  expect stretching(vec3(1.0, 4.0, 9.0), rotation).distance_squared(offset).is_near(14.0, 1e-3)
+}
