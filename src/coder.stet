@@ -109,7 +109,7 @@ pub fn Writer.finish(take self) -> List<u8> {
 
 // `offset` is how far the stream's number is above the writer's `low`.
 pub type Reader { rest: [u8], offset: Int, range: Int }
-  where 0 <= offset < range and narrowest < range <= widest
+  where 0 <= offset < range and narrowest <= range <= widest
 
 pub fn Reader.new(bytes: [u8]) -> Reader {
   if bytes.size < 6 { fail Damaged {} }

@@ -62,3 +62,13 @@ test "any bytes can be read without a panic" (bytes: List<u8>) {
     _ = reader.difference(edit model) catch _ { return }
   }
 }
+
+test "the range can fall to exactly its narrowest" {
+  var writer = Writer { range: narrowest + 1 }
+  for value in [7, 8, 9] { writer.bits(value, 16) }
+  bytes = writer.finish()
+  var reader = Reader { ..Reader(bytes), range: narrowest + 1 }
+  for value in [7, 8, 9] {
+    expect reader.bits(16) == value and reader.range == narrowest
+  }
+}
