@@ -66,7 +66,8 @@ pub fn Candidate.round(
   color_step = color_slack * (price / @weight).sqrt()
   grade: Grade = (512.0 * color_step).log2().round().to_int_clamped(0, rounded.coarsest_grade)
   width = (F64(@splat.girth()).powi(2) + @blur).sqrt()
-  position_step = width * (position_slack * (price / @detail).sqrt()).clamp(1.0 / 16.0, widest_step)
+  position_step =
+    width * (position_slack * (price / @detail).sqrt()).clamp(1.0 / 128.0, widest_step)
   cell = grid.locate(origin, @splat.position).widened(F32(position_step))
   rounded.round(@splat, cell, grade, size, source)
 }

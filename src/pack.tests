@@ -12,7 +12,7 @@ fn needed_for(capture: [Splat], plan: Tour) -> Size {
 }
 
 fn looks_the_same(a: Splat, b: Splat) -> Bool {
-  (a.position - b.position).max_abs_component() <= a.girth() / 16.0
+  (a.position - b.position).max_abs_component() <= a.girth() / 128.0
     and (a.color - b.color).max_abs_component() < 0.004
     and a.opacity.is_near(b.opacity, 0.004)
     and outline_error(a, b) < 0.035

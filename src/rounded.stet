@@ -87,6 +87,6 @@ pub fn Rounded.restore(self, origin: Vec3<F32>, outline: Shape) -> Splat {
 
 // Rounds a splat as finely as a keepsake deserves, with a shape of its own.
 pub fn round_finely(splat: Splat, origin: Vec3<F32>) -> Rounded {
-  cell = grid.locate(origin, splat.position).widened(splat.girth() / 16.0)
+  cell = grid.locate(origin, splat.position).widened(splat.girth() / 128.0)
   round(splat, cell, 0, splat.size.max_abs_component(), :own(Shape.of(splat)))
 }

@@ -9,7 +9,8 @@ fn finely_restored(splat: Splat) -> Splat {
 test "fine rounding is too small to see" (seed: Int) {
   splat = cloud(1, seed)[0]
   restored = finely_restored(splat)
-  expect (restored.position - splat.position).max_abs_component() <= splat.girth() / 31.0
+  expect (restored.position - splat.position).max_abs_component()
+    <= max(splat.girth() / 250.0, 2e-5)
   expect (restored.color - splat.color).max_abs_component() < 1.0 / 255.0
   expect restored.opacity.is_near(splat.opacity, 1.0 / 255.0)
   expect outline_error(splat, restored) < 0.035
