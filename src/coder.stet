@@ -131,6 +131,8 @@ inline fn Reader.narrow(edit self, offset: Int, range: Int) {
 }
 
 pub fn Reader.bits(edit self, width: Width) -> Number {
+  claim if succeeds { result < 1 << width }
+
   var value = 0
   for done in 0..width by 16 {
     count = min(width - done, 16)

@@ -5,11 +5,23 @@ import ./splat { Splat }
 import ./tour { Keepsake }
 
 pub fn is_protected(splat: Splat, regions: [Keepsake]) -> Bool {
+  claim result == any region in regions {
+    region.low[0] <= splat.position.x <= region.high[0]
+      and region.low[1] <= splat.position.y <= region.high[1]
+      and region.low[2] <= splat.position.z <= region.high[2]
+  }
+
   regions.any(region => region.contains(splat.position))
 }
 
 // Returns one finely rounded splat for each that's in a region, in spatial order.
 pub fn set_aside(capture: [Splat], regions: [Keepsake], origin: Vec3<F32>) -> List<Rounded> {
+  // Nothing is dropped, and nothing is merged, not even two splats that are the same.
+  claim result.size == capture.count(splat => is_protected(splat, regions))
+  claim every splat in capture {
+    if is_protected(splat, regions) { result.has(rounded.round_finely(splat, origin)) }
+  }
+
   inside = capture.filter(splat => is_protected(splat, regions))
   var kept = inside.map(splat => rounded.round_finely(splat, origin))
   kept.sort_by_int(splat => splat.cell.rank())

@@ -59,12 +59,29 @@ fn scene_at(price: F64, forest: Forest, base: Scene) -> Scene {
 }
 
 fn keepsakes_alone(capture: [Splat], plan: Tour) -> Scene {
+  claim result.keepsakes == keepsakes.set_aside(capture, plan.keepsakes, result.origin)
+  claim result.others.is_empty() and result.codebook.is_empty()
+
   origin = middle_of(capture)
   Scene { origin, keepsakes: keepsakes.set_aside(capture, plan.keepsakes, origin) }
 }
 
+fn has_keepsakes_of(file: [u8], base: Scene) -> Bool {
+  found = scene.decode(file) catch _ { return false }
+  found.origin == base.origin and found.keepsakes == base.keepsakes
+}
+
 pub fn pack(capture: [Splat], plan: Tour, most_bytes: Size) -> List<u8> {
   claim if succeeds { result.size <= most_bytes }
+  claim if succeeds { has_keepsakes_of(result, keepsakes_alone(capture, plan)) }
+
+  // What's needed doesn't depend on the budget, so a second try with that much isn't refused.
+  spec least = keepsakes_alone(capture, plan).encode().size
+  claim if least <= most_bytes {
+    succeeds
+  } else {
+    fails TooSmall(refusal) and refusal.needed == least
+  }
 
   base = keepsakes_alone(capture, plan)
   smallest = base.encode()
@@ -73,5 +90,10 @@ pub fn pack(capture: [Splat], plan: Tour, most_bytes: Size) -> List<u8> {
   }
 
   forest = forest_of_others(capture, plan, base.origin)
-  budget.fill(most_bytes, smallest, price => scene_at(price, forest, base).encode())
+  file = budget.fill(most_bytes, smallest, price => scene_at(price, forest, base).encode())
+  if not has_keepsakes_of(file, base) {
+    panic("the packed file doesn't read back with its keepsakes")
+  }
+
+  file
 }

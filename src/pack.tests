@@ -83,3 +83,10 @@ test "splats of extreme place, size and color are packed" {
   file = pack(capture, Tour { viewpoints: [ahead] }, most_bytes)
   expect file.size <= most_bytes and not scene.unpack(file).is_empty()
 }
+
+test "the final check notices a keepsake that's missing or changed" {
+  base = keepsakes_alone(cloud(30, 1), Tour { viewpoints: [ahead], keepsakes: [corner] })
+  expect has_keepsakes_of(base.encode(), base) and not has_keepsakes_of([], base)
+  expect not has_keepsakes_of(Scene { ..base, keepsakes: base.keepsakes[1..] }.encode(), base)
+  expect not has_keepsakes_of(Scene { ..base, origin: gray }.encode(), base)
+}

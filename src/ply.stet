@@ -54,10 +54,20 @@ table number_size(type_name: Str) -> Size? {
 }
 
 fn read_header(file: [u8]) -> Layout {
+  claim if succeeds {
+    result.start <= file.size and result.offsets.size == property_count
+  }
+
+  claim if succeeds {
+    every offset in result.offsets { offset + 4 <= result.row_size }
+  }
+
   if not file.starts_with("ply") { fail Invalid.not_ply }
   var at: Size = 0, line_number: Size = 0, row_size: Size = 0, count: Size? = none
   var floats = Map<Text, Size>(), is_binary = false, has_other_elements = false
   loop {
+    invariant every _, offset in floats { offset + 4 <= row_size }
+
     length = file[at..].find('\n') else fail Invalid.not_ply
     line = file[at..at + length].utf8_lossy()
     at += length + 1
@@ -118,6 +128,8 @@ fn to_values(splat: Splat) -> [F32; property_count] {
 }
 
 pub fn decode(file: [u8]) -> List<Splat> {
+  claim never panics
+
   layout = read_header(file)
   rows = file[layout.start..]
   length = layout.count.checked_mul(layout.row_size) else fail Invalid.wrong_length

@@ -67,6 +67,8 @@ pub fn round(splat: Splat, cell: Cell, grade: Grade, size: F32, source: ShapeSou
 // Every Rounded stands for a valid splat. An opacity is kept off 0 and 1, whose logits are
 // infinite.
 pub fn Rounded.restore(self, origin: Vec3<F32>, outline: Shape) -> Splat {
+  claim result.is_valid()
+
   size: Length = min(@fine_amount(:size), shape.largest_length)
   root = F32(@fine_amount(:opacity).clamp(1, 511)) / steps_per_unit
   brightness = @fine_amount(:brightness)

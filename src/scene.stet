@@ -96,4 +96,12 @@ pub fn Scene.splats(self) -> List<Splat> {
     + parallel.map(@others, splat => @restore(splat))
 }
 
-pub fn unpack(file: [u8]) -> List<Splat> { decode(file).splats() }
+pub fn unpack(file: [u8]) -> List<Splat> {
+  // These hold for any bytes at all, even with a forged checksum.
+  claim never panics
+  claim if succeeds {
+    every splat in result { splat.is_valid() }
+  }
+
+  decode(file).splats()
+}

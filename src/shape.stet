@@ -28,6 +28,9 @@ pub fn round_length(length: F32) -> Length {
 }
 
 pub fn length_of(code: Length) -> F32 {
+  claim 1e-9 <= result <= 3e8
+  claim if code <= unit_length { result <= 2.0 }
+
   whole = (steps_per_doubling + code % steps_per_doubling) << (code / steps_per_doubling)
   F32(whole) / 8_589_934_592.0  // 2^33
 }

@@ -10,6 +10,11 @@ pub data Splat {
   opacity: F32,      // at its center, from 0 to 1
 }
 
+// Its sizes are positive and finite, and its opacity is strictly between 0 and 1.
+pub spec fn Splat.is_valid(self) -> Bool {
+  0.0 < @size.x < 1e9 and 0.0 < @size.y < 1e9 and 0.0 < @size.z < 1e9 and 0.0 < @opacity < 1.0
+}
+
 // Returns a matrix whose columns are the splat's axes, each as long as its size that way.
 pub fn Splat.axes(self) -> Mat3<F32> {
   turn = Mat3.from_quat(@rotation)
