@@ -1,4 +1,5 @@
 import ./fixtures { ball, cloud, outline_error }
+import ./ply
 import ./tour { Keepsake, Viewpoint }
 
 const ahead = Viewpoint { from: [0.0, 0.0, 3.0], toward: [0.0, 0.0, 0.0], width: 32, height: 24 }
@@ -89,4 +90,32 @@ test "the final check notices a keepsake that's missing or changed" {
   expect has_keepsakes_of(base.encode(), base) and not has_keepsakes_of([], base)
   expect not has_keepsakes_of(Scene { ..base, keepsakes: base.keepsakes[1..] }.encode(), base)
   expect not has_keepsakes_of(Scene { ..base, origin: gray }.encode(), base)
+}
+
+// Generated floats lean toward zeros, the extremes and the very small.
+test "any capture that can be read can be packed" (rows: List<[F32; 14]>, spare: Spare) {
+  var capture = List<Splat>()
+  for row in rows.first_items(12) {
+    var file = ply.encode(cloud(1, 0))
+    for k, value in row {
+      // A size is stored as its logarithm, so few floats would give a finite one.
+      stored = if not value.is_finite() {
+        1.0
+      } else if 7 <= k <= 9 {
+        value.abs().ln()
+      } else {
+        value
+      }
+
+      file.store_le32(file.size - 4 * (14 - k), stored.bits())
+    }
+
+    capture.append(ply.decode(file) catch :bad_splat(_) { [] })
+  }
+
+  plan = Tour { viewpoints: [ahead], keepsakes: [corner] }
+  most_bytes = needed_for(capture, plan) + spare
+  file = pack(capture, plan, most_bytes)
+  expect file.size <= most_bytes
+  expect ply.decode(ply.encode(scene.unpack(file))).size <= capture.size
 }

@@ -107,7 +107,9 @@ fn from_values(v: [F32; property_count]) -> Splat? {
   coefficients = vec3(v[3], v[4], v[5])
   opacity = 1.0 / (1.0 + (-v[6]).exp())
   size = vec3(v[7].exp(), v[8].exp(), v[9].exp())
-  rotation = try Quat { parts: [v[11], v[12], v[13], v[10]] }.normalize()
+
+  // In an F32, the squares of very small parts would lose their digits.
+  turn = try Quat { parts: [F64(v[11]), F64(v[12]), F64(v[13]), F64(v[10])] }.normalize()
   if opacity.is_nan()
       or not (position.is_finite() and size.is_finite() and coefficients.is_finite()) {
     return none
@@ -115,7 +117,7 @@ fn from_values(v: [F32; property_count]) -> Splat? {
 
   // Viewers draw a negative color as black.
   color = coefficients.map(c => max(0.5 + c * color_per_coefficient, 0.0))
-  Splat { position, size, rotation, color, opacity }
+  Splat { position, size, rotation: turn.to_f32(), color, opacity }
 }
 
 fn to_values(splat: Splat) -> [F32; property_count] {

@@ -51,6 +51,11 @@ test "a fully solid splat and a perfectly flat one are accepted" {
   expect decode(changed(7, -F32.infinity()))[0].size.x == 0.0
 }
 
+test "a rotation of any length is made a unit one" {
+  expect decode(changed(10, each(4.1890704e-23, 1e-44, 3e38)))[0].rotation.parts
+    == [0.0, 0.0, 0.0, 1.0]
+}
+
 test "unusable numbers are refused" {
   expect decode(changed(each(0..14), F32.nan())) fails :bad_splat(1)
   expect decode(changed(each(0, 3, 7, 11), F32.infinity())) fails :bad_splat(1)
