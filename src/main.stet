@@ -112,9 +112,9 @@ fn pack_room(capture_file: cli.File, options: Pack) {
   budget = Size.of(settings.SizeBase.decimal.parse_size(options.budget) else -1)
     else fail Refusal { message: "--budget must be a size, such as 750000, 750KB or 8MiB" }
   folder = options.out.path()
-  stale = earlier_pictures(folder)
-  refuse_to_replace(capture_file.path(), folder, stale + [packed_name])
-  refuse_to_replace(options.tour.path(), folder, stale + [packed_name])
+  replaced = earlier_pictures(folder) + [packed_name]
+  refuse_to_replace(capture_file.path(), folder, replaced)
+  refuse_to_replace(options.tour.path(), folder, replaced)
   plan = read_tour(options.tour)
   capture = read_capture(capture_file)
   describe_keepsakes(capture, plan)
@@ -131,7 +131,8 @@ fn pack_room(capture_file: cli.File, options: Pack) {
   // run never leaves a picture of another file.
   unpacked = scene.unpack(file) catch _ { panic("a file that was just packed can be read") }
   io.make_folders(folder)
-  for name in stale { io.remove("{folder}/{name}") }
+  _lock = io.lock("{folder}/")
+  for name in earlier_pictures(folder) { io.remove("{folder}/{name}") }
   io.save("{folder}/{packed_name}", file)
   Console.print(
     "{packed_name}: {unpacked.size.with_commas()} of {splat_count(capture.size)}, "

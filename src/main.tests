@@ -1,6 +1,8 @@
 // These tests run the real main on a simulated machine.
 import vectors
-import server/scenarios { CommandResult, read_file, read_file_bytes, run_command, write_file }
+import server/scenarios {
+  CommandResult, check_concurrent, read_file, read_file_bytes, run_command, write_file,
+}
 
 fn bytes_of(path: Str) -> List<u8> { read_file_bytes(path) else panic("{path} is missing") }
 
@@ -123,5 +125,14 @@ test "mistakes in pack's inputs are explained" with scenarios {
     write_file("attic.json", tour.encode(Tour { ..small_tour(), keepsakes: [attic] }))
     expect pack_into("1KB", plan: "attic.json").stderr
       == "splatpack: warning: no splat is inside the attic, so it protects nothing\n"
+  })
+}
+
+test "two packs into one folder don't mix their files" with scenarios {
+  set_time_limit(120s)
+  with_room(() => {
+    expect run_command("sample --out tiny --splats 12") == CommandResult {}
+    command = "pack tiny/room.ply --tour small.json --out tablet --budget"
+    check_concurrent("{command} 120", "{command} 900")
   })
 }
