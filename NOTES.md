@@ -15,3 +15,21 @@
 5. A damaged file is refused with a message. It never crashes the command.
 6. The comparison pictures show what's really in the packed file.
 7. My original capture is never overwritten.
+
+## Other rules that a user would notice
+- A keepsake splat's color and opacity stay within 1/255, and its longest axis within 2%. It moves
+  along each axis by at most 1/256 of its width, or 1/65,536 of its distance from the middle of the
+  capture if that's more.
+- The packed file holds colors up to 4 times a screen's brightest, and longest axes from 2^-28 to
+  2^28. Values outside those, such as a size of zero, take the nearest that it holds.
+- A capture with a NaN, an infinite position, size or color, or an all-zero rotation is refused, and
+  the message gives the splat's number.
+- The size that the keepsakes need includes the file's header and checksum, so even with no
+  keepsakes a budget of a few bytes is refused.
+- `pack` aims to fill 99.5% of the budget, unless everything fits in less. KB and MB are powers of
+  1,000, and KiB and MiB of 1,024.
+- A keepsake region with no splats in it gets a warning. An unknown name in a tour is refused.
+- A view is 1 to 170 degrees wide, and 1 to 16,384 pixels on a side. Splats within 0.05 units in
+  front of it aren't drawn, and the background is black.
+- `pack` replaces room.splats in its folder, and first removes any view-N.png there, so that no
+  picture is of an older file. `unpack` and `sample` never replace a file.
