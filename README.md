@@ -49,7 +49,7 @@ A view is 70 degrees wide and 640 by 480 pixels unless you say otherwise. If it'
 `"up": [0, -1, 0]`. Look at every part of the room that you care about, at about the tablet's
 resolution, since what no viewpoint sees is the first to go. A keepsake is a box between two corners.
 
-On four cores, with four viewpoints, a million splats take about 3 seconds and 600 MB of memory, and
+On four cores, with four viewpoints, a million splats take about 3 seconds and 500 MB of memory, and
 five million take 15 to 25 seconds and 3 GB.
 
 ## How sure is it?

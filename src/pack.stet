@@ -1,5 +1,4 @@
 // Packs a capture into a budget.
-import arrays
 import parallel
 import vectors { Vec3, vec3 }
 import ./budget
@@ -17,16 +16,16 @@ import ./tour { Tour }
 // `needed` is the size of a file that has only the keepsakes, which have `splats` splats.
 pub data TooSmall { needed: Size, splats: Size }
 
+fn median(positions: [Vec3<F32>], axis: vectors.Axis) -> F32 {
+  positions.map(position => position.component(axis)).sorted_by(x => x)[positions.size / 2]
+}
+
 // Returns a point among most of the splats, wherever the stray ones are.
 fn middle_of(capture: [Splat]) -> Vec3<F32> {
   if capture.is_empty() { return Vec3.zero() }
   stride = capture.size.ceil_div(1001)
-  some_splats = List.filled_by(capture.size / stride, i => capture[i * stride].position)
-  [x, y, z] = arrays.map([0, 1, 2], axis => {
-    some_splats.map(position => position.component(axis)).sorted_by(x => x)[some_splats.size / 2]
-  })
-
-  vec3(x, y, z)
+  positions = List.filled_by(capture.size / stride, i => capture[i * stride].position)
+  vec3(median(positions, 0), median(positions, 1), median(positions, 2))
 }
 
 // Keepsakes take part in the measuring, since they hide what's behind them, but they never enter
