@@ -1,4 +1,6 @@
+import codec
 import ./fixtures { cloud }
+import ./grid { Cell }
 
 const origin: Vec3<F32> = vec3(1.0, -2.0, 0.5)
 
@@ -62,4 +64,30 @@ test "a forged file is refused, or has only valid splats" (position: u16, byte: 
     expect splat.size.x > 0.0 and splat.size.y > 0.0 and splat.size.z > 0.0
     expect 0.0 < splat.opacity < 1.0 and splat.position.is_finite()
   }
+}
+
+const upright = Shape { middle: 32, thin: 96, pivot: 3, turn: [511, 511, 511] }
+
+// People keep these files for years. If this fails, the format has changed and needs a new version.
+test "a file of version 1 still means the same" {
+  first = Rounded {
+    cell: Cell { shell: 9, level: 17, key: 0b101_001 },
+    grade: 0,
+    amounts: [896, 256, 256, 1152, 1024],
+    source: :own(upright),
+  }
+
+  second = Rounded { ..first, grade: 3, amounts: [232, 8, 32, 128, 136], source: :shared(0) }
+  scene = Scene { origin, codebook: [upright], keepsakes: [first], others: [second, first] }
+  expect codec.hex(scene.encode())
+    == "53504c54010000803f000000c00000003f0c170441bfeffbfe0000000000011810cc02c01600d201"
+      + "a0018995d20e08837fdff7fc00000000011e24ab418200a00a106267748a49d11fbfbd2e2601c6c7"
+      + "43531f98350f600033a8eebc"
+
+  [a, b, _] = scene.splats() else panic("there are three")
+  expect a.position == vec3(7.0, -8.0, 2.5) and a.rotation.parts == [0.0, 0.0, 0.0, 1.0]
+  expect a.size == vec3(1.0, 0.5, 0.125) and a.color == vec3(0.75, 0.5, 0.25) and a.opacity == 0.25
+  expect b.size == vec3(2.0, 1.0, 0.25)
+    and b.color == vec3(0.375, 0.625, 0.375)
+    and b.opacity == 0.25
 }
