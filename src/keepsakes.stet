@@ -14,6 +14,9 @@ pub fn is_protected(splat: Splat, regions: [Keepsake]) -> Bool {
   regions.any(region => region.contains(splat.position))
 }
 
+// For claims. It's optional because a proof takes a call that panics as none.
+fn kept_as(splat: Splat, origin: Vec3<F32>) -> Rounded? { rounded.round_finely(splat, origin) }
+
 // Returns one finely rounded splat for each that's in a region, in spatial order.
 pub fn set_aside(capture: [Splat], regions: [Keepsake], origin: Vec3<F32>) -> List<Rounded> {
   // Nothing is dropped, and nothing is merged, not even two splats that are the same.
@@ -22,8 +25,17 @@ pub fn set_aside(capture: [Splat], regions: [Keepsake], origin: Vec3<F32>) -> Li
     if is_protected(splat, regions) { result.has(rounded.round_finely(splat, origin)) }
   }
 
+  // Each is there just as often as it's in the capture, so A, A and B can't become A, B and B.
+  claim is_permutation(
+    result.map(splat => some(splat)),
+    capture.filter(splat => is_protected(splat, regions)).map(splat => kept_as(splat, origin)),
+  )
+
   inside = capture.filter(splat => is_protected(splat, regions))
   var kept = inside.map(splat => rounded.round_finely(splat, origin))
+  spec unsorted = kept
+  prove unsorted.map(splat => some(splat)) == inside.map(splat => kept_as(splat, origin))
   kept.sort_by_int(splat => splat.cell.rank())
+  proof permutation_map(kept, unsorted, splat => some(splat))
   kept
 }
