@@ -2,22 +2,22 @@
 //
 // Each field of a splat is stored as its difference from the splat before. Any order reads back,
 // but spatial order is far shorter, since neighbors are alike.
-import ./coder { Damaged, Model, Reader, Writer }
+import ./coder { Damaged, Kind, Reader, Writer }
 import ./grid { Cell }
 import ./rounded { Amount, Channel, Grade, Rounded, ShapeSource }
 import ./shape { Shape, Shortfall, TurnPart }
 
-type Models {
-  count: Model = Model(),
-  shell: Model = Model(),
-  level: Model = Model(),
-  key: Model = Model(),
-  grade: Model = Model(),
-  channels: [[Model; 5]; 7] = [[Model(); 5]; 7],  // for each grade
-  source: [Model; 7] = [Model(); 7],
-  middle: Model = Model(),
-  thin: Model = Model(),
-}
+// The kinds of number that the coder tells apart.
+const count_kind = 0
+const shell_kind = 1
+const level_kind = 2
+const key_kind = 3
+const grade_kind = 4
+const middle_kind = 5
+const thin_kind = 6
+
+fn source_kind(grade: Grade) -> Kind { 7 + grade }
+fn amount_kind(grade: Grade, channel: Channel) -> Kind { 14 + 5 * grade + Int(channel) }
 
 const before_first = Rounded {
   cell: Cell { shell: 0, level: 0, key: 0 },
@@ -38,70 +38,64 @@ fn expected_level(previous: Rounded, fine_size: Int) -> Int {
 
 fn key_mask(level: grid.Level) -> grid.Key { (1 << (grid.key_bits - 3 * level)) - 1 }
 
-fn write_shape(edit writer: Writer, edit models: Models, outline: Shape) {
-  writer.number(edit models.middle, outline.middle)
-  writer.number(edit models.thin, outline.thin)
+fn write_shape(edit writer: Writer, outline: Shape) {
+  writer.number(middle_kind, outline.middle)
+  writer.number(thin_kind, outline.thin)
   writer.bits(outline.pivot, 2)
   for part in outline.turn { writer.bits(part, 10) }
 }
 
-fn read_shape(edit reader: Reader, edit models: Models) -> Shape {
-  middle = Shortfall.of(reader.number(edit models.middle)) else fail Damaged {}
-  thin = Shortfall.of(reader.number(edit models.thin)) else fail Damaged {}
+fn read_shape(edit reader: Reader) -> Shape {
+  middle = Shortfall.of(reader.number(middle_kind)) else fail Damaged {}
+  thin = Shortfall.of(reader.number(thin_kind)) else fail Damaged {}
   pivot = reader.bits(2)
   var turn: [TurnPart; 3] = [0; 3]
   for k in 0..3 { turn[k] = reader.bits(10) }
   Shape { middle, thin, pivot, turn }
 }
 
-fn write_splat(edit writer: Writer, edit models: Models, previous: Rounded, splat: Rounded) {
+fn write_splat(edit writer: Writer, previous: Rounded, splat: Rounded) {
   (grade, cell) = (splat.grade, splat.cell)
-  writer.difference(edit models.grade, grade - previous.grade)
+  writer.difference(grade_kind, grade - previous.grade)
   for channel in Channel.all {
     change = splat.amounts[Int(channel)] - expected_amount(previous, channel, grade)
-    writer.difference(edit models.channels[grade][Int(channel)], change)
+    writer.difference(amount_kind(grade, channel), change)
   }
 
-  writer.difference(edit models.shell, cell.shell - previous.cell.shell)
-  writer.difference(
-    edit models.level,
-    cell.level - expected_level(previous, splat.fine_amount(:size)),
-  )
+  writer.difference(shell_kind, cell.shell - previous.cell.shell)
+  writer.difference(level_kind, cell.level - expected_level(previous, splat.fine_amount(:size)))
 
   // A step back, as at the start of a shell, wraps around.
-  writer.number(
-    edit models.key,
-    (cell.key - previous.cell.key_at(cell.level)) & key_mask(cell.level),
-  )
+  writer.number(key_kind, (cell.key - previous.cell.key_at(cell.level)) & key_mask(cell.level))
   match splat.source {
-    :shared(index) => writer.number(edit models.source[grade], index + 1)
+    :shared(index) => writer.number(source_kind(grade), index + 1)
     :own(outline) => {
-      writer.number(edit models.source[grade], 0)
-      write_shape(edit writer, edit models, outline)
+      writer.number(source_kind(grade), 0)
+      write_shape(edit writer, outline)
     }
   }
 }
 
-fn read_splat(edit reader: Reader, edit models: Models, previous: Rounded) -> Rounded {
-  grade = Grade.of(previous.grade + reader.difference(edit models.grade)) else fail Damaged {}
+fn read_splat(edit reader: Reader, previous: Rounded) -> Rounded {
+  grade = Grade.of(previous.grade + reader.difference(grade_kind)) else fail Damaged {}
   var splat = Rounded { ..before_first, grade }
   for channel in Channel.all {
-    change = reader.difference(edit models.channels[grade][Int(channel)])
+    change = reader.difference(amount_kind(grade, channel))
     amount = expected_amount(previous, channel, grade) + change
     splat.amounts[Int(channel)] = Amount.of(amount) else fail Damaged {}
   }
 
-  shell_change = reader.difference(edit models.shell)
+  shell_change = reader.difference(shell_kind)
   shell = grid.Shell.of(previous.cell.shell + shell_change) else fail Damaged {}
-  level_change = reader.difference(edit models.level)
+  level_change = reader.difference(level_kind)
   level = grid.Level.of(expected_level(previous, splat.fine_amount(:size)) + level_change)
     else fail Damaged {}
-  key = (previous.cell.key_at(level) + reader.number(edit models.key)) & key_mask(level)
+  key = (previous.cell.key_at(level) + reader.number(key_kind)) & key_mask(level)
   splat.cell = Cell { shell, level, key }
 
-  choice = reader.number(edit models.source[grade])
+  choice = reader.number(source_kind(grade))
   splat.source = if choice == 0 {
-    :own(read_shape(edit reader, edit models))
+    :own(read_shape(edit reader))
   } else {
     :shared(Size.of(choice - 1) else fail Damaged {})
   }
@@ -110,10 +104,10 @@ fn read_splat(edit reader: Reader, edit models: Models, previous: Rounded) -> Ro
 }
 
 pub fn encode_splats(splats: [Rounded]) -> List<u8> {
-  var writer = Writer(), models = Models {}, previous = before_first
-  writer.number(edit models.count, splats.size)
+  var writer = Writer(), previous = before_first
+  writer.number(count_kind, splats.size)
   for splat in splats {
-    write_splat(edit writer, edit models, previous, splat)
+    write_splat(edit writer, previous, splat)
     previous = splat
   }
 
@@ -122,10 +116,10 @@ pub fn encode_splats(splats: [Rounded]) -> List<u8> {
 
 // The count isn't used to reserve memory, so a false one just runs into the end of the bytes.
 pub fn decode_splats(bytes: [u8]) -> List<Rounded> {
-  var reader = Reader(bytes), models = Models {}, previous = before_first
+  var reader = Reader(bytes), previous = before_first
   var splats = List<Rounded>()
-  for _ in 0..reader.number(edit models.count) {
-    previous = read_splat(edit reader, edit models, previous)
+  for _ in 0..reader.number(count_kind) {
+    previous = read_splat(edit reader, previous)
     splats.push(previous)
   }
 
@@ -134,15 +128,15 @@ pub fn decode_splats(bytes: [u8]) -> List<Rounded> {
 }
 
 pub fn encode_shapes(shapes: [Shape]) -> List<u8> {
-  var writer = Writer(), models = Models {}
-  writer.number(edit models.count, shapes.size)
-  for outline in shapes { write_shape(edit writer, edit models, outline) }
+  var writer = Writer()
+  writer.number(count_kind, shapes.size)
+  for outline in shapes { write_shape(edit writer, outline) }
   writer.finish()
 }
 
 pub fn decode_shapes(bytes: [u8]) -> List<Shape> {
-  var reader = Reader(bytes), models = Models {}, shapes = List<Shape>()
-  for _ in 0..reader.number(edit models.count) { shapes.push(read_shape(edit reader, edit models)) }
+  var reader = Reader(bytes), shapes = List<Shape>()
+  for _ in 0..reader.number(count_kind) { shapes.push(read_shape(edit reader)) }
   if not reader.is_at_end() { fail Damaged {} }
   shapes
 }

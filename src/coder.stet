@@ -13,6 +13,11 @@ const widest = 1 << 48
 pub type Number = Int where 0 <= it < 1 << 60
 pub type Difference = Int where -(1 << 59) <= it < 1 << 59
 pub type Width = Int where 0 <= it <= 59
+
+// Each kind of number is learned about separately.
+pub const kind_count = 49
+pub type Kind = Int where 0 <= it < kind_count
+
 type Token = Int where 0 <= it < token_count
 type Share = u16 where it <= most_share
 type Uses = Int where 0 <= it <= 120
@@ -21,9 +26,11 @@ pub data Damaged {}
 
 // What's been learned about one kind of number. `shares[k]` is for the tokens up to and including
 // k.
-pub type Model { shares: [Share; token_count], uses: Uses }
+type Model { shares: [Share; token_count], uses: Uses }
 
-pub fn Model.new() -> Model {
+type Models = [Model; kind_count]
+
+fn Model.new() -> Model {
   var shares: [Share; token_count] = [0; token_count]
   for k in 0..token_count { shares[k] = u16((k + 1) * (most_share / token_count)) }
   Model { shares, uses: 0 }
@@ -50,7 +57,12 @@ inline fn Model.learn(edit self, token: Token) {
 }
 
 // The stream so far is any number from `low` up to `low + range`, after the 16-bit `words`.
-pub type Writer { words: List<u16> = [], low: Int = 0, range: Int = widest }
+pub type Writer {
+  words: List<u16> = [],
+  low: Int = 0,
+  range: Int = widest,
+  models: Models = [Model(); kind_count],
+}
 
 pub fn Writer.new() -> Writer { Writer {} }
 
@@ -86,18 +98,18 @@ pub inline fn Writer.bits(edit self, value: Number, width: Width) {
   }
 }
 
-pub simd fn Writer.number(edit self, edit model: Model, value: Number) {
+pub simd fn Writer.number(edit self, kind: Kind, value: Number) {
   width = value.bit_width()
   token = if value < 4 { value } else { min(width + 1, escape_token) }
-  start = model.start_of(token)
-  @narrow(start, model.end_of(token) - start, 16)
-  model.learn(token)
+  start = @models[kind].start_of(token)
+  @narrow(start, @models[kind].end_of(token) - start, 16)
+  @models[kind].learn(token)
   if token == escape_token { @bits(width, 6) }
   if token >= 4 { @bits(value, width - 1) }
 }
 
-pub fn Writer.difference(edit self, edit model: Model, value: Difference) {
-  @number(edit model, if value < 0 { -2 * value - 1 } else { 2 * value })
+pub fn Writer.difference(edit self, kind: Kind, value: Difference) {
+  @number(kind, if value < 0 { -2 * value - 1 } else { 2 * value })
 }
 
 pub fn Writer.finish(take self) -> List<u8> {
@@ -108,13 +120,13 @@ pub fn Writer.finish(take self) -> List<u8> {
 }
 
 // `offset` is how far the stream's number is above the writer's `low`.
-pub type Reader { rest: [u8], offset: Int, range: Int }
+pub type Reader { rest: [u8], offset: Int, range: Int, models: Models }
   where 0 <= offset < range and narrowest <= range <= widest
 
 pub fn Reader.new(bytes: [u8]) -> Reader {
   if bytes.size < 6 { fail Damaged {} }
   offset = Int(bytes.load_be32(0)) * 65_536 + bytes.load_be16(4)
-  Reader { rest: bytes[6..], offset, range: widest }
+  Reader { rest: bytes[6..], offset, range: widest, models: [Model(); kind_count] }
 }
 
 pub fn Reader.is_at_end(self) -> Bool { @rest.is_empty() }
@@ -146,24 +158,24 @@ pub fn Reader.bits(edit self, width: Width) -> Number {
   value
 }
 
-pub fn Reader.number(edit self, edit model: Model) -> Number {
+pub fn Reader.number(edit self, kind: Kind) -> Number {
   unit = @range >> 16
   var token: Token = 0
-  while unit * model.end_of(token) <= @offset {
+  while unit * @models[kind].end_of(token) <= @offset {
     if token == escape_token { fail Damaged {} }
     token += 1
   }
 
-  start = model.start_of(token)
-  @narrow(@offset - unit * start, unit * (model.end_of(token) - start))
-  model.learn(token)
+  start = @models[kind].start_of(token)
+  @narrow(@offset - unit * start, unit * (@models[kind].end_of(token) - start))
+  @models[kind].learn(token)
   if token < 4 { return token }
   width = if token == escape_token { @bits(6) } else { token - 1 }
   low_width = Width.of(width - 1) else fail Damaged {}
   (1 << low_width) | @bits(low_width)
 }
 
-pub fn Reader.difference(edit self, edit model: Model) -> Difference {
-  code = @number(edit model)
+pub fn Reader.difference(edit self, kind: Kind) -> Difference {
+  code = @number(kind)
   if code % 2 == 1 { -(code / 2) - 1 } else { code / 2 }
 }

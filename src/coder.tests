@@ -3,11 +3,11 @@ import random
 type Item = number(Number) | difference(Difference) | bits(Number, Width)
 
 fn written(items: [Item]) -> List<u8> {
-  var writer = Writer(), model = Model()
+  var writer = Writer()
   for item in items {
     match item {
-      :number(value) => writer.number(edit model, value)
-      :difference(value) => writer.difference(edit model, value)
+      :number(value) => writer.number(0, value)
+      :difference(value) => writer.difference(0, value)
       :bits(value, width) => writer.bits(value, width)
     }
   }
@@ -16,11 +16,11 @@ fn written(items: [Item]) -> List<u8> {
 }
 
 fn expect_to_read(bytes: [u8], items: [Item]) {
-  var reader = Reader(bytes), model = Model()
+  var reader = Reader(bytes)
   for item in items {
     (found, wanted) = match item {
-      :number(value) => (reader.number(edit model), value)
-      :difference(value) => (reader.difference(edit model), value)
+      :number(value) => (reader.number(0), value)
+      :difference(value) => (reader.difference(0), value)
       :bits(value, width) => (reader.bits(width), value % (1 << width))
     }
 
@@ -57,9 +57,9 @@ test "a stream that's cut short is refused" {
 }
 
 test "any bytes can be read without a panic" (bytes: List<u8>) {
-  var reader = Reader(bytes) catch _ { return }, model = Model()
+  var reader = Reader(bytes) catch _ { return }
   for _ in 0..50 {
-    _ = reader.difference(edit model) catch _ { return }
+    _ = reader.difference(0) catch _ { return }
   }
 }
 
