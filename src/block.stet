@@ -2,8 +2,9 @@
 //
 // Each field of a splat is stored as its difference from the splat before. Any order reads back,
 // but spatial order is far shorter, since neighbors are alike.
-import ./coder { Damaged, Kind, Reader, Writer }
+import ./coder { Kind, Reader, Writer }
 import ./grid { Cell }
+import ./range { Damaged }
 import ./rounded { Amount, Channel, Grade, Rounded, ShapeSource }
 import ./shape { Shape, Shortfall, TurnPart }
 

@@ -38,12 +38,6 @@ test "a long stream with every width reads back" {
   expect_to_read(written(items), items)
 }
 
-test "a carry passes through words that are all ones" {
-  var writer = Writer { words: [7, 0xffff, 0xffff], low: widest + 5 }
-  writer.carry()
-  expect writer.words == [8, 0, 0] and writer.low == 5
-}
-
 test "a surprise after a long run reads back, and the run costs almost nothing" {
   items = List.filled(5000, Item.number(each(0, 3))) + [:number(1 << 59), :number(1)]
   expect written(items).size < 100
@@ -60,15 +54,5 @@ test "any bytes can be read without a panic" (bytes: List<u8>) {
   var reader = Reader(bytes) catch _ { return }
   for _ in 0..50 {
     _ = reader.difference(0) catch _ { return }
-  }
-}
-
-test "the range can fall to exactly its narrowest" {
-  var writer = Writer { range: narrowest + 1 }
-  for value in [7, 8, 9] { writer.bits(value, 16) }
-  bytes = writer.finish()
-  var reader = Reader { ..Reader(bytes), range: narrowest + 1 }
-  for value in [7, 8, 9] {
-    expect reader.bits(16) == value and reader.range == narrowest
   }
 }
