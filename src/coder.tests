@@ -1,8 +1,8 @@
 import random
 
-type Item = number(Number) | difference(Difference) | bits(Number, Width)
+type Entry = number(Number) | difference(Difference) | bits(Number, Width)
 
-fn written(items: [Item]) -> List<u8> {
+fn written(items: [Entry]) -> List<u8> {
   var writer = Writer()
   for item in items {
     match item {
@@ -15,7 +15,7 @@ fn written(items: [Item]) -> List<u8> {
   writer.finish()
 }
 
-fn expect_to_read(bytes: [u8], items: [Item]) {
+fn expect_to_read(bytes: [u8], items: [Entry]) {
   var reader = Reader(bytes)
   for item in items {
     (found, wanted) = match item {
@@ -30,22 +30,22 @@ fn expect_to_read(bytes: [u8], items: [Item]) {
   expect reader.is_at_end()
 }
 
-test "reading undoes writing" (items: List<Item>) { expect_to_read(written(items), items) }
+test "reading undoes writing" (items: List<Entry>) { expect_to_read(written(items), items) }
 
 test "a long stream with every width reads back" {
   var rng = random.new(1)
-  items = List.filled_by(20_000, i => Item.number(rng.below(1 << (i % 61))))
+  items = List.filled_by(20_000, i => Entry.number(rng.below(1 << (i % 61))))
   expect_to_read(written(items), items)
 }
 
 test "a surprise after a long run reads back, and the run costs almost nothing" {
-  items = List.filled(5000, Item.number(each(0, 3))) + [:number(1 << 59), :number(1)]
+  items = List.filled(5000, Entry.number(each(0, 3))) + [:number(1 << 59), :number(1)]
   expect written(items).size < 100
   expect_to_read(written(items), items)
 }
 
 test "a stream that's cut short is refused" {
-  items = List.filled_by(20, i => Item.number(i * i))
+  items = List.filled_by(20, i => Entry.number(i * i))
   bytes = written(items)
   expect expect_to_read(bytes[..each(0..bytes.size)], items) fails Damaged {}
 }
