@@ -26,6 +26,8 @@
   the message gives the splat's number.
 - The size that the keepsakes need includes the file's header and checksum, so even with no
   keepsakes a budget of a few bytes is refused.
+- A packed file holds at most 1,048,576 splats, plus one for each of its bytes. `pack` pads a file of
+  near-identical splats up to that size, and `unpack` refuses a denser one before decoding it.
 - `pack` aims to fill 99.5% of the budget, unless everything fits in less. KB and MB are powers of
   1,000, and KiB and MiB of 1,024.
 - A keepsake region with no splats in it gets a warning. An unknown name in a tour is refused.

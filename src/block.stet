@@ -11,6 +11,8 @@ import ./range { Damaged }
 import ./rounded { Amount, Channel, Grade, Rounded, ShapeSource }
 import ./shape { Shape, Shortfall, TurnPart }
 
+pub const most_splats = 16_384  // in one stream
+
 // The kinds of number that the coder tells apart.
 const count_kind = 0
 const shell_kind = 1
@@ -320,15 +322,19 @@ pub fn encode_splats(splats: [Rounded]) -> List<u8> {
   writer.finish()
 }
 
-// The count isn't used to reserve memory, so a false one just runs into the end of the bytes.
+// A splat that's like the last takes far less than a bit, so the bytes don't limit the count.
 pub fn decode_splats(bytes: [u8]) -> List<Rounded> {
+  claim if succeeds { result.size <= most_splats }
   claim every wanted: List<Rounded> {
-    if bytes == splats_bytes(wanted) { succeeds and result == wanted }
+    if wanted.size <= most_splats and bytes == splats_bytes(wanted) {
+      succeeds and result == wanted
+    }
   }
 
   var reader = Reader(bytes), previous = before_first
   var splats = List<Rounded>()
   count = reader.number(count_kind)
+  if count > most_splats { fail Damaged {} }
   for i in 0..count {
     invariant every wanted: List<Rounded> {
       if bytes == splats_bytes(wanted) {
@@ -377,6 +383,7 @@ pub fn encode_shapes(shapes: [Shape]) -> List<u8> {
   writer.finish()
 }
 
+// Each shape takes at least four bytes, so a false count just runs into the end of them.
 pub fn decode_shapes(bytes: [u8]) -> List<Shape> {
   claim every wanted: List<Shape> {
     if bytes == shapes_bytes(wanted) { succeeds and result == wanted }

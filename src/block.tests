@@ -31,3 +31,14 @@ test "damage never panics" (position: u16, byte: u8) {
   _ = decode_splats(bytes) catch _ { [] }
   _ = decode_shapes(bytes) catch _ { [] }
 }
+
+test "a stream has at most 16,384 splats" {
+  expect decode_splats(encode_splats(List.filled(16_384, before_first))).size == 16_384
+  expect decode_splats(encode_splats(List.filled(16_385, before_first))) fails Damaged {}
+}
+
+test "a false count of shapes runs into the end of the bytes" {
+  var writer = Writer()
+  writer.number(count_kind, 1 << 59)
+  expect decode_shapes(writer.finish() + List.filled(1000, u8(0))) fails Damaged {}
+}

@@ -66,6 +66,31 @@ test "a forged file is refused, or has only valid splats" (position: u16, byte: 
   }
 }
 
+// Returns a file whose sections have so many streams, and that has `size` bytes before its checksum
+// if that's more than it needs.
+fn with_streams(keepsakes: Size, others: Size, size: Size = 0, padding: u8 = 0) -> List<u8> {
+  var body = Scene { origin, keepsakes: [] }.encode()
+  body.truncate(body.size - 6)
+  stream = block.encode_splats(small_scene().keepsakes)
+  for count in [keepsakes, others] { write_streams(edit body, List.filled(count, stream)) }
+  body.grow_to(max(size, body.size), padding)
+  with_checksum(body)
+}
+
+test "beyond 64 streams, a file needs 16,384 bytes for each" {
+  (keepsakes, others) = each((64, 0), (30, 34), (0, 64))
+  expect unpack(with_streams(keepsakes, others)).size == 64
+  expect problem(with_streams(keepsakes + 1, others)) == :too_dense
+  expect problem(with_streams(keepsakes, others + 1, 16_383)) == :too_dense
+  expect unpack(with_streams(keepsakes, others + 1, 16_384)).size == 65
+}
+
+test "padding is refused if it isn't needed, or isn't zeros" {
+  expect problem(with_streams(1, 1, 200)) == :damaged
+  expect problem(with_streams(1, 64, 16_385)) == :damaged
+  expect problem(with_streams(1, 64, 16_384, padding: 1)) == :damaged
+}
+
 const upright = Shape { middle: 32, thin: 96, pivot: 3, turn: [511, 511, 511] }
 
 // People keep these files for years. If this fails, the format has changed and needs a new version.
