@@ -11,6 +11,8 @@
 // A stream is a varint for its length, and then the bytes that block.stet makes. A section is a
 // varint for how many streams it has, and then those. They're independent, so they can be written
 // and read on all cores.
+part proofs/scene
+
 import crc
 import cursor
 import leb128
@@ -44,48 +46,243 @@ pub table Unreadable | message: Str {
 // a hundred, so without this a small file could fill any amount of memory.
 fn least_size(streams: Int) -> Int { (streams - free_streams) * splats_per_stream }
 
+// Returns the splats that go in one of a section's streams.
+spec fn run_of(splats: [Rounded], number: Int) -> [Rounded] {
+  start = (number * splats_per_stream).clamp(0, splats.size)
+  splats[start..min(start + splats_per_stream, splats.size)]
+}
+
+spec fn section_of(splats: [Rounded]) -> List<List<u8>> {
+  opaque
+
+  claim result.size == splats.size.ceil_div(splats_per_stream)
+  claim every i in 0..result.size { result[i] == block.splats_bytes(run_of(splats, i)) }
+
+  range_list(0, splats.size.ceil_div(splats_per_stream))
+    .map(i => block.splats_bytes(run_of(splats, i)))
+}
+
 fn encode_section(splats: [Rounded]) -> List<List<u8>> {
-  parallel.map(splats.chunks(splats_per_stream).list(), run => block.encode_splats(run))
+  claim result == section_of(splats)
+
+  parallel.filled_by(splats.size.ceil_div(splats_per_stream), i => {
+    block.encode_splats(splats[i * splats_per_stream..].first_items(splats_per_stream))
+  })
 }
 
 fn decode_section(streams: [[u8]]) -> List<Rounded> {
   claim if succeeds { result.size <= streams.size * splats_per_stream }
+  claim every splats: List<Rounded> {
+    if streams == section_of(splats) { succeeds and result == splats }
+  }
 
-  parallel.map(streams, stream => block.decode_splats(stream)).flatten()
+  prove every splats: List<Rounded> {
+    if streams == section_of(splats) {
+      every i in 0..streams.size {
+        run_of(splats, i).size <= splats_per_stream
+          and streams[i] == block.splats_bytes(run_of(splats, i))
+      }
+    }
+  }
+
+  runs = parallel.map(streams, stream => block.decode_splats(stream))
+  prove every splats: List<Rounded> {
+    if streams == section_of(splats) { runs.flat_map(run => run) == splats }
+  } by {
+    runs_join(splats, runs)
+  }
+
+  runs.flatten()
+}
+
+spec fn prefixed(stream: List<u8>) -> List<u8> { leb128.encoding(stream.size) + stream }
+
+spec fn streams_bytes(streams: [List<u8>]) -> List<u8> {
+  leb128.encoding(streams.size) + streams.flat_map(prefixed)
 }
 
 fn write_streams(edit file: List<u8>, streams: [List<u8>]) {
+  claim file == old file + streams_bytes(streams)
+
   leb128.put(edit file, u64(streams.size))
-  for stream in streams { cursor.put_length_prefixed(edit file, stream) }
+  for i, stream in streams {
+    invariant file == old file + leb128.encoding(streams.size) + streams[..i].flat_map(prefixed)
+
+    cursor.put_length_prefixed(edit file, stream)
+  }
+}
+
+fn read_stream(edit input: cursor.Cursor) -> [u8] {
+  claim every wanted: List<u8> {
+    if (old input.rest).starts_with(prefixed(wanted)) {
+      succeeds and result == wanted and old input.rest == prefixed(wanted) + input.rest
+    }
+  }
+
+  input.length_prefixed()
 }
 
 fn read_streams(edit input: cursor.Cursor) -> List<[u8]> {
+  claim every wanted: List<List<u8>> {
+    if (old input.rest).starts_with(streams_bytes(wanted)) {
+      succeeds and result == wanted and old input.rest == streams_bytes(wanted) + input.rest
+    }
+  }
+
+  count = input.varint_size()
   var streams = List<[u8]>()
-  for _ in 0..input.varint_size() { streams.push(input.length_prefixed()) }
+  for i in 0..count {
+    invariant every wanted: List<List<u8>> {
+      if (old input.rest).starts_with(streams_bytes(wanted)) {
+        count == wanted.size
+          and streams == wanted[..i]
+          and old input.rest == leb128.encoding(count) + wanted[..i].flat_map(prefixed) + input.rest
+      }
+    }
+
+    streams.push(read_stream(edit input))
+  }
+
   streams
 }
 
-pub fn Scene.encode(self) -> List<u8> {
+spec fn le32_bytes(n: u32) -> List<u8> {
+  [u8.wrap(n), u8.wrap(n >> 8), u8.wrap(n >> 16), u8.wrap(n >> 24)]
+}
+
+spec fn start_bytes(origin: Vec3<F32>) -> List<u8> {
+  opaque
+
+  claim result.size == 17 and result.starts_with(magic) and result[4] == version
+
+  magic.bytes
+    + [version]
+    + le32_bytes(origin.x.bits())
+    + le32_bytes(origin.y.bits())
+    + le32_bytes(origin.z.bits())
+}
+
+fn write_start(origin: Vec3<F32>) -> List<u8> {
+  claim result == start_bytes(origin)
+
   var file = copy magic.bytes
   file.push(version)
-  for axis in 0..3 { file.put_le32(@origin.component(axis).bits()) }
-  cursor.put_length_prefixed(edit file, block.encode_shapes(@codebook))
-  (keepsakes, others) = (encode_section(@keepsakes), encode_section(@others))
-  write_streams(edit file, keepsakes)
-  write_streams(edit file, others)
-  file.grow_to(max(least_size(keepsakes.size + others.size), file.size), 0)
-  file.put_le32(crc.crc32(0, file))
+  file.put_le32(origin.x.bits())
+  file.put_le32(origin.y.bits())
+  file.put_le32(origin.z.bits())
   file
 }
 
+fn read_start(edit input: cursor.Cursor) -> Vec3<F32> {
+  claim every origin: Vec3<F32> {
+    if (old input.rest).starts_with(start_bytes(origin)) {
+      succeeds and identical(result, origin) and old input.rest == start_bytes(origin) + input.rest
+    }
+  }
+
+  start = input.bytes(17)
+  vec3(
+    F32.from_bits(start.load_le32(5)),
+    F32.from_bits(start.load_le32(9)),
+    F32.from_bits(start.load_le32(13)),
+  )
+}
+
+spec fn Scene.contents(self) -> List<u8> {
+  start_bytes(@origin)
+    + prefixed(block.shapes_bytes(@codebook))
+    + streams_bytes(section_of(@keepsakes))
+    + streams_bytes(section_of(@others))
+}
+
+spec fn Scene.padding(self) -> List<u8> {
+  streams = section_of(@keepsakes).size + section_of(@others).size
+  repeated_byte(0, max((streams - free_streams) * splats_per_stream - @contents().size, 0))
+}
+
+// The bytes before the checksum are those of this scene.
+spec fn is_body_of(body: [u8], scene: Scene) -> Bool {
+  scene.origin.is_finite() and body == scene.contents() + scene.padding()
+}
+
+fn Scene.body(self) -> List<u8> {
+  claim result == @contents() + @padding()
+
+  var body = write_start(@origin)
+  cursor.put_length_prefixed(edit body, block.encode_shapes(@codebook))
+  (keepsakes, others) = (encode_section(@keepsakes), encode_section(@others))
+  write_streams(edit body, keepsakes)
+  write_streams(edit body, others)
+  prove body == @contents()
+  body.grow_by(max(least_size(keepsakes.size + others.size) - body.size, 0), 0)
+  body
+}
+
 fn read_body(body: [u8]) -> Scene {
+  claim every scene: Scene {
+    if is_body_of(body, scene) { succeeds and identical(result, scene) }
+  }
+
   var input = cursor.new(body)
-  _ = input.bytes(magic.size + 1)
-  origin =
-    vec3(F32.from_bits(input.le32()), F32.from_bits(input.le32()), F32.from_bits(input.le32()))
-  shapes = input.length_prefixed()
+  prove every scene: Scene {
+    if is_body_of(body, scene) { input.rest.starts_with(start_bytes(scene.origin)) }
+  }
+
+  origin = read_start(edit input)
+  prove every scene: Scene {
+    if is_body_of(body, scene) {
+      identical(origin, scene.origin)
+        and input.rest
+          == prefixed(block.shapes_bytes(scene.codebook))
+            + streams_bytes(section_of(scene.keepsakes))
+            + streams_bytes(section_of(scene.others))
+            + scene.padding()
+    }
+  }
+
+  shapes = read_stream(edit input)
+  prove every scene: Scene {
+    if is_body_of(body, scene) {
+      shapes == block.shapes_bytes(scene.codebook)
+        and input.rest
+          == streams_bytes(section_of(scene.keepsakes))
+            + streams_bytes(section_of(scene.others))
+            + scene.padding()
+    }
+  }
+
+  prove every scene: Scene {
+    if is_body_of(body, scene) {
+      input.rest.starts_with(streams_bytes(section_of(scene.keepsakes)))
+        and every stream in section_of(scene.keepsakes) { stream.size <= body.size }
+    }
+  } by {
+    streams_are_smaller(section_of(scene.keepsakes))
+  }
+
   keepsakes = read_streams(edit input)
+  prove every scene: Scene {
+    if is_body_of(body, scene) {
+      keepsakes == section_of(scene.keepsakes)
+        and input.rest == streams_bytes(section_of(scene.others)) + scene.padding()
+    }
+  }
+
+  prove every scene: Scene {
+    if is_body_of(body, scene) {
+      input.rest.starts_with(streams_bytes(section_of(scene.others)))
+        and every stream in section_of(scene.others) { stream.size <= body.size }
+    }
+  } by {
+    streams_are_smaller(section_of(scene.others))
+  }
+
   others = read_streams(edit input)
+  prove every scene: Scene {
+    if is_body_of(body, scene) {
+      others == section_of(scene.others) and input.rest == scene.padding()
+    }
+  }
 
   // This comes before any stream is decoded.
   least = least_size(keepsakes.size + others.size)
@@ -100,7 +297,29 @@ fn read_body(body: [u8]) -> Scene {
   }
 }
 
+// These are the bytes of this scene, whose origin is finite.
+pub spec fn is_file_of(file: [u8], scene: Scene) -> Bool {
+  opaque
+
+  file.size >= 4
+    and is_body_of(file[..file.size - 4], scene)
+    and file[file.size - 4..] == le32_bytes(crc.crc32_of(0, file[..file.size - 4]))
+}
+
+pub fn Scene.encode(self) -> List<u8> {
+  claim never panics
+  claim if @origin.is_finite() { is_file_of(result, self) }
+
+  var file = @body()
+  file.put_le32(crc.crc32(0, file))
+  file
+}
+
 pub fn decode(file: [u8]) -> Scene {
+  claim every scene: Scene {
+    if is_file_of(file, scene) { succeeds and identical(result, scene) }
+  }
+
   if not file.starts_with(magic) { fail Unreadable.not_packed }
   if file.size < magic.size + 5 { fail Unreadable.damaged }
   if file[magic.size] != version { fail Unreadable.other_version }
@@ -109,6 +328,12 @@ pub fn decode(file: [u8]) -> Scene {
   read_body(body) catch e {
     fail if e is Unreadable(problem) { problem } else { Unreadable.damaged }
   }
+}
+
+// Every scene with a finite origin reads back from its file exactly.
+pub proof fn reads_back(scene: Scene) {
+  require scene.origin.is_finite()
+  claim identical(decode(scene.encode()), scene)
 }
 
 fn Scene.restore(self, splat: Rounded) -> Splat {
