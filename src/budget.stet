@@ -34,12 +34,16 @@ fn next_price(over: Trial?, under: Trial?, trials: Int) -> F64 {
 pub fn fill(budget: Size, take fallback: List<u8>, make: fn(F64) -> List<u8>) -> List<u8> {
   proved require fallback.size <= budget
   claim result.size <= budget
+  claim result == fallback or any price: F64 { result == make(price) }
 
   // Only the bytes beyond the fallback's depend on the price.
   fixed = F64(fallback.size) - 1.0
   spare = F64(budget) - fixed
+  spec last_resort = fallback
   var best = fallback, over: Trial? = none, under: Trial? = none
   for trials in 0..most_trials {
+    invariant best == last_resort or any price: F64 { best == make(price) }
+
     log_price = next_price(over, under, trials)
     file = make(log_price.exp2())
     used = (F64(file.size) - fixed) / spare

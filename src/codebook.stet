@@ -123,14 +123,35 @@ pub fn Codebook.choose(self, one: Candidate, price: F64) -> (ShapeSource, F32) {
 // Returns just the shapes that the splats use, and renumbers the splats to match. The commonest
 // come first, since small numbers are the cheapest to store.
 pub fn Codebook.keep_used(self, edit splats: [Rounded]) -> List<Shape> {
+  claim every splat in splats { splat.has_shape(result.size) }
+
   var uses = List.filled(@entries.size, 0)
-  for splat in splats {
+  for i, splat in splats {
+    invariant uses.size == @entries.size and every count in uses { count >= 0 }
+    invariant every done in splats[..i] {
+      if done.source is :shared(index) { index < uses.size and uses[index] > 0 }
+    }
+
     if splat.source is :shared(index) { uses[index] += 1 }
   }
 
-  used = List.filled_by(uses.size, i => i).filter(i => uses[i] > 0).sorted_by(i => -uses[i])
+  indexes = List.filled_by(uses.size, i => i)
+  prove every i in 0..uses.size {
+    if uses[i] > 0 { indexes[i] == i and indexes.count(k => uses[k] > 0) > 0 }
+  }
+
+  used = indexes.filter(i => uses[i] > 0).sorted_by(i => -uses[i])
+  prove every splat in splats {
+    if splat.source is :shared(_) { used.size > 0 }
+  }
+
   var numbers = List.filled(uses.size, 0)
-  for number, index in used { numbers[index] = number }
+  for number, index in used {
+    invariant every each in numbers { each == 0 or each < used.size }
+
+    numbers[index] = number
+  }
+
   for edit splat in splats {
     if splat.source is :shared(index) { splat.source = :shared(numbers[index]) }
   }

@@ -31,6 +31,8 @@ pub fn set_aside(capture: [Splat], regions: [Keepsake], origin: Vec3<F32>) -> Li
     capture.filter(splat => is_protected(splat, regions)).map(splat => kept_as(splat, origin)),
   )
 
+  claim every splat in result { splat.source is :own(_) }
+
   inside = capture.filter(splat => is_protected(splat, regions))
   var kept = inside.map(splat => rounded.round_finely(splat, origin))
   spec unsorted = kept

@@ -17,11 +17,15 @@ import ./tour { Tour }
 pub data TooSmall { needed: Size, splats: Size }
 
 fn median(positions: [Vec3<F32>], axis: vectors.Axis) -> F32 {
+  claim if every position in positions { position.is_finite() } { result.is_finite() }
+
   positions.map(position => position.component(axis)).sorted_by(x => x)[positions.size / 2]
 }
 
 // Returns a point among most of the splats, wherever the stray ones are.
 fn middle_of(capture: [Splat]) -> Vec3<F32> {
+  claim if every splat in capture { splat.position.is_finite() } { result.is_finite() }
+
   if capture.is_empty() { return Vec3.zero() }
   stride = capture.size.ceil_div(1001)
   positions = List.filled_by(capture.size / stride, i => capture[i * stride].position)
@@ -45,6 +49,9 @@ fn forest_of_others(capture: [Splat], plan: Tour, origin: Vec3<F32>) -> Forest {
 }
 
 fn scene_at(price: F64, forest: Forest, base: Scene) -> Scene {
+  claim identical(result.origin, base.origin) and result.keepsakes == base.keepsakes
+  claim every splat in result.others { splat.has_shape(result.codebook.size) }
+
   chosen = forest.cut(price)
   book = codebook.train(chosen)
   var others = parallel.map(chosen, one => {
@@ -60,19 +67,43 @@ fn scene_at(price: F64, forest: Forest, base: Scene) -> Scene {
 fn keepsakes_alone(capture: [Splat], plan: Tour) -> Scene {
   claim result.keepsakes == keepsakes.set_aside(capture, plan.keepsakes, result.origin)
   claim result.others.is_empty() and result.codebook.is_empty()
+  claim identical(result.origin, middle_of(capture))
 
   origin = middle_of(capture)
   Scene { origin, keepsakes: keepsakes.set_aside(capture, plan.keepsakes, origin) }
 }
 
-fn has_keepsakes_of(file: [u8], base: Scene) -> Bool {
-  found = scene.decode(file) catch _ { return false }
-  found.origin == base.origin and found.keepsakes == base.keepsakes
+// The file is that of a scene with the same keepsakes as `base`, and with all of its shapes.
+spec fn has_keepsakes_of(file: [u8], base: Scene) -> Bool {
+  any whole: Scene {
+    scene.is_file_of(file, whole)
+      and whole.has_shapes()
+      and identical(whole.origin, base.origin)
+      and whole.keepsakes == base.keepsakes
+  }
+}
+
+fn file_at(price: F64, forest: Forest, base: Scene) -> List<u8> {
+  claim if base.origin.is_finite() and (every splat in base.keepsakes { splat.source is :own(_) }) {
+    has_keepsakes_of(result, base)
+  }
+
+  scene_at(price, forest, base).encode()
 }
 
 pub fn pack(capture: [Splat], plan: Tour, most_bytes: Size) -> List<u8> {
+  proved require every splat in capture { splat.position.is_finite() }
   claim if succeeds { result.size <= most_bytes }
-  claim if succeeds { has_keepsakes_of(result, keepsakes_alone(capture, plan)) }
+
+  // The file can be read, and has just the keepsakes that were set aside.
+  claim if succeeds {
+    identical(scene.decode(result).origin, middle_of(capture))
+      and scene.decode(result).keepsakes
+        == keepsakes.set_aside(capture, plan.keepsakes, middle_of(capture))
+  }
+
+  // Unpacking it succeeds, and gives a splat for each of those.
+  claim if succeeds { scene.decode(result).is_restored_as(scene.unpack(result)) }
 
   // What's needed doesn't depend on the budget, so a second try with that much isn't refused.
   spec least = keepsakes_alone(capture, plan).encode().size
@@ -89,10 +120,7 @@ pub fn pack(capture: [Splat], plan: Tour, most_bytes: Size) -> List<u8> {
   }
 
   forest = forest_of_others(capture, plan, base.origin)
-  file = budget.fill(most_bytes, smallest, price => scene_at(price, forest, base).encode())
-  if not has_keepsakes_of(file, base) {
-    panic("the packed file doesn't read back with its keepsakes")
-  }
-
+  file = budget.fill(most_bytes, smallest, price => file_at(price, forest, base))
+  prove has_keepsakes_of(file, base)
   file
 }

@@ -85,13 +85,6 @@ test "splats of extreme place, size and color are packed" {
   expect file.size <= most_bytes and not scene.unpack(file).is_empty()
 }
 
-test "the final check notices a keepsake that's missing or changed" {
-  base = keepsakes_alone(cloud(30, 1), Tour { viewpoints: [ahead], keepsakes: [corner] })
-  expect has_keepsakes_of(base.encode(), base) and not has_keepsakes_of([], base)
-  expect not has_keepsakes_of(Scene { ..base, keepsakes: base.keepsakes[1..] }.encode(), base)
-  expect not has_keepsakes_of(Scene { ..base, origin: gray }.encode(), base)
-}
-
 // Generated floats lean toward zeros, the extremes and the very small.
 test "any capture that can be read can be packed" (rows: List<[F32; 14]>, spare: Spare) {
   var capture = List<Splat>()

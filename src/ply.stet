@@ -103,6 +103,8 @@ fn read_header(file: [u8]) -> Layout {
 
 // Returns none for a NaN, an infinite position, size or color, or a rotation that's all zeros.
 fn from_values(v: [F32; property_count]) -> Splat? {
+  claim if result is some(splat) { splat.position.is_finite() }
+
   position = vec3(v[0], v[1], v[2])
   coefficients = vec3(v[3], v[4], v[5])
   opacity = 1.0 / (1.0 + (-v[6]).exp())
@@ -131,6 +133,9 @@ fn to_values(splat: Splat) -> [F32; property_count] {
 
 pub fn decode(file: [u8]) -> List<Splat> {
   claim never panics
+  claim if succeeds {
+    every splat in result { splat.position.is_finite() }
+  }
 
   layout = read_header(file)
   rows = file[layout.start..]

@@ -31,6 +31,11 @@ pub type ShapeSource = shared(Size) | own(Shape)
 
 pub data Rounded { cell: Cell, grade: Grade, amounts: [Amount; 5], source: ShapeSource }
 
+// Its shape is its own, or is in a codebook of this size.
+pub spec fn Rounded.has_shape(self, codebook_size: Int) -> Bool {
+  if @source is :shared(index) { index < codebook_size } else { true }
+}
+
 // Returns a channel's amount in the steps of grade 0.
 pub fn Rounded.fine_amount(self, channel: Channel) -> Int {
   @amounts[Int(channel)] << channel.shifts[@grade]
@@ -89,6 +94,8 @@ pub fn Rounded.restore(self, origin: Vec3<F32>, outline: Shape) -> Splat {
 
 // Rounds a splat as finely as a keepsake deserves, with a shape of its own.
 pub fn round_finely(splat: Splat, origin: Vec3<F32>) -> Rounded {
+  claim result.source is :own(_)
+
   cell = grid.locate(origin, splat.position).widened(splat.girth() / 128.0)
   round(splat, cell, 0, splat.size.max_abs_component(), :own(Shape.of(splat)))
 }

@@ -337,6 +337,8 @@ pub proof fn reads_back(scene: Scene) {
 }
 
 fn Scene.restore(self, splat: Rounded) -> Splat {
+  claim succeeds == splat.has_shape(@codebook.size)
+
   outline = match splat.source {
     :shared(index) => @codebook.get(index) else fail Unreadable.damaged
     :own(own) => own
@@ -345,8 +347,24 @@ fn Scene.restore(self, splat: Rounded) -> Splat {
   splat.restore(@origin, outline)
 }
 
+// Each shared shape is in the codebook.
+pub spec fn Scene.has_shapes(self) -> Bool {
+  (every splat in @keepsakes { splat.has_shape(@codebook.size) })
+    and every splat in @others { splat.has_shape(@codebook.size) }
+}
+
+// There's one splat for each of the scene's, and the first are its keepsakes.
+pub spec fn Scene.is_restored_as(self, splats: [Splat]) -> Bool {
+  splats.size == @keepsakes.size + @others.size and every i, kept in @keepsakes {
+    if kept.source is :own(outline) { identical(splats[i], kept.restore(@origin, outline)) }
+  }
+}
+
 // Returns the keepsakes' splats, and then the others.
 pub fn Scene.splats(self) -> List<Splat> {
+  claim if @has_shapes() { succeeds }
+  claim if succeeds { @is_restored_as(result) }
+
   parallel.map(@keepsakes, splat => @restore(splat))
     + parallel.map(@others, splat => @restore(splat))
 }
@@ -357,6 +375,10 @@ pub fn unpack(file: [u8]) -> List<Splat> {
   claim if succeeds { result.size <= 1_048_576 + file.size }
   claim if succeeds {
     every splat in result { splat.is_valid() }
+  }
+
+  claim every scene: Scene {
+    if is_file_of(file, scene) and scene.has_shapes() { succeeds and scene.is_restored_as(result) }
   }
 
   decode(file).splats()
