@@ -19,9 +19,10 @@
 ## Other rules that a user would notice
 - A keepsake splat's color and opacity stay within 1/255, and its longest axis within 2%. It moves
   along each axis by at most 1/256 of its width, or 1/65,536 of its distance from the middle of the
-  capture if that's more.
-- The packed file holds colors up to 4 times a screen's brightest, and longest axes from 2^-28 to
-  2^28. Values outside those, such as a size of zero, take the nearest that it holds.
+  capture if that's more, give or take a millionth of that.
+- The packed file holds colors up to 4 times a screen's brightest, longest axes from 2^-28 to
+  2^28, and positions in steps of 2^-42 at the finest. Values outside those, such as a size of
+  zero, take the nearest that it holds.
 - A capture with a NaN, an infinite position, size or color, or an all-zero rotation is refused, and
   the message gives the splat's number.
 - The size that the keepsakes need includes the file's header and checksum, so even with no

@@ -28,6 +28,25 @@ pub fn cloud(count: Size, seed: Int) -> List<Splat> {
   })
 }
 
+// Expects all that NOTES.md promises of a keepsake, in a capture with this middle.
+pub fn expect_faithful(original: Splat, kept: Splat, middle: Vec3<F32>) {
+  expect distance_moved(original, kept) <= allowed_move(original, middle)
+  expect (kept.color - original.color.map(part => min(part, 4.0))).max_abs_component() < 1.0 / 255.0
+  expect kept.opacity.is_near(original.opacity, 1.0 / 255.0)
+  longest = original.size.max_abs_component().clamp(F32(1).ldexp(-28), F32(1).ldexp(28))
+  expect kept.size.max_abs_component().is_near(longest, 0.02 * longest)
+}
+
+pub fn distance_moved(original: Splat, kept: Splat) -> F64 {
+  (kept.position.to_f64() - original.position.to_f64()).max_abs_component()
+}
+
+pub fn allowed_move(original: Splat, middle: Vec3<F32>) -> F64 {
+  width = F64([original.size.x, original.size.y, original.size.z].sorted_by(x => x)[1])
+  distance = (original.position.to_f64() - middle.to_f64()).max_abs_component()
+  1.000001 * max(max(width / 256.0, distance / 65_536.0), F64(1).ldexp(-43))
+}
+
 // Returns how far apart two splats' extents are, as a fraction of the first one's longest axis. It
 // compares how far they reach in many directions, so it doesn't matter how their axes are numbered.
 pub fn outline_error(a: Splat, b: Splat) -> F32 {

@@ -58,8 +58,9 @@ pub fn locate(origin: Vec3<F32>, position: Vec3<F32>) -> Cell {
 
 // Returns the largest cell around this one that's at most `width` wide, or this one if it's wider.
 pub fn Cell.widened(self, width: F32) -> Cell {
-  wanted = width.log2().floor().to_int_clamped(-200, 200) - finest_exponent(@shell)
-  level = wanted.clamp(@level, axis_bits)
+  if not (width > 0.0) { return self }
+  (_, exponent) = F64(min(width, F32.max_value())).frexp()
+  level = (exponent - 1 - finest_exponent(@shell)).clamp(@level, axis_bits)
   Cell { shell: @shell, level, key: @key >> (3 * (level - @level)) }
 }
 
@@ -75,7 +76,11 @@ pub fn Cell.center(self, origin: Vec3<F32>) -> Vec3<F32> {
   cells = corner.map(x => (x + 0.5) * F64(1 << @level) - F64(1 << (axis_bits - 1)))
   exact = origin.to_f64() + cells * F64(1).ldexp(finest_exponent(@shell))
 
+  // A cell that's just as wide as the gap between two F32s has its center halfway between them.
+  // Only the lower one is in the cell, so a tie has to round down.
+  lowered = exact.map(x => x - x.abs() * 4e-16)
+
   // The outermost cells reach beyond what an F32 can hold.
   limit = F64(F32.max_value())
-  exact.map(x => x.clamp(-limit, limit)).to_f32()
+  lowered.map(x => x.clamp(-limit, limit)).to_f32()
 }

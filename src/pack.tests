@@ -1,4 +1,4 @@
-import ./fixtures { ball, cloud, outline_error }
+import ./fixtures { allowed_move, ball, cloud, distance_moved, expect_faithful, outline_error }
 import ./ply
 import ./tour { Keepsake, Viewpoint }
 
@@ -12,11 +12,18 @@ fn needed_for(capture: [Splat], plan: Tour) -> Size {
   panic("no file is empty")
 }
 
-fn looks_the_same(a: Splat, b: Splat) -> Bool {
-  (a.position - b.position).max_abs_component() <= a.girth() / 128.0
-    and (a.color - b.color).max_abs_component() < 0.004
-    and a.opacity.is_near(b.opacity, 0.004)
-    and outline_error(a, b) < 0.035
+// Expects each of the `marked` splats to have one of its own, in the PLY that the user ends up
+// with.
+fn expect_keepsakes(file: [u8], marked: [Splat], middle: Vec3<F32>) {
+  var unpacked = ply.decode(ply.encode(scene.unpack(file)))
+  for splat in marked {
+    found = unpacked.find_where(one => {
+      distance_moved(splat, one) <= allowed_move(splat, middle)
+        and outline_error(splat, one) < 0.035
+    }) else panic("a keepsake is lost")
+
+    expect_faithful(splat, unpacked.swap_remove(found), middle)
+  }
 }
 
 type Few = Int where 0 <= it <= 40
@@ -34,11 +41,24 @@ test "keepsakes survive any budget, seen or not" (
   file = pack(capture, plan, most_bytes)
   expect file.size <= most_bytes
 
-  var unpacked = scene.unpack(file)
-  for splat in capture.filter(one => one.position.x >= 0.0 and one.position.y >= 0.0) {
-    found = unpacked.find_where(one => looks_the_same(splat, one)) else panic("a keepsake is lost")
-    _ = unpacked.swap_remove(found)
-  }
+  marked = capture.filter(one => one.position.x >= 0.0 and one.position.y >= 0.0)
+  expect_keepsakes(file, marked, middle_of(capture))
+}
+
+test "keepsakes far from the middle, or in a room far from zero, stay close" {
+  (room, shed) = each((F32(0), F32(300)), (0.0, -40_000.0), (1000.0, 1003.0), (1000.0, 0.0))
+  marked = cloud(20, 7).map(one => Splat {
+    ..one,
+    position: one.position + vec3(shed, 0.0, 0.0),
+    size: one.size * 0.1,
+  })
+
+  capture =
+    cloud(60, 6).map(one => Splat { ..one, position: one.position + vec3(room, 0.0, 0.0) }) + marked
+  box = Keepsake { name: "shed", low: [shed - 1.0, -1.0, -1.0], high: [shed + 1.0, 1.0, 1.0] }
+  plan = Tour { viewpoints: [ahead], keepsakes: [box] }
+  expect middle_of(capture).x.is_near(room, 1.0)
+  expect_keepsakes(pack(capture, plan, needed_for(capture, plan) + 200), marked, middle_of(capture))
 }
 
 test "the size that's reported is exactly enough" {

@@ -1,4 +1,4 @@
-import ./fixtures { ball, cloud, outline_error }
+import ./fixtures { ball, cloud, expect_faithful, outline_error }
 
 const origin: Vec3<F32> = vec3(0.1, 0.2, 0.3)
 
@@ -6,14 +6,50 @@ fn finely_restored(splat: Splat) -> Splat {
   round_finely(splat, origin).restore(origin, Shape.of(splat))
 }
 
+fn expect_kept(splat: Splat, middle: Vec3<F32>) {
+  expect_faithful(splat, round_finely(splat, middle).restore(middle, Shape.of(splat)), middle)
+}
+
 test "fine rounding is too small to see" (seed: Int) {
   splat = cloud(1, seed)[0]
-  restored = finely_restored(splat)
-  expect (restored.position - splat.position).max_abs_component()
-    <= max(splat.girth() / 250.0, 2e-5)
-  expect (restored.color - splat.color).max_abs_component() < 1.0 / 255.0
-  expect restored.opacity.is_near(splat.opacity, 1.0 / 255.0)
-  expect outline_error(splat, restored) < 0.035
+  expect_kept(splat, origin)
+  expect outline_error(splat, finely_restored(splat)) < 0.035
+}
+
+test "a keepsake stays close, wherever it and the capture are" {
+  middle = vec3<F32>(1.0, -1.0, 0.7) * each(F32(0), 1.0, 10.0, 1024.0, 5e6)
+  away = vec3<F32>(each(0.0, 0.125, -1.0, 8.0, 1000.0, 1e9), 0.0, 0.0)
+  for i, one in cloud(240, 1) {
+    position = middle + away + one.position * F32(0.1).powi(i % 4)
+    expect_kept(Splat { ..one, position, size: one.size * F32(1).ldexp(3 - i % 15) }, middle)
+  }
+}
+
+// Generated floats lean toward zeros, the extremes and the very small.
+test "any keepsake that a capture can have stays close" (v: [F32; 13]) {
+  [x, y, z, a, b, c, long, wide, thick, red, green, blue, opacity] =
+    v.map(value => if value.is_finite() { value } else { 1.0 }) else panic("there are 13")
+  splat = Splat {
+    ..cloud(1, 0)[0],
+    position: vec3(x, y, z),
+    size: vec3(long.abs(), wide.abs(), thick.abs()),
+    color: vec3(red.abs(), green.abs(), blue.abs()),
+    opacity: min(opacity.abs(), 1.0),
+  }
+
+  expect_kept(splat, vec3(a, b, c))
+}
+
+test "a cell that's as narrow as an F32's step gives back the very same position" {
+  middle = vec3<F32>(1000.0, -1000.0, 1000.0)
+  position =
+    middle + vec3<F32>(3.0, 1.0, 0.0) + vec3<F32>(1.0, 1.0, 1.0) * (F32(each(0..4)) / 16_384.0)
+  splat = ball(position, each(0.001, 0.01), origin)
+  expect round_finely(splat, middle).cell.center(middle) == position
+}
+
+test "a keepsake at the edge of a shell moves a hair more than 1/65,536 of its distance" {
+  expect_kept(ball(vec3(6e-14, 0.0, 0.0), 0.0, origin), vec3(7.2017716e-14, 0.0, 1.0))
 }
 
 test "at any grade, gray stays gray" (grade: Grade, shade: u8) {
