@@ -144,6 +144,11 @@ fn pack_room(capture_file: cli.File, options: Pack) {
 
 // It never replaces a file, which might be the original capture.
 fn unpack(packed: cli.File, options: Unpack) {
+  // Every row of the PLY has a valid opacity, and the logarithms of three positive, finite sizes.
+  claim before io.save_new(_, contents) {
+    last scene.unpack returned splats and ply.has_valid_rows(contents, splats)
+  }
+
   file = io.read(packed.path())
   splats = scene.unpack(file) catch e { fail Refusal { message: "{packed}: {e.message}" } }
   io.save_new(options.out.path(), ply.encode(splats))

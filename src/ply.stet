@@ -13,6 +13,7 @@ const property_names: List<Text> = [
 ]
 
 const property_count = 14
+const written_row_size = 4 * property_count
 const color_per_coefficient: F32 = 0.28209479
 
 pub type Invalid =
@@ -122,7 +123,36 @@ fn from_values(v: [F32; property_count]) -> Splat? {
   Splat { position, size, rotation: turn.to_f32(), color, opacity }
 }
 
+// A viewer that reads this logit gets an opacity strictly between 0 and 1.
+fn is_valid_logit(logit: F32) -> Bool { 0.0 < 1.0 / (1.0 + (-logit).exp()) < 1.0 }
+
+pub fn has_valid_logit(opacity: F32) -> Bool { is_valid_logit((opacity / (1.0 - opacity)).ln()) }
+
+// It's valid, and its opacity isn't so near 0 or 1 that a logit would round it there.
+pub spec fn can_write(splat: Splat) -> Bool { splat.is_valid() and has_valid_logit(splat.opacity) }
+
+// The row that starts at `at` has a valid opacity, and the logarithms of the splat's sizes.
+spec fn is_valid_row(bytes: [u8], at: Int, splat: Splat) -> Bool {
+  0 <= at <= bytes.size - written_row_size
+    and is_valid_logit(F32.from_bits(bytes.load_le32(at + 24)))
+    and bytes.load_le32(at + 28) == splat.size.x.ln().bits()
+    and bytes.load_le32(at + 32) == splat.size.y.ln().bits()
+    and bytes.load_le32(at + 36) == splat.size.z.ln().bits()
+}
+
+// The file ends with a valid row for each splat.
+pub spec fn has_valid_rows(file: [u8], splats: [Splat]) -> Bool {
+  every i, splat in splats {
+    splat.is_valid() and is_valid_row(file, file.size - (splats.size - i) * written_row_size, splat)
+  }
+}
+
 fn to_values(splat: Splat) -> [F32; property_count] {
+  claim if can_write(splat) { is_valid_logit(result[6]) }
+  claim identical(result[7], splat.size.x.ln())
+    and identical(result[8], splat.size.y.ln())
+    and identical(result[9], splat.size.z.ln())
+
   at = splat.position
   color = splat.color.map(c => (c - 0.5) / color_per_coefficient)
   logit = (splat.opacity / (1.0 - splat.opacity)).ln()
@@ -154,18 +184,43 @@ pub fn decode(file: [u8]) -> List<Splat> {
   })
 }
 
+inline fn write_row(edit row: [u8], splat: Splat) {
+  require row.size == written_row_size
+  claim if can_write(splat) { is_valid_row(row, 0, splat) }
+
+  values = to_values(splat)
+  for k, value in values {
+    invariant every done in 0..k { row.load_le32(4 * done) == values[done].bits() }
+
+    row.store_le32(4 * k, value.bits())
+  }
+}
+
+fn write_rows(edit rows: [u8], splats: [Splat]) {
+  require rows.size == splats.size * written_row_size
+  claim if every splat in splats { can_write(splat) } { has_valid_rows(rows, splats) }
+
+  rows.parallel_chunks(written_row_size, (at, edit row) => {
+    invariant every i in 0..at / written_row_size {
+      if can_write(splats[i]) { is_valid_row(rows, i * written_row_size, splats[i]) }
+    }
+
+    write_row(edit row, splats[at / written_row_size])
+  })
+}
+
 pub fn encode(splats: [Splat]) -> List<u8> {
+  claim never panics
+  claim if every splat in splats { can_write(splat) } { has_valid_rows(result, splats) }
+
   var header = "ply\nformat binary_little_endian 1.0\nelement vertex {splats.size}\n"
   for name in property_names { header.add("property float {name}\n") }
   header.add("end_header\n")
 
   start = header.size
-  row_size = 4 * property_count
   var file = header.into_bytes()
-  file.grow_by(splats.size * row_size, 0)
-  file[start..].parallel_chunks(row_size, (at, edit row) => {
-    for k, value in to_values(splats[at / row_size]) { row.store_le32(4 * k, value.bits()) }
-  })
+  file.grow_by(splats.size * written_row_size, 0)
+  write_rows(edit file[start..], splats)
 
   file
 }

@@ -1,4 +1,7 @@
 import ./fixtures { cloud }
+import ./grid { Cell }
+import ./rounded { Rounded }
+import ./shape { Shape }
 
 const plain_row: [F32; 14] = [
   1.0, 2.0, 3.0, 0.0, 1.0, -9.0, 0.0, 0.0, -1.0, 1.0, 2.0, 0.0, 0.0, 0.0,
@@ -43,6 +46,38 @@ test "what's written reads back" (count: u8, seed: Int) {
     expect (splat.size - splats[i].size).length() < 1e-5
     expect (splat.color - splats[i].color).length() < 1e-5
     expect splat.opacity.is_near(splats[i].opacity, 1e-5)
+  }
+}
+
+fn stored(length: shape.Length, opacity: rounded.Amount) -> Splat {
+  Rounded {
+    cell: Cell { shell: 0, level: 0, key: 0 },
+    grade: 0,
+    amounts: [length, opacity, 256, 1024, 1024],
+    source: :shared(0),
+  }.restore(Vec3.zero(), Shape { middle: 0, thin: 0, pivot: 3, turn: [511; 3] })
+}
+
+test "every opacity that a packed file can hold is valid, and the same, in a PLY" {
+  splats = List.filled_by(2049, opacity => stored(shape.unit_length, opacity))
+  for i, splat in decode(encode(splats)) {
+    expect 0.0 < splat.opacity < 1.0 and splat.opacity.is_near(splats[i].opacity, 1e-6)
+  }
+}
+
+// The proofs stop at the logarithm, so this tries all 1.6 million.
+test "every size that a packed file can hold is valid, and the same, in a PLY" {
+  set_time_limit(120s)
+  var splat = stored(0, 256)
+  for length in 0..=shape.largest_length {
+    for middle in 0..=shape.unit_length by 2 {
+      outline = Shape { middle, thin: min(middle + 1, shape.unit_length), pivot: 3, turn: [511; 3] }
+      splat.size = outline.lengths(length)
+      back = from_values(to_values(splat)) else panic("the splat is refused")
+      for axis in 0..3 {
+        expect (back.size.component(axis) / splat.size.component(axis)).is_near(1.0, 1e-5)
+      }
+    }
   }
 }
 

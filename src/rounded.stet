@@ -1,6 +1,7 @@
 // A splat as it's stored: whole numbers, which are as fine or as coarse as it deserves.
 import vectors { Vec3, vec3 }
 import ./grid { Cell }
+import ./ply
 import ./shape { Length, Shape }
 import ./splat { Splat }
 
@@ -69,13 +70,30 @@ pub fn round(splat: Splat, cell: Cell, grade: Grade, size: F32, source: ShapeSou
   Rounded { cell, grade, amounts, source }
 }
 
-// Every Rounded stands for a valid splat. An opacity is kept off 0 and 1, whose logits are
-// infinite.
+// An opacity is kept off 0 and 1, whose logits are infinite.
+type Root = Int where 1 <= it <= 511
+
+fn opacity_of(root: Root) -> F32 {
+  claim 0.0 < result < 1.0
+
+  (F32(root) / steps_per_unit) * (F32(root) / steps_per_unit)
+}
+
+// The prover can't follow a logarithm in general, but it can try each of these.
+proof fn logit_is_valid(root: Root) {
+  claim ply.has_valid_logit(opacity_of(root))
+
+  cases root
+}
+
+// Every Rounded stands for a valid splat.
 pub fn Rounded.restore(self, origin: Vec3<F32>, outline: Shape) -> Splat {
   claim result.is_valid()
+  claim ply.can_write(result)
 
+  root: Root = @fine_amount(:opacity).clamp(1, 511)
+  proof logit_is_valid(root)
   size: Length = min(@fine_amount(:size), shape.largest_length)
-  root = F32(@fine_amount(:opacity).clamp(1, 511)) / steps_per_unit
   brightness = @fine_amount(:brightness)
   (orange, green) = (@fine_amount(:orange) - neutral, @fine_amount(:green) - neutral)
   color = vec3(
@@ -88,7 +106,7 @@ pub fn Rounded.restore(self, origin: Vec3<F32>, outline: Shape) -> Splat {
     size: outline.lengths(size),
     rotation: outline.rotation(),
     color: color.map(part => max(part, 0.0) / steps_per_unit),
-    opacity: root * root,
+    opacity: opacity_of(root),
   }
 }
 

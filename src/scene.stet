@@ -19,6 +19,7 @@ import leb128
 import parallel
 import vectors { Vec3, vec3 }
 import ./block
+import ./ply
 import ./rounded { Rounded }
 import ./shape { Shape }
 import ./splat { Splat }
@@ -374,7 +375,7 @@ pub fn unpack(file: [u8]) -> List<Splat> {
   claim never panics
   claim if succeeds { result.size <= 1_048_576 + file.size }
   claim if succeeds {
-    every splat in result { splat.is_valid() }
+    every splat in result { splat.is_valid() and ply.can_write(splat) }
   }
 
   claim every scene: Scene {
