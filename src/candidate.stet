@@ -68,6 +68,6 @@ pub fn Candidate.round(
   width = (F64(@splat.girth()).powi(2) + @blur).sqrt()
   position_step =
     width * (position_slack * (price / @detail).sqrt()).clamp(1.0 / 128.0, widest_step)
-  cell = grid.locate(origin, @splat.position).widened(F32(position_step))
+  cell = grid.cell_for(origin, @splat.position, F32(position_step))
   rounded.round(@splat, cell, grade, size, source)
 }

@@ -114,6 +114,6 @@ pub fn Rounded.restore(self, origin: Vec3<F32>, outline: Shape) -> Splat {
 pub fn round_finely(splat: Splat, origin: Vec3<F32>) -> Rounded {
   claim result.source is :own(_)
 
-  cell = grid.locate(origin, splat.position).widened(splat.girth() / 128.0)
+  cell = grid.cell_for(origin, splat.position, splat.girth() / 128.0)
   round(splat, cell, 0, splat.size.max_abs_component(), :own(Shape.of(splat)))
 }

@@ -1,5 +1,7 @@
 // A splat's rounded size and shape. A size is the length of its longest axis, and a shape is the
 // rest: how its other two axes compare with that one, and which way it's turned.
+part proofs/shape
+
 import vectors { Vec3, vec3 }
 import extra/space { Mat3, Quat }
 import ./splat { Splat }
@@ -25,6 +27,40 @@ pub type TurnPart = Int where 0 <= it < 1024
 pub fn round_length(length: F32) -> Length {
   steps = (Int(length.abs().bits()) + (1 << 17)) >> 18
   (steps - (127 * steps_per_doubling - unit_length)).clamp(0, largest_length)
+}
+
+// The code's length is within 2% of this one, or of the nearest that's from 2^-28 to 2^28.
+pub spec fn is_near_length(kept: F32, length: F32) -> Bool {
+  wanted = F64(length).clamp(1.0 / 268_435_456.0, 268_435_456.0)
+  0.98 * wanted <= F64(kept) <= 1.02 * wanted
+}
+
+pub proof fn length_stays_near(length: F32) {
+  require length >= 0.0
+  claim is_near_length(length_of(round_length(length)), length)
+
+  code = round_length(length)
+  code_is_near(code)
+  prove if code > 0 {
+    least_length(code).bits() <= length.abs().bits() and least_length(code) <= length
+  }
+
+  prove if code < largest_length {
+    length.abs().bits() <= least_length(code + 1).bits() and length <= least_length(code + 1)
+  }
+
+  if code == 0 {
+    prove length_of(code) == 1.0 / 268_435_456.0 and length <= 3.784e-9
+  } else if code == largest_length {
+    prove length_of(code) == 264_241_152.0 and length >= 262_000_000.0
+  } else {
+    prove F64(length).clamp(1.0 / 268_435_456.0, 268_435_456.0) == F64(length) by {
+      prove least_length(1).bits() <= least_length(code).bits()
+    }
+
+    prove F64(length_of(code)) <= 1.02 * F64(length)
+    prove F64(length_of(code)) >= 0.98 * F64(length)
+  }
 }
 
 pub fn length_of(code: Length) -> F32 {
