@@ -33,6 +33,13 @@ pub fn set_aside(capture: [Splat], regions: [Keepsake], origin: Vec3<F32>) -> Li
 
   claim every splat in result { splat.source is :own(_) }
 
+  // Each has a splat that's close to it.
+  claim every splat in capture {
+    if is_protected(splat, regions) and splat.is_captured() and origin.is_finite() {
+      any kept in result { kept.stands_for(splat, origin) }
+    }
+  }
+
   inside = capture.filter(splat => is_protected(splat, regions))
   var kept = inside.map(splat => rounded.round_finely(splat, origin))
   spec unsorted = kept

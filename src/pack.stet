@@ -9,6 +9,7 @@ import ./grid
 import ./keepsakes
 import ./merging { Forest }
 import ./render
+import ./rounded
 import ./scene { Scene }
 import ./splat { Splat }
 import ./tour { Tour }
@@ -92,7 +93,7 @@ fn file_at(price: F64, forest: Forest, base: Scene) -> List<u8> {
 }
 
 pub fn pack(capture: [Splat], plan: Tour, most_bytes: Size) -> List<u8> {
-  proved require every splat in capture { splat.position.is_finite() }
+  proved require every splat in capture { splat.is_captured() }
   claim if succeeds { result.size <= most_bytes }
 
   // The file can be read, and has just the keepsakes that were set aside.
@@ -104,6 +105,15 @@ pub fn pack(capture: [Splat], plan: Tour, most_bytes: Size) -> List<u8> {
 
   // Unpacking it succeeds, and gives a splat for each of those.
   claim if succeeds { scene.decode(result).is_restored_as(scene.unpack(result)) }
+
+  // Whatever the budget is, every splat in a keepsake region comes back, close to how it was.
+  claim if succeeds {
+    every splat in capture {
+      if keepsakes.is_protected(splat, plan.keepsakes) {
+        any kept in scene.unpack(result) { rounded.is_faithful(kept, splat, middle_of(capture)) }
+      }
+    }
+  }
 
   // What's needed doesn't depend on the budget, so a second try with that much isn't refused.
   spec least = keepsakes_alone(capture, plan).encode().size

@@ -104,7 +104,7 @@ fn read_header(file: [u8]) -> Layout {
 
 // Returns none for a NaN, an infinite position, size or color, or a rotation that's all zeros.
 fn from_values(v: [F32; property_count]) -> Splat? {
-  claim if result is some(splat) { splat.position.is_finite() }
+  claim if result is some(splat) { splat.is_captured() }
 
   position = vec3(v[0], v[1], v[2])
   coefficients = vec3(v[3], v[4], v[5])
@@ -113,10 +113,9 @@ fn from_values(v: [F32; property_count]) -> Splat? {
 
   // In an F32, the squares of very small parts would lose their digits.
   turn = try Quat { parts: [F64(v[11]), F64(v[12]), F64(v[13]), F64(v[10])] }.normalize()
-  if opacity.is_nan()
-      or not (position.is_finite() and size.is_finite() and coefficients.is_finite()) {
-    return none
-  }
+  is_finite = position.is_finite() and size.is_finite() and coefficients.is_finite()
+  is_in_range = 0.0 <= opacity <= 1.0 and size.x >= 0.0 and size.y >= 0.0 and size.z >= 0.0
+  if not (is_finite and is_in_range) { return none }
 
   // Viewers draw a negative color as black.
   color = coefficients.map(c => max(0.5 + c * color_per_coefficient, 0.0))
@@ -164,7 +163,7 @@ fn to_values(splat: Splat) -> [F32; property_count] {
 pub fn decode(file: [u8]) -> List<Splat> {
   claim never panics
   claim if succeeds {
-    every splat in result { splat.position.is_finite() }
+    every splat in result { splat.is_captured() }
   }
 
   layout = read_header(file)

@@ -1,4 +1,6 @@
 // A splat as it's stored: whole numbers, which are as fine or as coarse as it deserves.
+part proofs/rounded
+
 import vectors { Vec3, vec3 }
 import ./grid { Cell }
 import ./ply
@@ -48,24 +50,49 @@ pub fn Channel.in_steps_of(self, grade: Grade, fine_amount: Int) -> Int {
 }
 
 fn fine_steps(value: F32) -> Int {
+  claim if -4.0 <= value <= 4.0 { (F64(result) - 512.0 * F64(value)).abs() <= 0.501 }
+
   (value * steps_per_unit + 0.5).floor().to_int_clamped(-2048, 2048)
+}
+
+// Returns the brightness, the orange and the green, in the steps of grade 0.
+fn color_amounts(full: Vec3<F32>) -> (Int, Int, Int) {
+  color = full.map(part => part.clamp(0.0, brightest))
+  (
+    fine_steps((color.x + 2.0 * color.y + color.z) / 4.0),
+    neutral + fine_steps((color.x - color.z) / 2.0),
+    neutral + fine_steps((2.0 * color.y - color.x - color.z) / 4.0),
+  )
+}
+
+fn shade_of(steps: Int) -> F32 { max(F32(steps), 0.0) / steps_per_unit }
+
+fn color_of(brightness: Int, orange: Int, green: Int) -> Vec3<F32> {
+  vec3(
+    shade_of(brightness + orange - green),
+    shade_of(brightness + green - neutral),
+    shade_of(brightness - orange - green + 2 * neutral),
+  )
 }
 
 // `size` is the length that the longest axis of the shape should have.
 pub fn round(splat: Splat, cell: Cell, grade: Grade, size: F32, source: ShapeSource) -> Rounded {
-  color = splat.color.map(part => part.clamp(0.0, brightest))
-  var amounts: [Amount; 5] = [0; 5]
-  for channel in Channel.all {
-    fine_amount = match channel {
-      :size => shape.round_length(size)
-      :opacity => fine_steps(splat.opacity.sqrt())
-      :brightness => fine_steps((color.x + 2.0 * color.y + color.z) / 4.0)
-      :orange => neutral + fine_steps((color.x - color.z) / 2.0)
-      :green => neutral + fine_steps((2.0 * color.y - color.x - color.z) / 4.0)
-    }
-
-    amounts[Int(channel)] = channel.in_steps_of(grade, fine_amount)
+  claim result.cell == cell and result.grade == grade and result.source == source
+  claim if grade == 0 {
+    result.amounts[0] == shape.round_length(size)
+      and result.amounts[1] == fine_steps(splat.opacity.sqrt())
+      and (Int(result.amounts[2]), Int(result.amounts[3]), Int(result.amounts[4]))
+        == color_amounts(splat.color)
   }
+
+  (brightness, orange, green) = color_amounts(splat.color)
+  amounts: [Amount; 5] = [
+    Channel.size.in_steps_of(grade, shape.round_length(size)),
+    Channel.opacity.in_steps_of(grade, fine_steps(splat.opacity.sqrt())),
+    Channel.brightness.in_steps_of(grade, brightness),
+    Channel.orange.in_steps_of(grade, orange),
+    Channel.green.in_steps_of(grade, green),
+  ]
 
   Rounded { cell, grade, amounts, source }
 }
@@ -79,41 +106,73 @@ fn opacity_of(root: Root) -> F32 {
   (F32(root) / steps_per_unit) * (F32(root) / steps_per_unit)
 }
 
-// The prover can't follow a logarithm in general, but it can try each of these.
-proof fn logit_is_valid(root: Root) {
-  claim ply.has_valid_logit(opacity_of(root))
-
-  cases root
-}
-
 // Every Rounded stands for a valid splat.
 pub fn Rounded.restore(self, origin: Vec3<F32>, outline: Shape) -> Splat {
   claim result.is_valid()
   claim ply.can_write(result)
+  claim identical(result.position, @cell.center(origin))
+  claim result.size.y <= result.size.x and result.size.z <= result.size.x
+  claim if @grade == 0 {
+    identical(result.size.x, shape.length_of(min(@amounts[0], shape.largest_length)))
+      and identical(result.opacity, opacity_of(@amounts[1].clamp(1, 511)))
+      and identical(result.color, color_of(@amounts[2], @amounts[3], @amounts[4]))
+  }
 
   root: Root = @fine_amount(:opacity).clamp(1, 511)
   proof logit_is_valid(root)
   size: Length = min(@fine_amount(:size), shape.largest_length)
-  brightness = @fine_amount(:brightness)
-  (orange, green) = (@fine_amount(:orange) - neutral, @fine_amount(:green) - neutral)
-  color = vec3(
-    F32(brightness + orange - green),
-    F32(brightness + green),
-    F32(brightness - orange - green),
-  )
   Splat {
     position: @cell.center(origin),
     size: outline.lengths(size),
     rotation: outline.rotation(),
-    color: color.map(part => max(part, 0.0) / steps_per_unit),
+    color: color_of(@fine_amount(:brightness), @fine_amount(:orange), @fine_amount(:green)),
     opacity: opacity_of(root),
   }
+}
+
+// It's within 1/255 of the original, or of the brightest that a file can hold.
+spec fn is_near_shade(kept: F32, original: F32) -> Bool {
+  (F64(kept) - min(F64(original), 4.0)).abs() < 1.0 / 255.0
+}
+
+spec fn is_near_color(kept: Vec3<F32>, original: Vec3<F32>) -> Bool {
+  is_near_shade(kept.x, original.x)
+    and is_near_shade(kept.y, original.y)
+    and is_near_shade(kept.z, original.z)
+}
+
+// What's promised of a keepsake, in a capture whose middle is `origin`. Its x is its longest axis.
+pub spec fn is_faithful(kept: Splat, original: Splat, origin: Vec3<F32>) -> Bool {
+  opaque
+
+  grid.is_near(kept.position, original.position, origin, F64(original.girth() / 128.0))
+    and is_near_color(kept.color, original.color)
+    and is_near_shade(kept.opacity, original.opacity)
+    and shape.is_near_length(kept.size.x, original.size.max_abs_component())
+    and kept.size.y <= kept.size.x
+    and kept.size.z <= kept.size.x
+}
+
+// It has a shape of its own, and is restored as a splat that's faithful to the original.
+pub spec fn Rounded.stands_for(self, original: Splat, origin: Vec3<F32>) -> Bool {
+  opaque
+
+  @source is :own(outline) and is_faithful(@restore(origin, outline), original, origin)
 }
 
 // Rounds a splat as finely as a keepsake deserves, with a shape of its own.
 pub fn round_finely(splat: Splat, origin: Vec3<F32>) -> Rounded {
   claim result.source is :own(_)
+  claim if splat.is_captured() and origin.is_finite() { result.stands_for(splat, origin) }
 
   cell = grid.cell_for(origin, splat.position, splat.girth() / 128.0)
-  round(splat, cell, 0, splat.size.max_abs_component(), :own(Shape.of(splat)))
+  kept = round(splat, cell, 0, splat.size.max_abs_component(), :own(Shape.of(splat)))
+  proof if splat.is_captured() and origin.is_finite() {
+    sizes_are_in_range(splat)
+    shape.length_stays_near(splat.size.max_abs_component())
+    opacity_stays_near(splat.opacity)
+    color_stays_near(splat.color, kept.amounts[2], kept.amounts[3], kept.amounts[4])
+  }
+
+  kept
 }

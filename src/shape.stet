@@ -65,7 +65,7 @@ pub proof fn length_stays_near(length: F32) {
 
 pub fn length_of(code: Length) -> F32 {
   claim 1e-9 <= result <= 3e8
-  claim if code <= unit_length { result <= 2.0 }
+  claim if code <= unit_length { result <= 1.0 }
 
   whole = (steps_per_doubling + code % steps_per_doubling) << (code / steps_per_doubling)
   F32(whole) / 8_589_934_592.0  // 2^33
@@ -99,6 +99,8 @@ pub fn Shape.of(splat: Splat) -> Shape { Shape.of_axes(splat.size, Mat3.from_qua
 
 // Returns the lengths of the three axes, given the longest.
 pub fn Shape.lengths(self, size: Length) -> Vec3<F32> {
+  claim identical(result.x, length_of(size)) and result.y <= result.x and result.z <= result.x
+
   longest = length_of(size)
   vec3(
     longest,
