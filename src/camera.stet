@@ -37,6 +37,8 @@ pub data Sprite {
 }
 
 pub fn Camera.new(view: Viewpoint) -> Camera {
+  claim never panics
+
   Camera {
     position: tour.vector(view.from),
     turn: tour.facing(view.from, view.toward, view.up) else panic("a viewpoint faces somewhere"),

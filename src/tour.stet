@@ -46,6 +46,10 @@ pub fn Keepsake.contains(self, position: Vec3<F32>) -> Bool {
 }
 
 // An unknown name is refused, since a misspelled "keepsakes" would otherwise protect nothing.
-pub fn decode(file: [u8]) -> Tour { json.decode_strict<Tour>(file, accepts_non_finite: false) }
+pub fn decode(file: [u8]) -> Tour {
+  claim never panics
+
+  json.decode_strict<Tour>(file, accepts_non_finite: false)
+}
 
 pub fn encode(tour: Tour) -> Text { json.pretty(json.encode(tour)) + "\n" }
