@@ -15,6 +15,9 @@ import ./tour { Tour }
 
 const packed_name = "room.splats"
 
+// Only pack replaces or removes a file.
+claim never uses files except [files.read, io.make_folders, io.save_new, pack_room]
+
 // Shrinks a captured room of splats to fit a budget.
 type Command =
   | pack(capture: cli.File, Pack)     // shrink a PLY capture, and draw how it compares
@@ -108,7 +111,33 @@ fn save_pictures(folder: Path, plan: Tour, capture: [Splat], unpacked: [Splat]) 
   }
 }
 
+fn save_packed(folder: Path, file: [u8]) { io.save("{folder}/{packed_name}", file) }
+
 fn pack_room(capture_file: cli.File, options: Pack) {
+  claim never uses files except [
+    files.read,
+    io.make_folders,
+    io.lock,
+    io.remove,
+    save_packed,
+    save_pictures,
+  ]
+
+  // What's saved is what packing returned, and that fits the budget that it was given.
+  claim before save_packed(_, file) {
+    last pack.pack(_, _, most_bytes) returned packed and file == packed and file.size <= most_bytes
+  }
+
+  // The pictures are of the capture that was packed, and of the file that was saved.
+  claim before save_pictures(_, _, original, shown) {
+    (last pack.pack(packed, _, _) returned _ and identical(original, packed))
+      and (last save_packed(_, file) returned _ and identical(shown, scene.unpack(file)))
+  }
+
+  // Nothing is removed or replaced until the capture is known not to be one of the outputs.
+  claim before io.remove(_, _) { refuse_to_replace(input: capture_file.path()) returned _ }
+  claim before io.save(_, _, _) { refuse_to_replace(input: capture_file.path()) returned _ }
+
   budget = Size.of(settings.SizeBase.decimal.parse_size(options.budget) else -1)
     else fail Refusal { message: "--budget must be a size, such as 750000, 750KB or 8MiB" }
   folder = options.out.path()
@@ -133,7 +162,7 @@ fn pack_room(capture_file: cli.File, options: Pack) {
   io.make_folders(folder)
   _lock = io.lock("{folder}/")
   for name in earlier_pictures(folder) { io.remove("{folder}/{name}") }
-  io.save("{folder}/{packed_name}", file)
+  save_packed(folder, file)
   Console.print(
     "{packed_name}: {unpacked.size.with_commas()} of {splat_count(capture.size)}, "
       + "in {file.size.with_commas()} of {budget.with_commas()} bytes"

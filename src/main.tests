@@ -128,6 +128,24 @@ test "mistakes in pack's inputs are explained" with scenarios {
   })
 }
 
+test "whatever fails, no picture is of another file, and the capture is safe" with scenarios {
+  set_time_limit(120s)
+  with_room(() => {
+    expect run_command("sample --out tiny --splats 40") == CommandResult {}
+    capture = bytes_of("tiny/room.ply")
+    expect pack_into("100", capture: "tiny/room.ply").exit_code == 0
+    _ = simulate(() => pack_into("900", capture: "tiny/room.ply"))
+
+    expect bytes_of("tiny/room.ply") == capture
+    unpacked = scene.unpack(bytes_of("tablet/room.splats"))
+    for i, view in small_tour().viewpoints {
+      shown = read_file_bytes("tablet/view-{i + 1}.png") else continue
+      before = render.draw(Camera(view), ply.decode(capture))
+      expect shown == picture.comparison(before, render.draw(Camera(view), unpacked)).to_png()
+    }
+  })
+}
+
 test "two packs into one folder don't mix their files" with scenarios {
   set_time_limit(120s)
   with_room(() => {
