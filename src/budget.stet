@@ -2,7 +2,7 @@
 
 // Prices are handled as base 2 logarithms. At the lowest nothing is given up, and at the highest
 // everything is.
-const lowest = -60.0
+pub const lowest = -60.0
 const highest = 60.0
 const first_guess = -10.0
 const most_trials = 24
@@ -18,6 +18,14 @@ fn extrapolate(trial: Trial, boldness: F64) -> F64 {
 }
 
 fn next_price(over: Trial?, under: Trial?, trials: Int) -> F64 {
+  claim if trials == most_trials - 1 and over is none { identical(result, lowest) }
+  claim if trials == most_trials - 1 and over is not none and under is none {
+    identical(result, highest)
+  }
+
+  // A search that has only gone one way ends by trying that extreme.
+  if trials == most_trials - 1 and over is none { return lowest }
+  if trials == most_trials - 1 and under is none { return highest }
   boldness = F64(2).powi(trials - 1)
   match (over, under) {
     (some(a), some(b)) => {
@@ -30,23 +38,54 @@ fn next_price(over: Trial?, under: Trial?, trials: Int) -> F64 {
   }
 }
 
-// Returns the best file from `make` that fits, or `fallback` if none does.
+// Returns how much of the room that's left by the `least` bytes a file of this size takes.
+fn share_used(size: Size, least: Size, budget: Size) -> F64 {
+  fixed = F64(least) - 1.0
+  (F64(size) - fixed) / (F64(budget) - fixed)
+}
+
+// It takes 99.5% of that room.
+pub spec fn is_full(size: Size, least: Size, budget: Size) -> Bool {
+  share_used(size, least, budget) >= 0.995
+}
+
+// Returns the best file from `make` that fits, or `fallback` if none does. `make` is given the
+// logarithm of a price.
 pub fn fill(budget: Size, take fallback: List<u8>, make: fn(F64) -> List<u8>) -> List<u8> {
   proved require fallback.size <= budget
   claim result.size <= budget
-  claim result == fallback or any price: F64 { result == make(price) }
 
-  // Only the bytes beyond the fallback's depend on the price.
-  fixed = F64(fallback.size) - 1.0
-  spare = F64(budget) - fixed
+  // It falls back only if even the file at the highest price doesn't fit.
+  claim (result == fallback and make(highest).size > budget)
+    or any price: F64 { result == make(price) }
+
+  // If every file fits, it returns the finest, or one that all but fills the budget.
+  claim if every price: F64 { make(price).size <= budget } {
+    result == make(lowest) or is_full(result.size, fallback.size, budget)
+  }
+
+  least = fallback.size
   spec last_resort = fallback
   var best = fallback, over: Trial? = none, under: Trial? = none
   for trials in 0..most_trials {
-    invariant best == last_resort or any price: F64 { best == make(price) }
+    invariant if under is none {
+      best == last_resort
+    } else {
+      any tried: F64 { best == make(tried) }
+    }
+
+    invariant trials == 0 or over is not none or under is not none
+    invariant if over is not none {
+      any tried: F64 { make(tried).size > budget }
+    }
+
+    invariant if trials == most_trials {
+      over is not none and (under is not none or make(highest).size > budget)
+    }
 
     log_price = next_price(over, under, trials)
-    file = make(log_price.exp2())
-    used = (F64(file.size) - fixed) / spare
+    file = make(log_price)
+    used = share_used(file.size, least, budget)
     trial = Trial { log_price, excess: (used / full_enough.sqrt()).log2() }
     if file.size > budget {
       over = trial

@@ -84,12 +84,12 @@ spec fn has_keepsakes_of(file: [u8], base: Scene) -> Bool {
   }
 }
 
-fn file_at(price: F64, forest: Forest, base: Scene) -> List<u8> {
+fn file_at(log_price: F64, forest: Forest, base: Scene) -> List<u8> {
   claim if base.origin.is_finite() and (every splat in base.keepsakes { splat.source is :own(_) }) {
     has_keepsakes_of(result, base)
   }
 
-  scene_at(price, forest, base).encode()
+  scene_at(log_price.exp2(), forest, base).encode()
 }
 
 pub fn pack(capture: [Splat], plan: Tour, most_bytes: Size) -> List<u8> {
@@ -115,6 +115,15 @@ pub fn pack(capture: [Splat], plan: Tour, most_bytes: Size) -> List<u8> {
     }
   }
 
+  // If the room fits however finely it's packed, it isn't packed coarsely while bytes go unused.
+  spec alone = keepsakes_alone(capture, plan)
+  spec others = forest_of_others(capture, plan, alone.origin)
+  claim if succeeds
+      and every log_price: F64 { file_at(log_price, others, alone).size <= most_bytes } {
+    result == file_at(budget.lowest, others, alone)
+      or budget.is_full(result.size, alone.encode().size, most_bytes)
+  }
+
   // What's needed doesn't depend on the budget, so a second try with that much isn't refused.
   spec least = keepsakes_alone(capture, plan).encode().size
   claim if least <= most_bytes {
@@ -130,7 +139,7 @@ pub fn pack(capture: [Splat], plan: Tour, most_bytes: Size) -> List<u8> {
   }
 
   forest = forest_of_others(capture, plan, base.origin)
-  file = budget.fill(most_bytes, smallest, price => file_at(price, forest, base))
+  file = budget.fill(most_bytes, smallest, log_price => file_at(log_price, forest, base))
   prove has_keepsakes_of(file, base)
   file
 }

@@ -80,6 +80,26 @@ test "a large budget keeps everything" {
   expect scene.unpack(pack(capture, Tour { viewpoints: [each(ahead, away)] }, 100_000)).size == 200
 }
 
+type Percent = Int where 5 <= it <= 95
+
+test "a tight budget is nearly all used" (seed: Int, percent: Percent) {
+  set_time_limit(120s)
+  capture = cloud(150, seed)
+  plan = Tour { viewpoints: [ahead], keepsakes: [Keepsake { ..corner, low: [0.5, 0.5, -1.0] }] }
+  needed = needed_for(capture, plan)
+  spare = (pack(capture, plan, 1 << 20).size - needed) * percent / 100
+
+  // It may be short by two splats, each with a shape of its own.
+  expect pack(capture, plan, needed + spare).size - needed >= spare * 99 / 100 - 30
+}
+
+test "a keepsake isn't among the other splats too" {
+  capture = cloud(100, 8)
+  everything = Keepsake { name: "all", low: [-1.0, -1.0, -1.0], high: [1.0, 1.0, 1.0] }
+  plan = Tour { viewpoints: [ahead], keepsakes: [each(corner, everything)] }
+  expect scene.unpack(pack(capture, plan, 100_000)).size == 100
+}
+
 test "a small budget goes to what's in view" {
   in_view = cloud(100, 3)
   behind = in_view.map(one => Splat { ..one, position: one.position + vec3<F32>(0.0, 0.0, 6.0) })
