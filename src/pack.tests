@@ -82,16 +82,36 @@ test "a large budget keeps everything" {
 
 type Percent = Int where 5 <= it <= 95
 
-test "a tight budget is nearly all used" (seed: Int, percent: Percent) {
-  set_time_limit(120s)
+// A file's size can jump as the price falls, since one more splat may change the whole codebook.
+fn expect_to_fill(seed: Int, percent: Percent) {
   capture = cloud(150, seed)
   plan = Tour { viewpoints: [ahead], keepsakes: [Keepsake { ..corner, low: [0.5, 0.5, -1.0] }] }
   needed = needed_for(capture, plan)
   spare = (pack(capture, plan, 1 << 20).size - needed) * percent / 100
+  file = pack(capture, plan, needed + spare)
+  if file.size - needed >= spare * 99 / 100 { return }
 
-  // It may be short by two splats, each with a shape of its own.
-  expect pack(capture, plan, needed + spare).size - needed >= spare * 99 / 100 - 30
+  base = keepsakes_alone(capture, plan)
+  forest = forest_of_others(capture, plan, base.origin)
+  var fits = F64.infinity(), too_large = -F64.infinity()
+  expect file == budget.fill(needed + spare, base.encode(), log_price => {
+    tried = file_at(log_price, forest, base)
+    if tried.size <= needed + spare { fits = log_price } else { too_large = log_price }
+    tried
+  })
+
+  expect 0.0 <= fits - too_large < 0.1
 }
+
+test "a tight budget is used, unless a slightly finer file is too large" (
+  seed: Int,
+  percent: Percent,
+) {
+  set_time_limit(120s)
+  expect_to_fill(seed, percent)
+}
+
+test "a budget that falls in a jump of 60 bytes" { expect_to_fill(-110_596_802_055, 52) }
 
 test "a keepsake isn't among the other splats too" {
   capture = cloud(100, 8)
@@ -151,4 +171,26 @@ test "any capture that can be read can be packed" (rows: List<[F32; 14]>, spare:
   file = pack(capture, plan, most_bytes)
   expect file.size <= most_bytes
   expect ply.decode(ply.encode(scene.unpack(file))).size <= capture.size
+}
+
+test "a room can be packed and drawn from any viewpoint that a tour can have" (
+  from: [F32; 3],
+  toward: [F32; 3],
+  up: [F32; 3],
+  degrees: u8,
+  spare: Spare,
+) {
+  [a, b, c] = [from, toward, up].map(point => "[{point[0]}, {point[1]}, {point[2]}]")
+    else panic("there are three")
+  view = `"from": ` + a + `, "toward": ` + b + `, "up": ` + c + `, "width": 9, "height": 5`
+  plan = tour.decode(`{"viewpoints": [{` + view + `, "degrees": ` + "{degrees}}]}") catch _ {
+    return
+  }
+
+  capture =
+    cloud(10, 9) + [ball(tour.vector(from), 1.0, gray), ball(tour.vector(toward), 1.0, gray)]
+  most_bytes = needed_for(capture, plan) + spare
+  file = pack(capture, plan, most_bytes)
+  expect file.size <= most_bytes
+  expect render.draw(Camera(plan.viewpoints[0]), scene.unpack(file)).bytes.size == 3 * 9 * 5
 }
