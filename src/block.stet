@@ -106,9 +106,7 @@ spec fn amounts_items(previous: Rounded, splat: Rounded) -> List<Item> {
 fn write_amounts(edit writer: Writer, previous: Rounded, splat: Rounded) {
   claim writer.written.list == old writer.written.list + amounts_items(previous, splat)
 
-  for i, channel in Channel.all {
-    invariant writer.written.list == old writer.written.list + amounts_items(previous, splat)[..i]
-
+  for channel in Channel.all {
     change = splat.amounts[Int(channel)] - expected_amount(previous, channel, splat.grade)
     writer.difference(amount_kind(splat.grade, channel), change)
   }
@@ -279,13 +277,6 @@ fn read_splat(edit reader: Reader, previous: Rounded) -> Rounded {
   }
 
   splat.cell = read_cell(edit reader, previous.cell, likely_level)
-  prove every wanted: Rounded {
-    every later: Items {
-      if is_next(old reader, splat_items(previous, wanted), later) {
-        splat.cell == wanted.cell and is_next(reader, source_items(grade, wanted.source), later)
-      }
-    }
-  }
 
   splat.source = read_source(edit reader, grade)
   splat

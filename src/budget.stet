@@ -75,9 +75,6 @@ pub fn fill(budget: Size, take fallback: List<u8>, make: fn(F64) -> List<u8>) ->
     }
 
     invariant trials == 0 or over is not none or under is not none
-    invariant if over is not none {
-      any tried: F64 { make(tried).size > budget }
-    }
 
     invariant if trials == most_trials {
       over is not none and (under is not none or make(highest).size > budget)

@@ -127,7 +127,6 @@ pub fn Codebook.keep_used(self, edit splats: [Rounded]) -> List<Shape> {
 
   var uses = List.filled(@entries.size, 0)
   for i, splat in splats {
-    invariant uses.size == @entries.size and every count in uses { count >= 0 }
     invariant every done in splats[..i] {
       if done.source is :shared(index) { index < uses.size and uses[index] > 0 }
     }
@@ -141,9 +140,6 @@ pub fn Codebook.keep_used(self, edit splats: [Rounded]) -> List<Shape> {
   }
 
   used = indexes.filter(i => uses[i] > 0).sorted_by(i => -uses[i])
-  prove every splat in splats {
-    if splat.source is :shared(_) { used.size > 0 }
-  }
 
   var numbers = List.filled(uses.size, 0)
   for number, index in used {

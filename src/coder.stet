@@ -69,8 +69,6 @@ inline fn Model.after(self, token: Token) -> Model {
 
   prove every j in 0..token_count {
     every i in 0..j { shares[i] <= shares[j] }
-  } by {
-    moving_keeps_order(@shares[i], @shares[j], slowness)
   }
 
   Model { shares, uses: min(@uses + 1, 120) }
@@ -161,7 +159,6 @@ inline fn put_bits(edit output: range.Writer, value: Number, width: Width) {
 
   var done = 0
   while done < width {
-    invariant done >= 0
     invariant output.written.list + bit_steps(value, done, width)
       == old output.written.list + bit_steps(value, 0, width)
 
@@ -258,16 +255,6 @@ inline fn read_part(edit input: range.Reader, count: range.Bits) -> Int {
   }
 
   part = input.offset / (input.range >> count)
-  prove every steps: Steps {
-    if input.holds(steps.list)
-        and steps.list.first() is some(step)
-        and step.size == 1
-        and step.bits == count {
-      part == step.start
-    }
-  } by {
-    range.is_in_next_step(input, steps.list)
-  }
 
   if part >= 1 << count { fail Damaged {} }
   input.pass(Step { start: part, size: 1, bits: count })
@@ -358,17 +345,12 @@ inline fn read_token(edit input: range.Reader, model: Model) -> Token {
     every later: Steps {
       if input.holds([model.step_of(wanted)] + later.list) { input.is_in(model.step_of(wanted)) }
     }
-  } by {
-    range.is_in_next_step(input, [model.step_of(wanted)] + later.list)
   }
 
   unit = input.range >> 16
   var token: Token = 0
   while unit * model.end_of(token) <= input.offset {
     invariant unit * model.start_of(token) <= input.offset
-    invariant every wanted: Token {
-      if input.is_in(model.step_of(wanted)) { token <= wanted }
-    }
 
     if token == escape_token { fail Damaged {} }
     token += 1
@@ -443,7 +425,6 @@ pub fn Reader.number(edit self, kind: Kind) -> Number {
 
   token = read_token(edit @input, @models[kind])
   @models[kind] = @models[kind].after(token)
-  prove @models == learned(old @models, kind, token)
   prove every items: Items {
     if (old self).holds(items.list)
         and items.list.first() is some(:number(wanted, value))

@@ -71,8 +71,6 @@ inline fn shell_for(reach: F64) -> Shell {
   proof if 0.0 <= reach <= 7e38 {
     widths_are_powers(shell, 18)
     widths_are_powers(shell, 15)
-    powers_are_in_order(exponent + 1, finest_exponent(shell) + 18)
-    powers_are_in_order(finest_exponent(shell) + 15, exponent)
   }
 
   shell
@@ -87,11 +85,7 @@ spec fn is_coordinate(coordinate: Coordinate, offset: F64, shell: Shell) -> Bool
 
 // Returns how many cells of level 0 come before this offset from the origin, along one axis.
 inline fn coordinate_of(offset: F64, shell: Shell) -> Coordinate {
-  claim if offset.abs() < 262_144.0 * finest_width(shell) {
-    is_coordinate(result, offset, shell)
-  } by {
-    cases shell
-  }
+  claim if offset.abs() < 262_144.0 * finest_width(shell) { is_coordinate(result, offset, shell) }
 
   cells = offset / finest_width(shell)
   (cells.floor().to_int() else panic("positions are finite")) + (1 << (axis_bits - 1))
@@ -131,10 +125,7 @@ pub fn Cell.widened(self, width: F32) -> Cell {
   if not (width > 0.0) { return self }
   exponent = exponent_of(F64(min(width, F32.max_value())))
   level = (exponent - finest_exponent(@shell)).clamp(@level, axis_bits)
-  proof {
-    widths_are_powers(@shell, level)
-    powers_are_in_order(finest_exponent(@shell) + level, exponent)
-  }
+  proof { widths_are_powers(@shell, level) }
 
   Cell { shell: @shell, level, key: @key >> (3 * (level - @level)) }
 }

@@ -95,7 +95,7 @@ fn carry(edit words: [u16]) {
   claim with_carry(words, 0) == with_carry(old words, 1)
 
   for i in reverse 0..words.size {
-    invariant words[..i] == (old words)[..i]
+    // The words that the carry has passed were all ones.
     invariant every k in i..words.size { words[k] == 0 and (old words)[k] == 0xffff }
 
     words[i] = words[i] +% 1
@@ -118,7 +118,6 @@ inline fn narrow(edit words: List<u16>, edit low: Low, edit range: Span, step: S
   unit = range >> step.bits
   var start = low + unit * step.start
   size = unit * step.size
-  prove unit * step.start + size <= range
   if start >= widest {
     start -= widest
     carry(edit words)
@@ -130,10 +129,6 @@ inline fn narrow(edit words: List<u16>, edit low: Low, edit range: Span, step: S
         offset: unit * step.start + place.offset,
         rest: place.rest,
       })
-    }
-  } by {
-    if low + unit * step.start >= widest {
-      carrying_changes_nothing(old words, words, start, place)
     }
   }
 
@@ -157,12 +152,6 @@ pub inline fn Writer.put(edit self, step: Step) {
 
   narrow(edit @words, edit @low, edit @range, step)
   @written = proof_only(Steps { list: @written.list + [step] })
-  prove every later: Steps {
-    completed(@words, @low, place_before(later.list, @range))
-      == encoding(@written.list + later.list)
-  } by {
-    ends_as_encoded(old self, Steps { list: [step] + later.list })
-  }
 }
 
 fn put_word(edit bytes: List<u8>, word: Low) {
@@ -182,7 +171,6 @@ pub fn Writer.finish(take self) -> List<u8> {
     put_word(edit bytes, word)
   }
 
-  prove bytes == with_carry(@words, 0)
   put_word(edit bytes, @low / narrowest)
   put_word(edit bytes, @low / 65_536)
   put_word(edit bytes, @low)
@@ -218,12 +206,6 @@ pub fn Reader.is_at_end(self) -> Bool {
 pub spec fn Reader.is_in(self, step: Step) -> Bool {
   unit = @range >> step.bits
   unit * step.start <= @offset < unit * (step.start + step.size)
-}
-
-// The next step can be told from where the stream's number is.
-pub proof fn is_in_next_step(reader: Reader, steps: [Step]) {
-  require steps.size > 0, reader.holds(steps)
-  claim reader.is_in(steps[0])
 }
 
 // Moves past a step that the stream's number is in.

@@ -87,6 +87,14 @@ fn decode_section(streams: [[u8]]) -> List<Rounded> {
   }
 
   runs = parallel.map(streams, stream => block.decode_splats(stream))
+
+  // Each stream gives back its own run.
+  prove every splats: List<Rounded> {
+    if streams == section_of(splats) {
+      every i in 0..runs.size { runs[i] == run_of(splats, i) }
+    }
+  }
+
   prove every splats: List<Rounded> {
     if streams == section_of(splats) { runs.flat_map(run => run) == splats }
   } by {
@@ -214,7 +222,6 @@ fn Scene.body(self) -> List<u8> {
   (keepsakes, others) = (encode_section(@keepsakes), encode_section(@others))
   write_streams(edit body, keepsakes)
   write_streams(edit body, others)
-  prove body == @contents()
   body.grow_by(max(least_size(keepsakes.size + others.size) - body.size, 0), 0)
   body
 }
@@ -225,9 +232,6 @@ fn read_body(body: [u8]) -> Scene {
   }
 
   var input = cursor.new(body)
-  prove every scene: Scene {
-    if is_body_of(body, scene) { input.rest.starts_with(start_bytes(scene.origin)) }
-  }
 
   origin = read_start(edit input)
   prove every scene: Scene {
@@ -242,15 +246,6 @@ fn read_body(body: [u8]) -> Scene {
   }
 
   shapes = read_stream(edit input)
-  prove every scene: Scene {
-    if is_body_of(body, scene) {
-      shapes == block.shapes_bytes(scene.codebook)
-        and input.rest
-          == streams_bytes(section_of(scene.keepsakes))
-            + streams_bytes(section_of(scene.others))
-            + scene.padding()
-    }
-  }
 
   prove every scene: Scene {
     if is_body_of(body, scene) {

@@ -1,14 +1,6 @@
 // Lemmas about models and about the bits of a number.
 part of coder
 
-proof fn moving_keeps_order(a: Share, b: Share, slowness: Slowness) {
-  require a <= b
-  claim moved(a, true, slowness) <= moved(b, true, slowness) <= b
-  claim a <= moved(a, false, slowness) <= moved(b, false, slowness)
-
-  cases slowness
-}
-
 proof fn ends_as_encoded(writer: Writer, later: Items) {
   claim writer.output.written.list + steps_of(later.list, writer.models)
     == steps_of(writer.written.list + later.list, new_models())
@@ -18,8 +10,6 @@ proof fn low_bits_grow(value: Number, done: Width, count: range.Bits) {
   require done + count <= 59, done is 0 | 16 | 32 | 48
   claim low_bits(value, done + count)
     == low_bits(value, done) + (((value >> done) % (1 << count)) << done)
-
-  cases done, count
 }
 
 proof fn top_bit_and_rest(value: Number) {

@@ -8,10 +8,6 @@ spec fn is_power(shell: Shell, level: Level) -> Bool {
   F64(1 << level) * finest_width(shell) == power_of_two(finest_exponent(shell) + level)
 }
 
-proof fn powers_are_in_order(a: Exponent, b: Exponent) {
-  claim if a <= b { power_of_two(a) <= power_of_two(b) }
-}
-
 proof fn each_width_is_a_power(pair: Pair) { claim is_power(pair / 20, pair % 20) }
 
 proof fn widths_are_in_range(shell: Shell) {
@@ -23,17 +19,13 @@ proof fn widths_are_powers(shell: Shell, level: Level) {
   claim 2e-13 <= finest_width(shell) <= 3e34 and (shell == 0 or finest_width(shell) >= 1e-12)
   claim is_power(shell, level)
 
-  widths_are_in_range(shell)
   each_width_is_a_power(20 * shell + level)
-  prove (20 * shell + level) / 20 == shell and (20 * shell + level) % 20 == level
 }
 
 proof fn coordinates_widen(key: Key, level: Level) {
   claim along(key >> (3 * level), 0) == along(key, 0) >> level
   claim along(key >> (3 * level), 1) == along(key, 1) >> level
   claim along(key >> (3 * level), 2) == along(key, 2) >> level
-
-  cases level
 }
 
 proof fn scaling_back_is_near(offset: F64, width: F64, cells: F64, size: F64) {
@@ -131,8 +123,6 @@ proof fn half_is_small(cell_width: F64, finest: F64, width: F64, distance: F64) 
   require cell_width <= width
     or (cell_width <= finest and (finest <= 2.3e-13 or 32_768.0 * finest <= distance))
   claim 0.0 <= 0.500_000_3 * cell_width <= most_move(width, distance) <= 1e45
-
-  cases cell_width <= width, finest <= 2.3e-13
 }
 
 proof fn distance_is_most(origin: Vec3<F32>, position: Vec3<F32>) {

@@ -15,16 +15,6 @@ proof fn carried(before: [u16], after: [u16], end: Int) {
   }
 }
 
-proof fn carrying_changes_nothing(before: [u16], after: [u16], low: Int, place: Place) {
-  require with_carry(after, 0) == with_carry(before, 1), 0 <= low + place.offset < widest
-  claim completed(after, low, place) == completed(before, low + widest, place)
-
-  n = low + place.offset
-  prove word_bytes((n + widest) / narrowest) == word_bytes(n / narrowest)
-  prove word_bytes((n + widest) / 65_536) == word_bytes(n / 65_536)
-  prove word_bytes(n + widest) == word_bytes(n)
-}
-
 proof fn shifting_changes_nothing(words: [u16], low: Int, place: Place) {
   require 0 <= low < widest, 0 <= place.offset < widest
   claim completed(words + [u16(low / narrowest)], low % narrowest * 65_536, place)
@@ -35,13 +25,8 @@ proof fn shifting_changes_nothing(words: [u16], low: Int, place: Place) {
 
   before = low + place.offset / 65_536
   after = low % narrowest * 65_536 + place.offset
-  prove low / narrowest + after / widest == before / narrowest
-  prove before / narrowest / 65_536 == before / widest
   prove with_carry(words + [u16(low / narrowest)], after / widest)
     == with_carry(words, before / widest) + word_bytes(before / narrowest)
-  prove word_bytes(after / narrowest) == word_bytes(before / 65_536)
-  prove word_bytes(after / 65_536) == word_bytes(before)
-  prove word_bytes(after) == word_bytes(place.offset)
 }
 
 proof fn ends_as_encoded(writer: Writer, later: Steps) {

@@ -2,11 +2,7 @@
 part of rounded
 
 // The prover can't follow a logarithm in general, but it can try each of these.
-proof fn logit_is_valid(root: Root) {
-  claim ply.has_valid_logit(opacity_of(root))
-
-  cases root
-}
+proof fn logit_is_valid(root: Root) { claim ply.has_valid_logit(opacity_of(root)) }
 
 proof fn squares_stay_near(steps: F64, root: F64) {
   require 1.0 <= steps <= 511.0, 0.0 <= root <= 1.0, (steps - 512.0 * root).abs() <= 0.501

@@ -12,6 +12,4 @@ proof fn code_is_near(code: Length) {
   claim F64(length_of(code)) <= 1.019 * F64(least_length(code))
   claim F64(length_of(code)) >= 0.981 * F64(least_length(code + 1))
   claim 3e-9 <= least_length(code) <= least_length(code + 1) <= 268_435_456.0
-
-  cases code
 }
