@@ -227,6 +227,8 @@ fn Scene.body(self) -> List<u8> {
 }
 
 fn read_body(body: [u8]) -> Scene {
+  // Even a file that's refused in the end doesn't get to decode more than its share.
+  claim before decode_section(streams) { streams.size * block.most_splats <= 1_048_576 + body.size }
   claim every scene: Scene {
     if is_body_of(body, scene) { succeeds and identical(result, scene) }
   }
