@@ -6,6 +6,9 @@
 - **When is a splat inside a region?** When its center is, and the boundary counts as inside.
 - **Do the pictures count against the budget?** No. It covers the one file that goes on the tablet.
 - **Which format is a capture in?** The binary PLY that Gaussian splat trainers write.
+- **May a very repetitive file be refused?** The spec sets no limit on a packed file's splats, but
+  without one a forged file of 160 KB takes 4 GB. So there's the limit below. A file from an earlier
+  build with over a million near-identical splats is refused too, and has to be packed again.
 
 ## Rules that must always hold
 1. Nothing inside a keepsake region is dropped or merged.
@@ -27,8 +30,8 @@
   the message gives the splat's number.
 - The size that the keepsakes need includes the file's header and checksum, so even with no
   keepsakes a budget of a few bytes is refused.
-- A packed file holds at most 1,048,576 splats, plus one for each of its bytes. `pack` pads a file of
-  near-identical splats up to that size, and `unpack` refuses a denser one before decoding it.
+- A packed file holds at most 1,048,576 splats, plus one for each of its bytes. `pack` pads a file
+  of near-identical splats up to that size, and `unpack` refuses a denser one before decoding it.
 - `pack` aims to fill 99.5% of the budget, unless everything fits in less. KB and MB are powers of
   1,000, and KiB and MiB of 1,024.
 - A keepsake region with no splats in it gets a warning. An unknown name in a tour is refused.

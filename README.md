@@ -54,20 +54,59 @@ five million take 15 to 25 seconds and 3 GB.
 
 ## How sure is it?
 
-**Proved,** for every input:
-- The bytes that packing returns are never more than the budget.
+**Proved,** for every input. What's said of packing covers the runs that finish.
+
+*The budget*
+- The packed file that's saved is the one that packing returned, and is never larger than the
+  budget. Reading `--budget` as a number is only tested.
 - Packing refuses a budget exactly when a file of the keepsakes alone is larger, and reports that
   file's size.
-- As many splats are set aside as there are in the keepsake regions, and each one's rounded form is
-  among them.
+- If the room fits however finely it's packed, you get the finest file, or one that takes 99.5% of
+  the bytes that the keepsakes leave. What a tighter budget keeps, and how good any file looks, is
+  only tested.
+
+*Keepsakes*
+- Each splat in a keepsake region is set aside once, even if it has an identical twin.
+- Whatever is written to a packed file reads back exactly. So the file that packing returns always
+  unpacks, and has a splat for each one that was set aside.
+- Each keepsake comes back with its color and opacity within 1/255 and its longest axis within 2%,
+  or that near to the most or least that a file can hold (NOTES.md).
+- Its move is within the limit in NOTES.md plus a ten-millionth of its own coordinate, which is
+  about one step of a float, or is under 1.2e-13 units. The limit without that allowance is only
+  tested. So are its two shorter axes and its rotation, and that the point called the middle of the
+  capture really is in the middle.
+- This stops at the decoded splats. That they're still as close in the PLY is only tested.
+
+*Valid splats*
 - Every splat that's decoded, from any bytes at all, has three positive, finite sizes and an opacity
   strictly between 0 and 1.
-- No packed file or PLY file can crash the code that reads it, short of running out of memory.
+- Each row of the PLY that `unpack` saves has a logit that gives such an opacity, and the logarithms
+  of those sizes. That the logarithms give the sizes back is tested, for every size that a file can
+  hold. The PLY's header is only tested.
 
-**Checked on every run,** before anything is written: the packed file decodes to exactly the
-keepsake splats that were set aside.
+*Damaged files*
+- No packed file, PLY file or tour can crash the code that reads it, short of running out of memory.
+- A packed file gives at most 1,048,576 splats plus one for each of its bytes, and one that lists
+  more is refused before any are decoded. Memory itself isn't proved. Unpacking was measured at
+  about 260 bytes a splat, so a forged file can take some 270 MB, and as much again for each
+  megabyte that it has.
 
-**Only tested:** that packing itself doesn't crash, that rounding stays close to the original, that
-the other splats read back and are in spatial order, that damage is noticed, the renderer (against a
-plain one), the pictures, reading a tour, writing PLY and saving files without replacing an input.
-Picture quality was tuned and tested on the sample room, and not on a real capture.
+*Your files*
+- `unpack` and `sample` never replace or remove a file. `pack` does neither until it has checked
+  that the capture isn't one of its outputs. That check itself is only tested.
+- The splats that `pack` hands over for the pictures are the capture's, and those in the file that
+  it has just saved. Drawing them is only tested.
+
+**Only tested:**
+- That packing and drawing don't crash, on extreme splats and from odd viewpoints. A huge capture or
+  view can still run out of memory.
+- Picture quality, and that a tight budget is used, on the sample room at six budgets from 45 to 800
+  KB. Neither was tried on a real capture.
+- That the other splats are close to the originals, are in spatial order and don't repeat a
+  keepsake.
+- That damage is noticed, and that a PLY or a tour is read as it was meant.
+- The renderer (against a plain one) and the PNG files.
+- That a kill, a power cut, a failing disk or a second `pack` never leaves a picture of another
+  file.
+
+No rule rests on a check at run time.
