@@ -71,22 +71,24 @@ fn encode_section(splats: [Rounded]) -> List<List<u8>> {
   })
 }
 
+fn decode_run(streams: [[u8]], number: Size) -> List<Rounded> {
+  require number < streams.size
+
+  claim if succeeds { result.size <= splats_per_stream }
+  claim every splats: List<Rounded> {
+    if streams == section_of(splats) { succeeds and result == run_of(splats, number) }
+  }
+
+  block.decode_splats(streams[number])
+}
+
 fn decode_section(streams: [[u8]]) -> List<Rounded> {
   claim if succeeds { result.size <= streams.size * splats_per_stream }
   claim every splats: List<Rounded> {
     if streams == section_of(splats) { succeeds and result == splats }
   }
 
-  prove every splats: List<Rounded> {
-    if streams == section_of(splats) {
-      every i in 0..streams.size {
-        run_of(splats, i).size <= splats_per_stream
-          and streams[i] == block.splats_bytes(run_of(splats, i))
-      }
-    }
-  }
-
-  runs = parallel.map(streams, stream => block.decode_splats(stream))
+  runs = parallel.filled_by(streams.size, i => decode_run(streams, i))
 
   // Each stream gives back its own run.
   prove every splats: List<Rounded> {
