@@ -113,6 +113,17 @@ test "an input is never replaced" with scenarios {
   })
 }
 
+test "on a disk that ignores case, an input named like a picture isn't replaced" with scenarios {
+  with_room(() => {
+    scenarios.main_host().edit_disk(disk => { disk.ignores_case = true })
+    write_file("tablet/View-1.png", bytes_of("home/room.ply"))
+    outcome = pack_into("1KB", capture: "tablet/View-1.png")
+    expect bytes_of("tablet/View-1.png") == bytes_of("home/room.ply")
+    expect outcome.exit_code == 2 and read_file("tablet/room.splats") is none
+    expect outcome.stderr == "splatpack: the output view-1.png would replace an input\n"
+  })
+}
+
 test "mistakes in pack's inputs are explained" with scenarios {
   with_room(() => {
     expect pack_into("lots") == refusal("--budget must be a size, such as 750000, 750KB or 8MiB")
