@@ -134,9 +134,9 @@ fn pack_room(capture_file: cli.File, options: Pack) {
       and (last save_packed(_, file) returned _ and identical(shown, scene.unpack(file)))
   }
 
-  // Nothing is removed or replaced until the capture is known not to be one of the outputs.
-  claim before io.remove(_, _) { refuse_to_replace(input: capture_file.path()) returned _ }
-  claim before io.save(_, _, _) { refuse_to_replace(input: capture_file.path()) returned _ }
+  // No file is removed or replaced until the disk has said that it isn't the capture.
+  claim before io.remove(path, _) { io.is_same_file(capture_file.path(), path) returned false }
+  claim before io.save(path, _, _) { io.is_same_file(capture_file.path(), path) returned false }
 
   budget = Size.of(settings.SizeBase.decimal.parse_size(options.budget) else -1)
     else fail Refusal { message: "--budget must be a size, such as 750000, 750KB or 8MiB" }
