@@ -75,12 +75,19 @@ fn earlier_pictures(folder: Path) -> List<Text> {
   names.filter(name => is_picture_name(name)).map(name => "{name}")
 }
 
-fn refuse_to_replace(input: Path, folder: Path, names: [Text]) {
-  for name in names {
-    if io.is_same_file(input, "{folder}/{name}") {
-      fail Refusal { message: "the output {name} would replace an input" }
-    }
+// The folder that pack writes in, and the files that it has to leave alone.
+type Outputs { folder: Path, capture: Path, tour: Path }
+
+// Refuses a name that's an input's. Only the disk can tell, since it may have links or ignore case.
+fn Outputs.checked_path(self, name: Str) -> Path {
+  claim if succeeds { io.is_same_file(@capture, result) returned false }
+
+  path: Path = "{@folder}/{name}"
+  if io.is_same_file(@capture, path) or io.is_same_file(@tour, path) {
+    fail Refusal { message: "the output {name} would replace an input" }
   }
+
+  path
 }
 
 // A region with nothing in it was probably marked in the wrong place.
@@ -100,18 +107,24 @@ fn splat_count(count: Int) -> Text {
   "{count.with_commas()} {if count == 1 { "splat" } else { "splats" }}"
 }
 
-fn save_pictures(folder: Path, plan: Tour, capture: [Splat], unpacked: [Splat]) {
+fn save_pictures(outputs: Outputs, plan: Tour, capture: [Splat], unpacked: [Splat]) {
+  claim before io.save(path, _, _) { io.is_same_file(outputs.capture, path) returned false }
+
   for i, view in plan.viewpoints {
     (before, after) = (render.draw(Camera(view), capture), render.draw(Camera(view), unpacked))
     name = picture_name(i + 1)
-    io.save("{folder}/{name}", picture.comparison(before, after).to_png())
+    io.save(outputs.checked_path(name), picture.comparison(before, after).to_png())
     verdict =
       picture.likeness(before, after).map(ratio => "{ratio.to_fixed(1)} dB") else "identical"
     Console.print("{name}: {verdict}")
   }
 }
 
-fn save_packed(folder: Path, file: [u8]) { io.save("{folder}/{packed_name}", file) }
+fn save_packed(outputs: Outputs, file: [u8]) {
+  claim before io.save(path, _, _) { io.is_same_file(outputs.capture, path) returned false }
+
+  io.save(outputs.checked_path(packed_name), file)
+}
 
 fn pack_room(capture_file: cli.File, options: Pack) {
   claim never uses files except [
@@ -141,10 +154,12 @@ fn pack_room(capture_file: cli.File, options: Pack) {
   budget = Size.of(settings.SizeBase.decimal.parse_size(options.budget) else -1)
     else fail Refusal { message: "--budget must be a size, such as 750000, 750KB or 8MiB" }
   folder = options.out.path()
-  replaced = earlier_pictures(folder) + [packed_name]
-  refuse_to_replace(capture_file.path(), folder, replaced)
-  refuse_to_replace(options.tour.path(), folder, replaced)
+  outputs = Outputs { folder, capture: capture_file.path(), tour: options.tour.path() }
+
+  // Each save and removal checks too, but a refusal here leaves the folder as it was.
+  for name in earlier_pictures(folder) + [packed_name] { _ = outputs.checked_path(name) }
   plan = read_tour(options.tour)
+  for number in 1..=plan.viewpoints.size { _ = outputs.checked_path(picture_name(number)) }
   capture = read_capture(capture_file)
   describe_keepsakes(capture, plan)
 
@@ -161,14 +176,14 @@ fn pack_room(capture_file: cli.File, options: Pack) {
   unpacked = scene.unpack(file) catch _ { panic("a file that was just packed can be read") }
   io.make_folders(folder)
   _lock = io.lock("{folder}/")
-  for name in earlier_pictures(folder) { io.remove("{folder}/{name}") }
-  save_packed(folder, file)
+  for name in earlier_pictures(folder) { io.remove(outputs.checked_path(name)) }
+  save_packed(outputs, file)
   Console.print(
     "{packed_name}: {unpacked.size.with_commas()} of {splat_count(capture.size)}, "
       + "in {file.size.with_commas()} of {budget.with_commas()} bytes"
   )
 
-  save_pictures(folder, plan, capture, unpacked)
+  save_pictures(outputs, plan, capture, unpacked)
 }
 
 // It never replaces a file, which might be the original capture.
