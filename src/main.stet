@@ -121,6 +121,8 @@ fn save_pictures(outputs: Outputs, plan: Tour, capture: [Splat], unpacked: [Spla
 }
 
 fn save_packed(outputs: Outputs, file: [u8]) {
+  claim if succeeds { io.save returned _ }
+  claim before io.save(_, contents, _) { contents == file }
   claim before io.save(path, _, _) { io.is_same_file(outputs.capture, path) returned false }
 
   io.save(outputs.checked_path(packed_name), file)
@@ -136,10 +138,19 @@ fn pack_room(capture_file: cli.File, options: Pack) {
     save_pictures,
   ]
 
+  // What's packed is the capture, with the tour and the budget, that the command line gave.
+  claim before pack.pack(splats, marked, most_bytes) {
+    (last read_capture(capture_file) returned given and identical(splats, given))
+      and (last read_tour(options.tour) returned wanted and identical(marked, wanted))
+      and settings.SizeBase.decimal.parse_size(options.budget) == most_bytes
+  }
+
   // What's saved is what packing returned, and that fits the budget that it was given.
   claim before save_packed(_, file) {
     last pack.pack(_, _, most_bytes) returned packed and file == packed and file.size <= most_bytes
   }
+
+  claim if succeeds { save_packed returned _ }
 
   // The pictures are of the capture that was packed, and of the file that was saved.
   claim before save_pictures(_, _, original, shown) {
