@@ -61,6 +61,14 @@ test "keepsakes far from the middle, or in a room far from zero, stay close" {
   expect_keepsakes(pack(capture, plan, needed_for(capture, plan) + 200), marked, middle_of(capture))
 }
 
+test "keepsakes stay close when stray splats come at regular places in the capture" {
+  var capture = cloud(2002, 7).map(one => Splat { ..one, size: one.size * 0.1 })
+  for i in 0..1200 by 2 { capture[i].position.x -= 1000.0 }
+  plan = Tour { viewpoints: [ahead], keepsakes: [Keepsake { ..corner, low: [0.8, 0.8, -1.0] }] }
+  marked = capture.filter(one => one.position.x >= 0.8 and one.position.y >= 0.8)
+  expect_keepsakes(pack(capture, plan, needed_for(capture, plan)), marked, vec3(-1.0, 0.0, 0.0))
+}
+
 test "the size that's reported is exactly enough" {
   capture = cloud(each(0, 1, 100), 1)
   plan = Tour { viewpoints: [ahead], keepsakes: [corner] }
