@@ -23,9 +23,20 @@ fn median(positions: [Vec3<F32>], axis: vectors.Axis) -> F32 {
   positions.map(position => position.component(axis)).sorted_by(x => x)[positions.size / 2]
 }
 
+// At most half of the splats are on either side of it.
+spec fn is_median(middle: F32, capture: [Splat], axis: vectors.Axis) -> Bool {
+  2 * capture.count(splat => splat.position.component(axis) < middle) <= capture.size
+    and 2 * capture.count(splat => splat.position.component(axis) > middle) <= capture.size
+}
+
 // Returns a point among most of the splats, wherever the stray ones are.
 fn middle_of(capture: [Splat]) -> Vec3<F32> {
-  claim if every splat in capture { splat.position.is_finite() } { result.is_finite() }
+  claim if every splat in capture { splat.position.is_finite() } {
+    result.is_finite()
+      and is_median(result.x, capture, 0)
+      and is_median(result.y, capture, 1)
+      and is_median(result.z, capture, 2)
+  }
 
   if capture.is_empty() { return Vec3.zero() }
   stride = capture.size.ceil_div(1001)
