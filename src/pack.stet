@@ -17,16 +17,36 @@ import ./tour { Tour }
 // `needed` is the size of a file that has only the keepsakes, which have `splats` splats.
 pub data TooSmall { needed: Size, splats: Size }
 
-fn median(positions: [Vec3<F32>], axis: vectors.Axis) -> F32 {
-  claim if every position in positions { position.is_finite() } { result.is_finite() }
-
-  positions.map(position => position.component(axis)).sorted_by(x => x)[positions.size / 2]
-}
-
 // At most half of the splats are on either side of it.
 spec fn is_median(middle: F32, capture: [Splat], axis: vectors.Axis) -> Bool {
   2 * capture.count(splat => splat.position.component(axis) < middle) <= capture.size
     and 2 * capture.count(splat => splat.position.component(axis) > middle) <= capture.size
+}
+
+fn median(capture: [Splat], axis: vectors.Axis) -> F32 {
+  require not capture.is_empty()
+  claim if every splat in capture { splat.position.is_finite() } {
+    result.is_finite() and is_median(result, capture, axis)
+  }
+
+  var places = capture.map(splat => splat.position.component(axis))
+  spec unsorted = places
+  parallel.sort_by(edit places, x => x)
+  half = capture.size / 2
+  middle = places[half]
+  proof if every splat in capture { splat.position.is_finite() } {
+    prove every x in places { x.is_finite() }
+    prove every x in places[half..] { not (x < middle) }
+    prove every x in places[..half + 1] { not (x > middle) }
+    count_join(places[..half], places[half..], x => x < middle)
+    count_join(places[..half + 1], places[half + 1..], x => x > middle)
+    prove places.count(x => x < middle) <= half
+    prove places.count(x => x > middle) <= capture.size - half - 1
+    prove unsorted.count(x => x < middle) == places.count(x => x < middle)
+    prove unsorted.count(x => x > middle) == places.count(x => x > middle)
+  }
+
+  middle
 }
 
 // Returns a point among most of the splats, wherever the stray ones are.
@@ -39,9 +59,7 @@ fn middle_of(capture: [Splat]) -> Vec3<F32> {
   }
 
   if capture.is_empty() { return Vec3.zero() }
-  stride = capture.size.ceil_div(1001)
-  positions = List.filled_by(capture.size / stride, i => capture[i * stride].position)
-  vec3(median(positions, 0), median(positions, 1), median(positions, 2))
+  vec3(median(capture, 0), median(capture, 1), median(capture, 2))
 }
 
 // Keepsakes take part in the measuring, since they hide what's behind them, but they never enter
