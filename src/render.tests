@@ -1,4 +1,5 @@
 import vectors { Vec3, vec3 }
+import extra/space { Quat }
 import ./fixtures { ball, cloud }
 import ./tour { Viewpoint }
 
@@ -84,6 +85,22 @@ test "nothing is drawn of what's behind the viewer, or too vast to compute" {
   ]
 
   expect draw(viewer(20, 20), splats).bytes.all(byte => byte == 0)
+}
+
+// Returns a thin red splat that lies across the middle of the view, with its center to one side.
+fn needle(angle: F32, away: F32, length: F32, girth: F32) -> Splat {
+  Splat {
+    ..ball(vec3(angle.cos(), angle.sin(), 0.0) * away, girth, red),
+    size: vec3(length, girth, girth),
+    rotation: Quat.from_rotation_vector(vec3(0.0, 0.0, angle)),
+  }
+}
+
+test "a needle whose center is 5,000 pixels away is drawn as an even line" {
+  picture = draw(viewer(20, 20), [needle(F32(45).to_radians(), 1000.0, 1000.0, 1e-6)])
+
+  // One deviation from its center, it's 0.9 × exp(-0.5) of 255.
+  for x in 0..20 { expect (Int(picture.at(x, 19 - x)[0]) - 139).abs() <= 1 }
 }
 
 test "a tile doesn't stop while one of its pixels is still clear" {
