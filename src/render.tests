@@ -1,3 +1,4 @@
+import random
 import vectors { Vec3, vec3 }
 import extra/space { Quat }
 import ./fixtures { ball, cloud }
@@ -51,8 +52,7 @@ fn plain_color(splats: [Splat], shares: [F64]) -> Vec3<F64> {
 type SmallSide = Int where 1 <= it <= 36
 type Few = Int where 0 <= it <= 24
 
-test "matches a plain renderer" (width: SmallSide, height: SmallSide, count: Few, seed: Int) {
-  splats = cloud(count, seed)
+fn expect_plain_picture(splats: [Splat], width: Int, height: Int) {
   picture = draw(viewer(width, height), splats)
   for y in 0..height {
     for x in 0..width {
@@ -64,6 +64,10 @@ test "matches a plain renderer" (width: SmallSide, height: SmallSide, count: Few
       }
     }
   }
+}
+
+test "matches a plain renderer" (width: SmallSide, height: SmallSide, count: Few, seed: Int) {
+  expect_plain_picture(cloud(count, seed), width, height)
 }
 
 test "the nearer splat is in front, whichever is listed first" {
@@ -101,6 +105,17 @@ test "a needle whose center is 5,000 pixels away is drawn as an even line" {
 
   // One deviation from its center, it's 0.9 × exp(-0.5) of 255.
   for x in 0..20 { expect (Int(picture.at(x, 19 - x)[0]) - 139).abs() <= 1 }
+}
+
+// The longest reach some 5,000 pixels from their centers.
+test "needles of any length, width and direction match a plain renderer" (seed: Int) {
+  var rng = random.new(seed)
+  splats = List.filled_by(3, _ => {
+    (length, girth) = (F32(300).pow(F32(rng.float())), F32(1e-6).pow(F32(rng.float())))
+    needle(F32(7.0 * rng.float()), length * F32(2.0 * rng.float()), length, girth)
+  })
+
+  expect_plain_picture(splats, 36, 20)
 }
 
 test "a tile doesn't stop while one of its pixels is still clear" {
