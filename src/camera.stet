@@ -17,13 +17,14 @@ pub type Camera {
 }
 
 // A splat on a picture. At an offset of (dx, dy) from its center, its opacity has fallen by a
-// factor of exp(xx·dx² + xy·dx·dy + yy·dy²).
+// factor of exp(xx·(dx - lean·dy)² + yy·dy²). Multiplied out, that would have large terms that
+// cancel along a thin splat, and an F32 would lose what's left.
 pub data Sprite {
   source: u32,  // the splat's index
   x: F32,
   y: F32,
+  lean: F32,
   xx: F32,
-  xy: F32,
   yy: F32,
   depth: F32,
   opacity: F32,
@@ -87,9 +88,9 @@ pub inline fn Camera.project(self, splat: Splat, source: u32) -> Sprite? {
     source,
     x,
     y,
+    lean: across.dot(down) / variance_y,
     xx: 0.5 * variance_y / determinant,
-    xy: -across.dot(down) / determinant,
-    yy: 0.5 * variance_x / determinant,
+    yy: 0.5 / variance_y,
     depth: seen.z,
     opacity: splat.opacity,
     color: splat.color,

@@ -47,12 +47,11 @@ inline fn falloff(power: F32) -> F32 {
 // Returns the sprite's opacity at each pixel of the tile's row y.
 inline fn Tile.coverage(self, sprite: Sprite, y: Int) -> Row {
   dy = F32(@top + y) + 0.5 - sprite.y
-  first_dx = F32(@left) + 0.5 - sprite.x
+  first_dx = F32(@left) + 0.5 - sprite.x - sprite.lean * dy
   var alphas: Row = [0.0; tile_side]
   for k in 0..tile_side {
     dx = first_dx + F32(k)
-    power = (sprite.xx * dx + sprite.xy * dy) * dx + sprite.yy * dy * dy
-    alpha = sprite.opacity * falloff(if power > 0.0 { power } else { 0.0 })
+    alpha = sprite.opacity * falloff(sprite.xx * dx * dx + sprite.yy * dy * dy)
     capped = if alpha < most_opaque { alpha } else { most_opaque }
     alphas[k] = if alpha < camera.faintest { 0.0 } else { capped }
   }
