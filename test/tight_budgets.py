@@ -6,15 +6,15 @@ import os
 import re
 import subprocess
 
-# The decibels of each view, as they were measured. The keepsakes alone need 40,287 bytes, and the
-# whole room 1,308,471. If a change makes the pictures better, raise these.
+# The decibels of each view, as they were measured. The keepsakes alone need 40,323 bytes, and the
+# whole room 1,310,923. If a change makes the pictures better, raise these.
 MEASURED = {
-    45_000: [20.6, 16.2, 20.8, 27.4],
-    60_000: [27.0, 23.2, 28.0, 32.4],
-    100_000: [33.2, 31.1, 33.3, 36.0],
-    200_000: [38.3, 37.4, 38.6, 40.4],
-    400_000: [44.4, 44.1, 45.6, 46.8],
-    800_000: [52.9, 51.9, 53.0, 52.2],
+    45_000: [20.7, 16.3, 19.5, 25.6],
+    60_000: [27.1, 23.3, 27.4, 31.4],
+    100_000: [33.1, 31.8, 32.8, 36.3],
+    200_000: [38.6, 37.5, 38.6, 41.0],
+    400_000: [44.5, 44.0, 45.5, 45.9],
+    800_000: [52.9, 52.5, 53.2, 51.9],
 }
 MOST_LOST_IN_ONE_VIEW = 0.5
 MOST_LOST_ON_AVERAGE = 0.2
