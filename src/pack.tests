@@ -135,6 +135,13 @@ test "a small budget goes to what's in view" {
   expect unpacked.size > 10 and unpacked.count(one => one.position.z > 3.0) <= 1
 }
 
+test "a haze that's too faint to draw isn't merged into something that shows" {
+  haze = cloud(300, 1).map(one => ball(one.position * 0.2, 0.3, gray, opacity: 0.003))
+  expect render.draw(Camera(ahead), haze).bytes.all(byte => byte == 0)
+  unpacked = scene.unpack(pack(haze, Tour { viewpoints: [ahead] }, 100))
+  expect render.draw(Camera(ahead), unpacked).bytes.max() == 0
+}
+
 test "the other splats are in spatial order" {
   packed = scene.decode(pack(cloud(300, 4), Tour { viewpoints: [ahead] }, 2000))
   expect packed.others.size > 50 and packed.others.map(one => one.cell.rank()).is_sorted()
