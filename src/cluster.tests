@@ -1,5 +1,8 @@
 import vectors { vec3 }
 import ./fixtures { ball, cloud, outline_error }
+import ./camera { Camera }
+import ./render
+import ./tour { Viewpoint }
 
 fn seen(splat: Splat, weight: F64 = 1.0) -> Cluster {
   Cluster.of(Candidate { splat, weight, detail: weight, blur: 1e-12 })
@@ -28,6 +31,23 @@ test "a splat that's joined with itself keeps its outline" (seed: Int) {
   both = join(seen(splat), seen(splat)).merged().splat
   expect outline_error(splat, both) < 1e-3
     and both.opacity.is_near(min(2.0 * splat.opacity, 1.0), 1e-3)
+}
+
+fn pixels_covered(splats: [Splat]) -> F32 {
+  view = Viewpoint { from: [0.0, 0.0, 12.0], toward: [0.0, 0.0, 0.0], width: 160, height: 160 }
+  render.measure([Camera(view)], splats).sum(sight => sight.weight)
+}
+
+type Faintness = Int where 0 <= it <= 30  // an opacity in thousandths
+
+test "faint splats cover as much when they're joined as they did before" (amounts: [Faintness; 5]) {
+  splats = amounts.map(amount => disk(0.0, 0.0, opacity: F32(amount) / 1000.0))
+  var all = seen(splats[0])
+  for splat in splats[1..] { all = join(all, seen(splat)) }
+
+  // They hide a little of one another.
+  before = pixels_covered(splats)
+  expect pixels_covered([all.merged().splat]).is_near(before, 0.05 * before + 0.05)
 }
 
 test "it's best to join the same color, along a surface" {

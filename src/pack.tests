@@ -142,6 +142,19 @@ test "a haze that's too faint to draw isn't merged into something that shows" {
   expect render.draw(Camera(ahead), unpacked).bytes.max() == 0
 }
 
+test "what's too faint to draw stays unseen at any budget" (count: Few, seed: Int, spare: Spare) {
+  haze = cloud(count, seed).map(one => Splat {
+    ..one,
+    position: one.position * 0.1,
+    size: one.size * 4.0,
+    opacity: one.opacity / 255.0,
+  })
+
+  plan = Tour { viewpoints: [each(ahead, away)] }
+  unpacked = scene.unpack(pack(haze, plan, needed_for(haze, plan) + spare))
+  expect render.draw(Camera(ahead), unpacked).bytes.max() == 0
+}
+
 test "the other splats are in spatial order" {
   packed = scene.decode(pack(cloud(300, 4), Tour { viewpoints: [ahead] }, 2000))
   expect packed.others.size > 50 and packed.others.map(one => one.cell.rank()).is_sorted()
