@@ -1,5 +1,6 @@
 // A group of splats that one splat could stand for, and an estimate of the error if it did.
 import vectors { Vec3 }
+import ./camera
 import ./candidate { Candidate }
 import ./splat { Splat }
 import ./symmetric { Symmetric }
@@ -13,8 +14,10 @@ const least_error = 1e-4  // so that nothing is merged while there's room to kee
 const slack = 0.03  // the thickness that a flat splat is taken to have, as a part of its variance
 const most_widening = 3.0
 
-// `mass` is opacity times area, and the position and `spread` are averaged by it. `scatter` is the
-// part of the spread that comes from the members' being apart. The rest is as in a Candidate.
+// `mass` is how much it covers, and the position and `spread` are averaged by it. A splat's faint
+// rim isn't drawn, so that's its area times the part of its opacity above the faintest. `scatter`
+// is the part of the spread that comes from the members' being apart. The rest is as in a
+// Candidate.
 pub type Cluster {
   position: Vec3<F64>,
   spread: Symmetric,
@@ -37,7 +40,7 @@ pub fn Cluster.of(one: Candidate) -> Cluster {
     position: one.splat.position.to_f64(),
     spread,
     scatter: Symmetric {},
-    mass: max(one.splat.opacity * area(spread, one.blur), 1e-100),
+    mass: max((one.splat.opacity - camera.faintest) * area(spread, one.blur), 1e-100),
     color: one.splat.color.to_f64(),
     weight: one.weight,
     detail: one.detail,
@@ -88,7 +91,7 @@ pub fn Cluster.merged(self) -> Candidate {
     size: variances.map(variance => min(variance.sqrt(), F32.max_value())).to_f32(),
     rotation,
     color: @color.to_f32(),
-    opacity: F32(min(@mass / area(spread, @blur), 1.0)),
+    opacity: F32(min(camera.faintest + @mass / area(spread, @blur), 1.0)),
   }
 
   Candidate { splat, weight: @weight, detail: @detail, blur: @blur }

@@ -18,7 +18,7 @@ test "two faint disks, worked by hand" {
     and both.splat.color.x == 0.25
     and both.weight == 4.0
   expect (both.splat.size - vec3(F32(2).sqrt(), 1.0, 0.0)).length() < 1e-5
-  expect both.splat.opacity.is_near(0.2 / F32(2).sqrt(), 1e-5)
+  expect both.splat.opacity.is_near(1.0 / 255.0 + (0.2 - 2.0 / 255.0) / F32(2).sqrt(), 1e-5)
 }
 
 test "solid disks are widened, and their opacity stays valid" {
@@ -30,7 +30,7 @@ test "a splat that's joined with itself keeps its outline" (seed: Int) {
   splat = cloud(1, seed)[0]
   both = join(seen(splat), seen(splat)).merged().splat
   expect outline_error(splat, both) < 1e-3
-    and both.opacity.is_near(min(2.0 * splat.opacity, 1.0), 1e-3)
+    and both.opacity.is_near(min(2.0 * splat.opacity - 1.0 / 255.0, 1.0), 1e-3)
 }
 
 fn pixels_covered(splats: [Splat]) -> F32 {

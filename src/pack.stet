@@ -63,14 +63,17 @@ fn middle_of(capture: [Splat]) -> Vec3<F32> {
 }
 
 // Keepsakes take part in the measuring, since they hide what's behind them, but they never enter
-// the forest, which is the only place where a splat is merged or dropped.
+// the forest, where splats are merged or dropped. Nor does a splat that's too faint to draw, since
+// even rounding it could make it show.
 fn forest_of_others(capture: [Splat], plan: Tour, origin: Vec3<F32>) -> Forest {
   cameras = plan.viewpoints.map(view => Camera(view))
   sights = render.measure(cameras, capture)
   ranked =
     parallel.filled_by(capture.size, i => (grid.locate(origin, capture[i].position).rank(), i))
-  var others =
-    parallel.filter(ranked, ((_, i)) => not keepsakes.is_protected(capture[i], plan.keepsakes))
+  var others = parallel.filter(ranked, ((_, i)) => {
+    capture[i].opacity >= camera.faintest and not keepsakes.is_protected(capture[i], plan.keepsakes)
+  })
+
   parallel.sort_by_int(edit others, ((rank, _)) => rank)
   merging.grow(others.size, at => {
     (_, i) = others[at]
