@@ -38,4 +38,9 @@ test "the higher the price, the more is shared" {
   expect shared_at(100.0, splats).codebook.size == 1
 }
 
+test "needles that point every way don't come back as balls" {
+  needles = cloud(100, 3).map(one => Splat { ..one, size: vec3(0.2, 0.001, 0.001) })
+  for restored in shared_at(0.05, needles).splats() { expect restored.girth() < 0.0021 }
+}
+
 test "no splats need no shapes" { expect shared_at(1.0, []).codebook.is_empty() }
