@@ -43,4 +43,16 @@ test "needles that point every way don't come back as balls" {
   for restored in shared_at(0.05, needles).splats() { expect restored.girth() < 0.0021 }
 }
 
+// The last 5% is for rounding.
+test "at any price, sharing a shape at most doubles a splat's width" (
+  count: u8,
+  seed: Int,
+  log_price: i8,
+) {
+  splats = cloud(count, seed).map(one => Splat { ..one, size: one.size.times(one.size) })
+  for i, restored in shared_at(F64(1).ldexp(log_price / 8), splats).splats() {
+    expect restored.girth() <= 2.1 * splats[i].girth()
+  }
+}
+
 test "no splats need no shapes" { expect shared_at(1.0, []).codebook.is_empty() }
