@@ -34,6 +34,7 @@
   of near-identical splats up to that size, and `unpack` refuses a denser one before decoding it.
 - Outside the keepsakes, a splat with an opacity below 1/255 is dropped at any budget, since viewers
   don't draw it.
+- Sharing a shape never makes a splat look more than about twice as wide from the nearest viewpoint.
 - `pack` aims to fill 99.5% of the budget, unless everything fits in less. KB and MB are powers of
   1,000, and KiB and MiB of 1,024.
 - A keepsake region with no splats in it gets a warning. An unknown name in a tour is refused.

@@ -52,6 +52,9 @@ pub fn Candidate.new(splat: Splat, sight: Sight, cameras: [Camera]) -> Candidate
   }
 }
 
+// Returns how wide it looks from the nearest viewpoint.
+pub fn Candidate.width(self) -> F64 { (F64(@splat.girth()).powi(2) + @blur).sqrt() }
+
 pub fn Candidate.error_if_dropped(self) -> F64 { hole_error * @weight }
 
 // Rounding error grows with the square of the step, so the best step goes with the square root of
@@ -65,9 +68,8 @@ pub fn Candidate.round(
 ) -> Rounded {
   color_step = color_slack * (price / @weight).sqrt()
   grade: Grade = (512.0 * color_step).log2().round().to_int_clamped(0, rounded.coarsest_grade)
-  width = (F64(@splat.girth()).powi(2) + @blur).sqrt()
   position_step =
-    width * (position_slack * (price / @detail).sqrt()).clamp(1.0 / 128.0, widest_step)
+    @width() * (position_slack * (price / @detail).sqrt()).clamp(1.0 / 128.0, widest_step)
   cell = grid.cell_for(origin, @splat.position, F32(position_step))
   rounded.round(@splat, cell, grade, size, source)
 }

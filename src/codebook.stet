@@ -15,6 +15,7 @@ const deepest = 12
 const fewest_to_split = 48  // splats, below which two more shapes don't pay for themselves
 const own_shape_bits = 48.0
 const mismatch_error = 1.0
+const most_widening = 2.0
 
 // `form` is the rounded shape's, and `center` is the exact average that it was made from.
 type Entry { shape: Shape, form: Symmetric, center: Symmetric, children: (Size, Size)? = none }
@@ -99,6 +100,13 @@ pub fn train(splats: [Candidate]) -> Codebook {
   book
 }
 
+// A needle that's made wider covers far more than it did, however little of it was seen.
+fn Entry.is_too_wide_for(self, one: Candidate) -> Bool {
+  lengths = @shape.lengths(shape.unit_length).to_f64()
+  girth = lengths.y * one.splat.size.to_f64().length() / lengths.length()
+  (girth * girth + one.blur).sqrt() > most_widening * one.width()
+}
+
 // Returns the splat's shape, and how long its longest axis has to be to keep its overall size.
 pub fn Codebook.choose(self, one: Candidate, price: F64) -> (ShapeSource, F32) {
   form = form_of(one.splat.size, one.splat.rotation)
@@ -106,7 +114,7 @@ pub fn Codebook.choose(self, one: Candidate, price: F64) -> (ShapeSource, F32) {
   for depth in 0..=deepest {
     entry = @entries.get(at) else break
     cost = mismatch_error * one.detail * (form - entry.form).square() + price * F64(depth)
-    if cost < least_cost { (best, least_cost) = (at, cost) }
+    if cost < least_cost and not entry.is_too_wide_for(one) { (best, least_cost) = (at, cost) }
     (a, b) = entry.children else break
     at = if (form - @entries[a].center).square() < (form - @entries[b].center).square() {
       a

@@ -35,7 +35,11 @@ test "the higher the price, the more is shared" {
   splats = cloud(500, 2)
   expect shared_at(1e-12, splats).codebook.is_empty()
   expect shared_at(0.05, splats).codebook.size > 8
-  expect shared_at(100.0, splats).codebook.size == 1
+  expect shared_at(100.0, splats).codebook.size < shared_at(0.05, splats).codebook.size
+
+  // None of these is thin enough to need a shape of its own kind.
+  plump = splats.map(one => Splat { ..one, size: one.size.map(length => length.pow(0.2)) })
+  expect shared_at(100.0, plump).codebook.size == 1
 }
 
 test "needles that point every way don't come back as balls" {
