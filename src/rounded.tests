@@ -16,6 +16,21 @@ test "fine rounding is too small to see" (seed: Int) {
   expect outline_error(splat, finely_restored(splat)) < 0.035
 }
 
+// An outline's error is measured against the longest axis, so it can't show these.
+test "a thin keepsake keeps its two shorter axes, and the way that it points" (seed: Int) {
+  plain = cloud(1, seed)[0]
+  [thin, wide, long] = [plain.size.x, plain.size.y, plain.size.z]
+      .sorted_by(x => x)
+      .map(length => length.powi(5))
+    else panic("there are three")
+  splat = Splat { ..plain, size: vec3(1.0, wide / long, thin / long) * 0.3 }
+  kept = finely_restored(splat)
+  expect (kept.size.y / splat.size.y).is_near(1.0, 0.035)
+  expect (kept.size.z / splat.size.z).is_near(1.0, 0.035)
+  turned = kept.axes().x.normalize_or_zero().cross(splat.axes().x.normalize_or_zero()).length()
+  expect turned < F32(0.2).to_radians()
+}
+
 test "a keepsake stays close, wherever it and the capture are" {
   middle = vec3<F32>(1.0, -1.0, 0.7) * each(F32(0), 1.0, 10.0, 1024.0, 5e6)
   away = vec3<F32>(each(0.0, 0.125, -1.0, 8.0, 1000.0, 1e9), 0.0, 0.0)
