@@ -108,6 +108,7 @@ fn splat_count(count: Int) -> Text {
 }
 
 fn save_pictures(outputs: Outputs, plan: Tour, capture: [Splat], unpacked: [Splat]) {
+  claim never uses files except [files.read, io.save]
   claim before io.save(path, _, _) { io.is_same_file(outputs.capture, path) returned false }
 
   for i, view in plan.viewpoints {
@@ -123,6 +124,7 @@ fn save_pictures(outputs: Outputs, plan: Tour, capture: [Splat], unpacked: [Spla
 fn save_packed(outputs: Outputs, file: [u8]) {
   claim if succeeds { io.save returned _ }
   claim before io.save(_, contents, _) { contents == file }
+  claim never uses files except [files.read, io.save]
   claim before io.save(path, _, _) { io.is_same_file(outputs.capture, path) returned false }
 
   io.save(outputs.checked_path(packed_name), file)
