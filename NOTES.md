@@ -9,6 +9,16 @@
 - **May a very repetitive file be refused?** The spec sets no limit on a packed file's splats, but
   without one a forged file of 160 KB takes 4 GB. So there's the limit below. A file from an earlier
   build with over a million near-identical splats is refused too, and has to be packed again.
+- **May a keepsake lose its shine?** A trainer's capture has colors that change with the angle. Only
+  the base color is kept, in keepsakes too, with no warning. The pictures draw the original without
+  the shine as well, so the decibels don't count that loss. Keeping it would take a new version of
+  the file, and up to 45 more numbers for each keepsake splat.
+- **May other splats veil a keepsake?** Its own splats are all there, but within a few KB of the
+  least budget the room is merged into a few huge splats, which can tint it like fog. The
+  alternative is to drop those, and show the keepsakes against black.
+- **Should a viewpoint that sees nothing get a warning?** It gets none. Its two black pictures are
+  called "identical", and the room is packed as if that viewpoint weren't there. A room that's only
+  a few hundredths of a unit wide is mostly too near to draw, and gets high decibels in the same way.
 
 ## Rules that must always hold
 1. Nothing inside a keepsake region is dropped or merged.
@@ -22,7 +32,9 @@
 ## Other rules that a user would notice
 - A keepsake splat's color and opacity stay within 1/255, and its longest axis within 2%. It moves
   along each axis by at most 1/256 of its width, or 1/65,536 of its distance from the middle of the
-  capture if that's more, give or take a millionth of that.
+  capture if that's more, give or take a millionth of that. Its two shorter axes stay within 3.5%,
+  down to 2^-28 of the longest, and the longest turns by under 0.2 degrees. The middle of a capture
+  is the median of its splats along each axis.
 - The packed file holds colors up to 4 times a screen's brightest, longest axes from 2^-28 to
   2^28, and positions in steps of 2^-42 at the finest. Values outside those, such as a size of
   zero, take the nearest that it holds.

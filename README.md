@@ -16,11 +16,11 @@ least, and rounds the rest. Splats in a keepsake region are never dropped or mer
 
     the painting: 7,031 splats protected
     the clock: 2,699 splats protected
-    room.splats: 106,751 of 300,000 splats, in 598,678 of 600,000 bytes
-    view-1.png: 41.6 dB
+    room.splats: 105,459 of 300,000 splats, in 598,664 of 600,000 bytes
+    view-1.png: 41.7 dB
     view-2.png: 41.3 dB
-    view-3.png: 42.5 dB
-    view-4.png: 43.7 dB
+    view-3.png: 42.4 dB
+    view-4.png: 43.3 dB
 
 Each picture in tablet/ has the original, the packed room, and their difference made four times as
 bright. The decibels are PSNR, and above about 40 the two are hard to tell apart. `unpack` turns the
@@ -57,8 +57,9 @@ five million take 15 to 25 seconds and 3 GB.
 **Proved,** for every input. What's said of packing covers the runs that finish.
 
 *The budget*
-- The packed file that's saved is the one that packing returned, and is never larger than the
-  budget. Reading `--budget` as a number is only tested.
+- `pack` packs the capture and the tour that it read, into the budget that you gave. If it succeeds,
+  it has saved the file that packing returned, which is never larger than that budget. Reading
+  `--budget` as a number is only tested.
 - Packing refuses a budget exactly when a file of the keepsakes alone is larger, and reports that
   file's size.
 - If the room fits however finely it's packed, you get the finest file, or one that takes 99.5% of
@@ -73,8 +74,9 @@ five million take 15 to 25 seconds and 3 GB.
   or that near to the most or least that a file can hold (NOTES.md).
 - Its move is within the limit in NOTES.md plus a ten-millionth of its own coordinate, which is
   about one step of a float, or is under 1.2e-13 units. The limit without that allowance is only
-  tested. So are its two shorter axes and its rotation, and that the point called the middle of the
-  capture really is in the middle.
+  tested, and so are its two shorter axes and its rotation.
+- The middle of the capture, from which that limit is measured, has at most half of the splats on
+  either side of it along each axis.
 - This stops at the decoded splats. That they're still as close in the PLY is only tested.
 
 *Valid splats*
@@ -92,8 +94,8 @@ five million take 15 to 25 seconds and 3 GB.
   megabyte that it has.
 
 *Your files*
-- `unpack` and `sample` never replace or remove a file. `pack` does neither until it has checked
-  that the capture isn't one of its outputs. That check itself is only tested.
+- `unpack` and `sample` never replace or remove a file. `pack` does neither until the disk has
+  said that the file isn't the capture. That it spares the tour too is only tested.
 - The splats that `pack` hands over for the pictures are the capture's, and those in the file that
   it has just saved. Drawing them is only tested.
 
@@ -102,6 +104,8 @@ five million take 15 to 25 seconds and 3 GB.
   view can still run out of memory.
 - Picture quality, and that a tight budget is used, on the sample room at six budgets from 45 to 800
   KB. Neither was tried on a real capture.
+- That a splat that's too faint to draw doesn't come to show, and that a shared shape doesn't turn a
+  needle into a ball.
 - That the other splats are close to the originals, are in spatial order and don't repeat a
   keepsake.
 - That damage is noticed, and that a PLY or a tour is read as it was meant.
