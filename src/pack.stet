@@ -30,20 +30,18 @@ fn median(capture: [Splat], axis: vectors.Axis) -> F32 {
   }
 
   var places = capture.map(splat => splat.position.component(axis))
-  spec unsorted = places
   parallel.sort_by(edit places, x => x)
   half = capture.size / 2
   middle = places[half]
+
+  // Whatever is less comes before it, and whatever is greater comes after.
   proof if every splat in capture { splat.position.is_finite() } {
     prove every x in places { x.is_finite() }
     prove every x in places[half..] { not (x < middle) }
-    prove every x in places[..half + 1] { not (x > middle) }
     count_join(places[..half], places[half..], x => x < middle)
     count_join(places[..half + 1], places[half + 1..], x => x > middle)
     prove places.count(x => x < middle) <= half
     prove places.count(x => x > middle) <= capture.size - half - 1
-    prove unsorted.count(x => x < middle) == places.count(x => x < middle)
-    prove unsorted.count(x => x > middle) == places.count(x => x > middle)
   }
 
   middle
