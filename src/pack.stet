@@ -19,6 +19,8 @@ pub data TooSmall { needed: Size, splats: Size }
 
 // At most half of the splats are on either side of it.
 spec fn is_median(middle: F32, capture: [Splat], axis: vectors.Axis) -> Bool {
+  opaque
+
   2 * capture.count(splat => splat.position.component(axis) < middle) <= capture.size
     and 2 * capture.count(splat => splat.position.component(axis) > middle) <= capture.size
 }
