@@ -1,21 +1,10 @@
 # Notes
 
 ## Open questions about the spec
-- **May a keepsake be rounded?** The spec only forbids dropping and merging. Keepsake splats are
-  rounded, but finely, and in the same way whatever the budget and the viewpoints are.
-- **When is a splat inside a region?** When its center is, and the boundary counts as inside.
-- **Do the pictures count against the budget?** No. It covers the one file that goes on the tablet.
-- **Which format is a capture in?** The binary PLY that Gaussian splat trainers write.
-- **May a very repetitive file be refused?** The spec sets no limit on a packed file's splats, but
-  without one a forged file of 160 KB takes 4 GB. So there's the limit below. A file from an earlier
-  build with over a million near-identical splats is refused too, and has to be packed again.
 - **May a keepsake lose its shine?** A trainer's capture has colors that change with the angle. Only
   the base color is kept, in keepsakes too, with no warning. The pictures draw the original without
   the shine as well, so the decibels don't count that loss. Keeping it would take a new version of
   the file, and up to 45 more numbers for each keepsake splat.
-- **May other splats veil a keepsake?** Its own splats are all there, but within a few KB of the
-  least budget the room is merged into a few huge splats, which can tint it like fog. The
-  alternative is to drop those, and show the keepsakes against black.
 - **Should a viewpoint that sees nothing get a warning?** It gets none. Its two black pictures are
   called "identical", and the room is packed as if that viewpoint weren't there. A room that's only
   a few hundredths of a unit wide is mostly too near to draw, and gets high decibels in the same way.
@@ -30,6 +19,9 @@
 7. My original capture is never overwritten.
 
 ## Other rules that a user would notice
+- A splat is inside a region when its center is, and the boundary counts as inside.
+- Keepsake splats are rounded, but finely, and in the same way whatever the budget and the
+  viewpoints are.
 - A keepsake splat's color and opacity stay within 1/255, and its longest axis within 2%. It moves
   along each axis by at most 1/256 of its width, or 1/65,536 of its distance from the middle of the
   capture if that's more, give or take a millionth of that. Its two shorter axes stay within 3.5%,
@@ -38,17 +30,21 @@
 - The packed file holds colors up to 4 times a screen's brightest, longest axes from 2^-28 to
   2^28, and positions in steps of 2^-42 at the finest. Values outside those, such as a size of
   zero, take the nearest that it holds.
-- A capture with a NaN, an infinite position, size or color, or an all-zero rotation is refused, and
-  the message gives the splat's number.
+- A capture is the binary PLY that Gaussian splat trainers write. One with a NaN, an infinite
+  position, size or color, or an all-zero rotation is refused, and the message gives the splat's
+  number.
+- The budget covers room.splats alone. The pictures don't count against it.
 - The size that the keepsakes need includes the file's header and checksum, so even with no
   keepsakes a budget of a few bytes is refused.
 - A packed file holds at most 1,048,576 splats, plus one for each of its bytes. `pack` pads a file
   of near-identical splats up to that size, and `unpack` refuses a denser one before decoding it.
+  Within that limit, a forged file may take as much memory as its splats need.
 - Outside the keepsakes, a splat with an opacity below 1/255 is dropped at any budget, since viewers
   don't draw it.
+- Within a few KB of the least budget, merged splats may tint a keepsake.
 - Sharing a shape never makes a splat look more than about twice as wide from the nearest viewpoint.
-- `pack` aims to fill 99.5% of the budget, unless everything fits in less. KB and MB are powers of
-  1,000, and KiB and MiB of 1,024.
+- `pack` aims to fill 99.5% of the budget, unless everything fits in less. A tiny room may leave its
+  budget a few percent short. KB and MB are powers of 1,000, and KiB and MiB of 1,024.
 - A keepsake region with no splats in it gets a warning. An unknown name in a tour is refused.
 - A view is 1 to 170 degrees wide, and 1 to 16,384 pixels on a side. Splats within 0.05 units in
   front of it aren't drawn, and the background is black.

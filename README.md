@@ -27,7 +27,8 @@ bright. The decibels are PSNR, and above about 40 the two are hard to tell apart
 packed file back into a PLY for a splat viewer. Its format is described in src/scene.stet.
 
 If the keepsakes alone don't fit, `pack` writes nothing, says how many bytes they need, and exits
-with 1. A bad option or file exits with 2.
+with 1. Within a few KB of that least budget, the rest of the room is merged into a few huge splats,
+which may tint a keepsake like fog. The pictures show it. A bad option or file exits with 2.
 
 ## Your own room
 
