@@ -165,3 +165,79 @@ test "two packs into one folder don't mix their files" with scenarios {
     check_concurrent("{command} 120", "{command} 900")
   })
 }
+
+fn write_tour(path: Str, viewpoints: [tour.Viewpoint]) {
+  write_file(path, tour.encode(Tour { viewpoints: copy viewpoints }))
+}
+
+fn blind_warning(number: Int) -> Text {
+  "splatpack: warning: viewpoint {number} sees nothing of the capture\n"
+}
+
+test "a viewpoint that faces away from the room gets a warning, and no score" with scenarios {
+  scenarios.run(main, autostart: false, () => {
+    expect run_command("sample --out home --splats 2000") == CommandResult {}
+    inside = tour.Viewpoint {
+      from: [0.2, 1.5, 1.8],
+      toward: [0.0, 1.0, -2.0],
+      width: 64,
+      height: 48,
+    }
+
+    away = tour.Viewpoint { ..inside, from: [0.0, 1.5, 50.0], toward: [0.0, 1.5, 90.0] }
+    write_tour("mixed.json", [inside, away])
+    expect pack_into("1MB", plan: "mixed.json") == CommandResult {
+      stdout: "room.splats: 2,000 of 2,000 splats, in 27,735 of 1,000,000 bytes\n"
+        + "view-1.png: 53.0 dB\nview-2.png: nothing in view\n",
+      stderr: blind_warning(2),
+    }
+
+    black = picture.Picture { width: 3 * 64, height: 48, bytes: List.filled(9 * 64 * 48, 0) }
+    expect bytes_of("tablet/view-2.png") == black.to_png()
+
+    write_tour("away.json", [away, away])
+    outcome = pack_into("1MB", plan: "away.json")
+    expect outcome.exit_code == 0 and outcome.stderr == blind_warning(1) + blind_warning(2)
+    expect outcome.stdout.ends_with("view-1.png: nothing in view\nview-2.png: nothing in view\n")
+  })
+}
+
+// A capture as a trainer writes it, with a blue splat at each depth, and its nine f_rest_ values.
+fn trained_capture(splats: [(F32, [F32; 9])]) -> List<u8> {
+  names = "x y z f_dc_0 f_dc_1 f_dc_2 "
+    + List.filled_by(9, k => "f_rest_{k} ").join("")
+    + "opacity scale_0 scale_1 scale_2 rot_0 rot_1 rot_2 rot_3"
+  var file = concat(["ply\nformat binary_little_endian 1.0\nelement vertex {splats.size}\n"])
+  for name in names.words() { file.extend("property float {name}\n") }
+  file.extend("end_header\n")
+  for (depth, shine) in splats {
+    row: List<F32> =
+      [0.0, 0.0, depth, 0.5, 0.0, 2.0] + shine + [2.0, 0.0, 0.0, 0.0, 2.0, 0.0, 0.0, 0.0]
+    for value in row { file.put_le32(value.bits()) }
+  }
+
+  file
+}
+
+const matte: [F32; 9] = [0.0; 9]
+
+fn square_view(from: tour.Point, toward: tour.Point, side: tour.Side = 8) -> tour.Viewpoint {
+  tour.Viewpoint { from, toward, width: side, height: side }
+}
+
+test "equal pictures are identical only if they show something" with scenarios {
+  scenarios.run(main, autostart: false, () => {
+    write_file("one.ply", trained_capture([(2.0, matte)]))
+    write_tour("tour.json", [
+      square_view([0.0, 0.0, 0.0], [0.0, 1.0, 1.0], side: 1),
+      square_view([0.0, 0.0, 1.97], [0.0, 0.0, 3.0]),
+      square_view([0.0, 0.0, 0.0], [0.0, 0.0, -1.0]),
+    ])
+
+    expect pack_into("1KB", capture: "one.ply", plan: "tour.json") == CommandResult {
+      stdout: "room.splats: 1 of 1 splat, in 53 of 1,000 bytes\n"
+        + "view-1.png: identical\nview-2.png: nothing in view\nview-3.png: nothing in view\n",
+      stderr: blind_warning(2) + blind_warning(3),
+    }
+  })
+}
