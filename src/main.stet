@@ -115,8 +115,12 @@ fn save_pictures(outputs: Outputs, plan: Tour, capture: [Splat], unpacked: [Spla
     (before, after) = (render.draw(Camera(view), capture), render.draw(Camera(view), unpacked))
     name = picture_name(i + 1)
     io.save(outputs.checked_path(name), picture.comparison(before, after).to_png())
-    verdict =
-      picture.likeness(before, after).map(ratio => "{ratio.to_fixed(1)} dB") else "identical"
+    verdict: Text = match picture.likeness(before, after) {
+      :nothing_in_view => "nothing in view"
+      :identical => "identical"
+      :decibels(ratio) => "{ratio.to_fixed(1)} dB"
+    }
+
     Console.print("{name}: {verdict}")
   }
 }

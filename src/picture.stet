@@ -26,14 +26,23 @@ pub fn comparison(before: Picture, after: Picture) -> Picture {
   Picture { width: 3 * before.width, height: before.height, bytes }
 }
 
-// Returns the peak signal-to-noise ratio in decibels, or none if the pictures are the same.
-pub fn likeness(before: Picture, after: Picture) -> F64? {
+pub type Likeness =
+  | nothing_in_view  // The original is all black, so there's nothing to compare.
+  | identical
+  | decibels(F64)  // the peak signal-to-noise ratio
+
+pub fn likeness(before: Picture, after: Picture) -> Likeness {
   require before.bytes.size == after.bytes.size
+
+  // A picture gets a score exactly when the original shows something.
+  claim (result is :identical | :decibels(_)) == any byte in before.bytes { byte > 0 }
+  claim if result is :identical { before.bytes == after.bytes }
+  claim if result is :decibels(_) { before.bytes != after.bytes }
 
   var error = 0
   for i, byte in before.bytes { error += (Int(byte) - after.bytes[i]).pow(2) }
-  if error == 0 { return none }
-  10.0 * (255.0 * 255.0 * F64(before.bytes.size) / F64(error)).log10()
+  if error == 0 { return :identical }
+  :decibels(10.0 * (255.0 * 255.0 * F64(before.bytes.size) / F64(error)).log10())
 }
 
 fn adler32(bytes: [u8]) -> u32 {

@@ -21,8 +21,18 @@ test "a comparison has before, after and their difference" {
 }
 
 test "likeness, worked by hand" {
-  expect likeness(column([1, 2, 3]), column([1, 2, 3])) is none
-  expect likeness(column([0, 0, 255]), column([255, 255, 0])) == 0.0
-  expect likeness(column([1, 2, 3]), column([2, 1, 4])) is some(ratio)
+  expect likeness(column([1, 2, 3]), column([1, 2, 3])) is :identical
+  expect likeness(column([0, 0, 255]), column([255, 255, 0])) == :decibels(0.0)
+  expect likeness(column([1, 2, 3]), column([2, 1, 4])) is :decibels(ratio)
     and ratio.is_near(48.13, 0.01)
+}
+
+test "a black original has nothing in view, and the dimmest dot is something" {
+  black = column(List.filled(6, 0))
+  var dot = copy black.bytes
+  dot[each(0..6)] = 1
+  expect likeness(black, black) is :nothing_in_view
+  expect likeness(black, column(dot)) is :nothing_in_view
+  expect likeness(column(dot), column(dot)) is :identical
+  expect likeness(column(dot), black) is :decibels(_)
 }
