@@ -5,9 +5,6 @@
   the base color is kept, in keepsakes too, with no warning. The pictures draw the original without
   the shine as well, so the decibels don't count that loss. Keeping it would take a new version of
   the file, and up to 45 more numbers for each keepsake splat.
-- **Should a viewpoint that sees nothing get a warning?** It gets none. Its two black pictures are
-  called "identical", and the room is packed as if that viewpoint weren't there. A room that's only
-  a few hundredths of a unit wide is mostly too near to draw, and gets high decibels in the same way.
 
 ## Rules that must always hold
 1. Nothing inside a keepsake region is dropped or merged.
@@ -17,6 +14,7 @@
 5. A damaged file is refused with a message. It never crashes the command.
 6. The comparison pictures show what's really in the packed file.
 7. My original capture is never overwritten.
+8. A viewpoint that shows me nothing of my room is never given decibels or called identical.
 
 ## Other rules that a user would notice
 - A splat is inside a region when its center is, and the boundary counts as inside.
@@ -48,5 +46,7 @@
 - A keepsake region with no splats in it gets a warning. An unknown name in a tour is refused.
 - A view is 1 to 170 degrees wide, and 1 to 16,384 pixels on a side. Splats within 0.05 units in
   front of it aren't drawn, and the background is black.
+- Any pixel of the original that isn't black earns a viewpoint its score, and the decibels count the
+  black pixels too. So a view that's mostly empty, or mostly too near to draw, scores high.
 - `pack` replaces room.splats in its folder, and first removes any view-N.png there, so that no
   picture is of an older file. `unpack` and `sample` never replace a file.

@@ -26,6 +26,10 @@ Each picture in tablet/ has the original, the packed room, and their difference 
 bright. The decibels are PSNR, and above about 40 the two are hard to tell apart. `unpack` turns the
 packed file back into a PLY for a splat viewer. Its format is described in src/scene.stet.
 
+Equal pictures are called `identical`. But if the original's is all black, the line says `nothing in
+view`, whatever the packed one has, and you get a warning, since that viewpoint is probably mistyped.
+Its picture is still saved, and `pack` still exits with 0.
+
 If the keepsakes alone don't fit, `pack` writes nothing, says how many bytes they need, and exits
 with 1. Within a few KB of that least budget, the rest of the room is merged into a few huge splats,
 which may tint a keepsake like fog. The pictures show it. A bad option or file exits with 2.

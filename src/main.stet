@@ -116,7 +116,10 @@ fn save_pictures(outputs: Outputs, plan: Tour, capture: [Splat], unpacked: [Spla
     name = picture_name(i + 1)
     io.save(outputs.checked_path(name), picture.comparison(before, after).to_png())
     verdict: Text = match picture.likeness(before, after) {
-      :nothing_in_view => "nothing in view"
+      :nothing_in_view => {
+        Log.line("splatpack: warning: viewpoint {i + 1} sees nothing of the capture")
+        "nothing in view"
+      }
       :identical => "identical"
       :decibels(ratio) => "{ratio.to_fixed(1)} dB"
     }

@@ -241,3 +241,17 @@ test "equal pictures are identical only if they show something" with scenarios {
     }
   })
 }
+
+test "it's the original's picture that says whether anything is in view" with scenarios {
+  scenarios.run(main, autostart: false, () => {
+    // The last splat is just too near to draw, until it's rounded.
+    write_file("near.ply", trained_capture([(-1.0, matte), (-1.0, matte), (0.0499, matte)]))
+    view = square_view([0.0, 0.0, 0.0], [0.0, 0.0, 1.0])
+    write_tour("tour.json", [view])
+    outcome = pack_into("1KB", capture: "near.ply", plan: "tour.json")
+    packed = render.draw(Camera(view), scene.unpack(bytes_of("tablet/room.splats")))
+    expect packed.bytes.any(byte => byte > 0)
+    expect outcome.stdout.ends_with("view-1.png: nothing in view\n")
+    expect outcome.exit_code == 0 and outcome.stderr == blind_warning(1)
+  })
+}

@@ -39,8 +39,14 @@ pub fn likeness(before: Picture, after: Picture) -> Likeness {
   claim if result is :identical { before.bytes == after.bytes }
   claim if result is :decibels(_) { before.bytes != after.bytes }
 
+  if before.bytes.all(byte => byte == 0) { return :nothing_in_view }
   var error = 0
-  for i, byte in before.bytes { error += (Int(byte) - after.bytes[i]).pow(2) }
+  for i, byte in before.bytes {
+    invariant error >= 0 and (error == 0) == (before.bytes[..i] == after.bytes[..i])
+
+    error += (Int(byte) - after.bytes[i]).pow(2)
+  }
+
   if error == 0 { return :identical }
   :decibels(10.0 * (255.0 * 255.0 * F64(before.bytes.size) / F64(error)).log10())
 }
