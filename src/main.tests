@@ -255,3 +255,25 @@ test "it's the original's picture that says whether anything is in view" with sc
     expect outcome.exit_code == 0 and outcome.stderr == blind_warning(1)
   })
 }
+
+const shine_warning =
+  "splatpack: warning: the capture's shine isn't kept, and the decibels don't count its loss\n"
+
+test "shine gets one warning, even if the budget is then refused" with scenarios {
+  scenarios.run(main, autostart: false, () => {
+    polished: [F32; 9] = [0.0, 0.0, 0.0, 0.0, 0.0, 0.0, 0.0, 0.0, 0.5]
+    write_file("shiny.ply", trained_capture([(2.0, matte), (8.0, polished)]))
+    vase = tour.Keepsake { name: "the vase", low: [-1.0, -1.0, 1.0], high: [1.0, 1.0, 3.0] }
+    view = square_view([0.0, 0.0, 0.0], [0.0, 0.0, 1.0])
+    write_file("tour.json", tour.encode(Tour { viewpoints: [view], keepsakes: [vase] }))
+    expect pack_into("1KB", capture: "shiny.ply", plan: "tour.json") == CommandResult {
+      stdout: "the vase: 1 splat protected\nroom.splats: 2 of 2 splats, in 82 of 1,000 bytes\n"
+        + "view-1.png: 53.1 dB\n",
+      stderr: shine_warning,
+    }
+
+    refused = pack_into("0", capture: "shiny.ply", plan: "tour.json")
+    expect refused.exit_code == 1 and refused.stdout == "the vase: 1 splat protected\n"
+    expect refused.stderr.starts_with(shine_warning + "splatpack: the protected regions alone need")
+  })
+}
