@@ -3,6 +3,7 @@ import vectors
 import server/scenarios {
   CommandResult, check_concurrent, read_file, read_file_bytes, run_command, write_file,
 }
+import ./fixtures
 
 fn bytes_of(path: Str) -> List<u8> { read_file_bytes(path) else panic("{path} is missing") }
 
@@ -275,5 +276,74 @@ test "shine gets one warning, even if the budget is then refused" with scenarios
     refused = pack_into("0", capture: "shiny.ply", plan: "tour.json")
     expect refused.exit_code == 1 and refused.stdout == "the vase: 1 splat protected\n"
     expect refused.stderr.starts_with(shine_warning + "splatpack: the protected regions alone need")
+  })
+}
+
+// Types of number that a PLY has.
+table Number | size: Size | is_float: Bool {
+  char       | 1          | false
+  ushort     | 2          | false
+  int        | 4          | false
+  float      | 4          | true
+  float32    | 4          | true
+  double     | 8          | true
+  float64    | 8          | true
+}
+
+// For an integer, the negative zero's bits are a number like any other.
+type Value = zero | negative_zero | least | negative | nan
+
+fn Value.bytes(self, number: Number) -> List<u8> {
+  sign = u64(1) << (8 * number.size - 1)
+  bits = match self {
+    :zero => u64(0)
+    :negative_zero => sign
+    :least => 1
+    :negative => sign | (sign >> 1)
+    :nan => sign - 1
+  }
+
+  copy bits.le_bytes()[..number.size]
+}
+
+// A property that a capture of two splats has besides the usual ones.
+type Extra { name: ExtraName, number: Number, values: [Value; 2] }
+type ExtraName = f_rest_0 | f_rest_44 | nx | f_rested
+
+fn Extra.is_shiny(self) -> Bool {
+  @name is :f_rest_0 | :f_rest_44
+    and not @values.all(value => value is :zero or (value is :negative_zero and @number.is_float))
+}
+
+fn capture_with(extras: [Extra]) -> List<u8> {
+  (header, some(rows)) =
+    ply.encode(fixtures.cloud(2, 0)).cut_bytes("end_header\n") else panic("a PLY has a header")
+  var file = copy header
+  for extra in extras {
+    file.extend("property {extra.number.name} {extra.name.name}\n")
+  }
+
+  file.extend("end_header\n")
+  for i in 0..2 {
+    file.extend(rows.chunks(rows.size / 2).list()[i])
+    for extra in extras { file.extend(extra.values[i].bytes(extra.number)) }
+  }
+
+  file
+}
+
+test "there's a warning exactly when an f_rest_ value isn't zero" (extras: List<Extra>)
+    with scenarios {
+  scenarios.run(main, autostart: false, () => {
+    write_tour("tour.json", [square_view([0.0, 0.0, -4.0], [0.0, 0.0, 0.0])])
+    write_file("plain.ply", capture_with([]))
+    plain = pack_into("1KB", capture: "plain.ply", plan: "tour.json")
+    file = bytes_of("tablet/room.splats")
+
+    write_file("extras.ply", capture_with(extras))
+    is_shiny = extras.any(extra => extra.is_shiny())
+    expect pack_into("1KB", capture: "extras.ply", plan: "tour.json")
+      == CommandResult { stdout: plain.stdout, stderr: if is_shiny { shine_warning } else { "" } }
+    expect bytes_of("tablet/room.splats") == file
   })
 }
