@@ -1,10 +1,7 @@
 # Notes
 
 ## Open questions about the spec
-- **May a keepsake lose its shine?** A trainer's capture has colors that change with the angle. Only
-  the base color is kept, in keepsakes too, with no warning. The pictures draw the original without
-  the shine as well, so the decibels don't count that loss. Keeping it would take a new version of
-  the file, and up to 45 more numbers for each keepsake splat.
+None.
 
 ## Rules that must always hold
 1. Nothing inside a keepsake region is dropped or merged.
@@ -31,6 +28,8 @@
 - A capture is the binary PLY that Gaussian splat trainers write. One with a NaN, an infinite
   position, size or color, or an all-zero rotation is refused, and the message gives the splat's
   number.
+- A splat has shine if any of its `f_rest_` values, of whatever number type, isn't zero. Negative
+  zero is zero, and a NaN isn't. That's warned of once, even if the budget is then refused.
 - The budget covers room.splats alone. The pictures don't count against it.
 - The size that the keepsakes need includes the file's header and checksum, so even with no
   keepsakes a budget of a few bytes is refused.

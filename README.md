@@ -37,8 +37,9 @@ which may tint a keepsake like fog. The pictures show it. A bad option or file e
 ## Your own room
 
 A capture is the binary PLY that Gaussian splat trainers write. Only each splat's base color is
-kept, so shine that changes with the angle is lost, in keepsakes and in the pictures too. A tour is
-a JSON file, in the capture's own coordinates:
+kept, so shine that changes with the angle is lost, in keepsakes and in the pictures too. The
+decibels don't count that loss, so `pack` warns you if the capture has any shine. A tour is a JSON
+file, in the capture's own coordinates:
 
 ```json
 {

@@ -54,7 +54,17 @@ type Refusal { exit_code: u8 = 2, message: Text }
 
 fn read_capture(file: cli.File) -> List<Splat> {
   contents = io.read(file.path())
-  ply.decode(contents) catch e { fail Refusal { message: "{file}: {e}" } }
+  (splats, has_shine) = (ply.decode(contents), ply.has_shine(contents)) catch e {
+    fail Refusal { message: "{file}: {e}" }
+  }
+
+  if has_shine {
+    Log.line(
+      "splatpack: warning: the capture's shine isn't kept, and the decibels don't count its loss"
+    )
+  }
+
+  splats
 }
 
 fn read_tour(file: cli.File) -> Tour {

@@ -43,6 +43,7 @@ type Layout {
   count: Size,
   row_size: Size,
   offsets: List<Size>,
+  shine_mask: List<u8>,  // the bits of a row that are all clear if its f_rest_ values are zero
   has_other_elements: Bool,
 }
 
@@ -54,9 +55,17 @@ table number_size(type_name: Str) -> Size? {
   else                                       => none
 }
 
+// Returns the bits that make a number of this type other than zero. A float's sign isn't one.
+fn nonzero_bits(type_name: Str, size: Size) -> List<u8> {
+  is_float = type_name is "float" | "float32" | "double" | "float64"
+  List.filled_by(size, i => if is_float and i == size - 1 { 0x7f } else { 0xff })
+}
+
 fn read_header(file: [u8]) -> Layout {
   claim if succeeds {
-    result.start <= file.size and result.offsets.size == property_count
+    result.start <= file.size
+      and result.offsets.size == property_count
+      and result.shine_mask.size == result.row_size
   }
 
   claim if succeeds {
@@ -65,7 +74,8 @@ fn read_header(file: [u8]) -> Layout {
 
   if not file.starts_with("ply") { fail Invalid.not_ply }
   var at: Size = 0, line_number: Size = 0, row_size: Size = 0, count: Size? = none
-  var floats = Map<Text, Size>(), is_binary = false, has_other_elements = false
+  var floats = Map<Text, Size>(), shine_mask = List<u8>()
+  var is_binary = false, has_other_elements = false
   loop {
     invariant every _, offset in floats { offset + 4 <= row_size }
 
@@ -85,7 +95,10 @@ fn read_header(file: [u8]) -> Layout {
       ["property", ..] if has_other_elements => {}
       ["property", type_name, name] if count is not none => {
         if type_name is "float" | "float32" { floats[name] = row_size }
-        row_size += number_size(type_name) else fail bad_line
+        size = number_size(type_name) else fail bad_line
+        if name.starts_with("f_rest_") { shine_mask.extend(nonzero_bits(type_name, size)) }
+        row_size += size
+        shine_mask.grow_to(row_size, 0)
       }
       else => fail bad_line
     }
@@ -98,6 +111,7 @@ fn read_header(file: [u8]) -> Layout {
     count: count else fail Invalid.not_ply,
     row_size,
     offsets,
+    shine_mask,
     has_other_elements,
   }
 }
@@ -160,6 +174,34 @@ fn to_values(splat: Splat) -> [F32; property_count] {
   [at.x, at.y, at.z, color.x, color.y, color.z, logit, size.x, size.y, size.z, w, x, y, z]
 }
 
+// Returns the splats' rows, without any other elements that follow them.
+fn Layout.rows_in(self, file: [u8]) -> [u8] {
+  require @start <= file.size
+  claim if succeeds { result.size == @count * @row_size }
+
+  rest = file[@start..]
+  length = @count.checked_mul(@row_size) else fail Invalid.wrong_length
+  if length > rest.size or (length < rest.size and not @has_other_elements) {
+    fail Invalid.wrong_length
+  }
+
+  rest[..length]
+}
+
+// Whether any splat's color changes with the angle, which `decode` leaves out.
+pub fn has_shine(file: [u8]) -> Bool {
+  claim never panics
+
+  layout = read_header(file)
+  rows = layout.rows_in(file)
+  if layout.shine_mask.all(bits => bits == 0) { return false }
+  rows.chunks(layout.row_size).any(row => {
+    var found = u8(0)
+    for k, byte in row { found |= byte & layout.shine_mask[k] }
+    found != 0
+  })
+}
+
 pub fn decode(file: [u8]) -> List<Splat> {
   claim never panics
   claim if succeeds {
@@ -167,12 +209,7 @@ pub fn decode(file: [u8]) -> List<Splat> {
   }
 
   layout = read_header(file)
-  rows = file[layout.start..]
-  length = layout.count.checked_mul(layout.row_size) else fail Invalid.wrong_length
-  if length > rows.size or (length < rows.size and not layout.has_other_elements) {
-    fail Invalid.wrong_length
-  }
-
+  rows = layout.rows_in(file)
   parallel.filled_by(layout.count, i => {
     var values = [F32(0); property_count]
     for k in 0..property_count {

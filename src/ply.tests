@@ -36,6 +36,17 @@ test "other properties and elements are skipped" {
     == decode(file_with(plain_row))
 }
 
+test "a value is shine unless it's zero, and only if it's a splat's" {
+  named = "property float f_rest_0\n"
+  expect has_shine(file_with(plain_row + [each(1e-45, -1.0, F32.infinity(), F32.nan())], "", named))
+  expect has_shine(
+    file_with(plain_row + [each(1e-45, -0.0), 0.0], "", "property double f_rest_0\n")
+  )
+  expect not has_shine(file_with(plain_row + [each(0.0, -0.0)], "", named))
+  expect not has_shine(file_with(plain_row + [1.0], "", "element camera 1\n" + named))
+  expect not has_shine(file_with(plain_row + [0.0] + [1.0; 15], "", named + "element face 1\n"))
+}
+
 test "what's written reads back" (count: u8, seed: Int) {
   splats = cloud(count, seed)
   read_back = decode(encode(splats))
