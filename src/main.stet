@@ -238,6 +238,9 @@ fn write_sample(options: Sample) {
 }
 
 fn run(command: Command) {
+  // Any other way to print ends the program once nobody reads it, and leaves the job half done.
+  claim never uses Stdout except [io.write_stdout]
+
   match command {
     :pack(capture, options) => pack_room(capture, options)
     :unpack(packed, options) => unpack(packed, options)

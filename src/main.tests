@@ -347,3 +347,18 @@ test "there's a warning exactly when an f_rest_ value isn't zero" (extras: List<
     expect bytes_of("tablet/room.splats") == file
   })
 }
+
+test "whenever its output is closed, pack saves every file" with scenarios {
+  lines_read = each(0..5)
+  with_room(() => {
+    whole = pack_into("1KB")
+    process = scenarios.start_command("pack home/room.ply -t small.json -b 1KB -o cut")
+    while process.stdout().count("\n") < lines_read { scenarios.wait(1ms) }
+    process.close_output()
+    expect process.wait_for_exit(10s) == if process.stdout() == whole.stdout { 0 } else { 141 }
+    expect process.stderr() == ""
+    for name in ["room.splats", "view-1.png", "view-2.png"] {
+      expect read_file_bytes("cut/{name}") == bytes_of("tablet/{name}")
+    }
+  })
+}
