@@ -47,5 +47,8 @@ None.
   front of it aren't drawn, and the background is black.
 - Any pixel of the original that isn't black earns a viewpoint its score, and the decibels count the
   black pixels too. So a view that's mostly empty, or mostly too near to draw, scores high.
+- However early its standard output is closed, `pack` saves room.splats and every picture. If a line
+  was lost it then exits with 141, or with 101 for a cause other than a closed pipe. A refusal keeps
+  its own message and exit code.
 - `pack` replaces room.splats in its folder, and first removes any view-N.png there, so that no
   picture is of an older file. `unpack` and `sample` never replace a file.

@@ -52,6 +52,23 @@ Sample is cli.Cli { out as "-o --out FOLDER" }
 
 type Refusal { exit_code: u8 = 2, message: Text }
 
+// Prints lines until one is lost, as after `| head`, and then lets the work go on without them.
+type Printer { lost: io.Error? = none }
+
+fn Printer.print(edit self, line: Str) {
+  claim succeeds
+
+  if @lost is not none { return }
+  io.write_stdout("{line}\n") catch e { @lost = e }
+}
+
+// Lost output ends the command as it would have with Console.print, but once the work is done.
+fn Printer.exit_code(self) -> u8 {
+  lost = @lost else return 0
+  if lost.reason is :closed { return 141 }
+  io.report(101, "The program couldn't write its standard output.")
+}
+
 fn read_capture(file: cli.File) -> List<Splat> {
   contents = io.read(file.path())
   (splats, has_shine) = (ply.decode(contents), ply.has_shine(contents)) catch e {
@@ -101,14 +118,14 @@ fn Outputs.checked_path(self, name: Str) -> Path {
 }
 
 // A region with nothing in it was probably marked in the wrong place.
-fn describe_keepsakes(capture: [Splat], plan: Tour) {
+fn describe_keepsakes(capture: [Splat], plan: Tour, edit printer: Printer) {
   for region in plan.keepsakes {
     count = capture.count(splat => region.contains(splat.position))
     name = system.unquoted_line(region.name)
     if count == 0 {
       Log.line("splatpack: warning: no splat is inside {name}, so it protects nothing")
     } else {
-      Console.print("{name}: {splat_count(count)} protected")
+      printer.print("{name}: {splat_count(count)} protected")
     }
   }
 }
@@ -117,7 +134,13 @@ fn splat_count(count: Int) -> Text {
   "{count.with_commas()} {if count == 1 { "splat" } else { "splats" }}"
 }
 
-fn save_pictures(outputs: Outputs, plan: Tour, capture: [Splat], unpacked: [Splat]) {
+fn save_pictures(
+  outputs: Outputs,
+  plan: Tour,
+  capture: [Splat],
+  unpacked: [Splat],
+  edit printer: Printer,
+) {
   claim never uses files except [files.read, io.save]
   claim before io.save(path, _, _) { io.is_same_file(outputs.capture, path) returned false }
 
@@ -134,7 +157,7 @@ fn save_pictures(outputs: Outputs, plan: Tour, capture: [Splat], unpacked: [Spla
       :decibels(ratio) => "{ratio.to_fixed(1)} dB"
     }
 
-    Console.print("{name}: {verdict}")
+    printer.print("{name}: {verdict}")
   }
 }
 
@@ -147,7 +170,7 @@ fn save_packed(outputs: Outputs, file: [u8]) {
   io.save(outputs.checked_path(packed_name), file)
 }
 
-fn pack_room(capture_file: cli.File, options: Pack) {
+fn pack_room(capture_file: cli.File, options: Pack, edit printer: Printer) {
   claim never uses files except [
     files.read,
     io.make_folders,
@@ -172,7 +195,7 @@ fn pack_room(capture_file: cli.File, options: Pack) {
   claim if succeeds { save_packed returned _ }
 
   // The pictures are of the capture that was packed, and of the file that was saved.
-  claim before save_pictures(_, _, original, shown) {
+  claim before save_pictures(_, _, original, shown, _) {
     (last pack.pack(packed, _, _) returned _ and identical(original, packed))
       and (last save_packed(_, file) returned _ and identical(shown, scene.unpack(file)))
   }
@@ -191,7 +214,7 @@ fn pack_room(capture_file: cli.File, options: Pack) {
   plan = read_tour(options.tour)
   for number in 1..=plan.viewpoints.size { _ = outputs.checked_path(picture_name(number)) }
   capture = read_capture(capture_file)
-  describe_keepsakes(capture, plan)
+  describe_keepsakes(capture, plan, edit printer)
 
   file = pack.pack(capture, plan, budget) catch pack.TooSmall(least) {
     fail Refusal {
@@ -208,12 +231,12 @@ fn pack_room(capture_file: cli.File, options: Pack) {
   _lock = io.lock("{folder}/")
   for name in earlier_pictures(folder) { io.remove(outputs.checked_path(name)) }
   save_packed(outputs, file)
-  Console.print(
+  printer.print(
     "{packed_name}: {unpacked.size.with_commas()} of {splat_count(capture.size)}, "
       + "in {file.size.with_commas()} of {budget.with_commas()} bytes"
   )
 
-  save_pictures(outputs, plan, capture, unpacked)
+  save_pictures(outputs, plan, capture, unpacked, edit printer)
 }
 
 // It never replaces a file, which might be the original capture.
@@ -237,12 +260,13 @@ fn write_sample(options: Sample) {
   io.save_new("{folder}/tour.json", tour.encode(sample.room_tour()))
 }
 
-fn run(command: Command) {
+fn run(command: Command, edit printer: Printer) {
   // Any other way to print ends the program once nobody reads it, and leaves the job half done.
   claim never uses Stdout except [io.write_stdout]
+  claim never uses io.write_stdout except [Printer.print]
 
   match command {
-    :pack(capture, options) => pack_room(capture, options)
+    :pack(capture, options) => pack_room(capture, options, edit printer)
     :unpack(packed, options) => unpack(packed, options)
     :sample(options) => write_sample(options)
   }
@@ -250,7 +274,8 @@ fn run(command: Command) {
 
 fn main() -> u8 {
   command = cli.read<Command>("splatpack") catch e { return cli.report(e) }
-  run(command) catch e {
+  var printer = Printer {}
+  run(command, edit printer) catch e {
     return match e {
       Refusal(refusal) =>
         io.report(refusal.exit_code, "splatpack: {system.unquoted_line(refusal.message)}")
@@ -258,5 +283,5 @@ fn main() -> u8 {
     }
   }
 
-  0
+  printer.exit_code()
 }

@@ -362,3 +362,12 @@ test "whenever its output is closed, pack saves every file" with scenarios {
     }
   })
 }
+
+test "a refusal is still explained when the output is closed" with scenarios {
+  with_room(() => {
+    process = scenarios.start_command("pack home/room.ply -t small.json -b 10 -o tablet")
+    process.close_output()
+    expect process.wait_for_exit(10s) == 1 and process.stdout() == ""
+    expect process.stderr() == pack_into("10").stderr
+  })
+}
