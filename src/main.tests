@@ -37,6 +37,18 @@ fn refusal(message: Str) -> CommandResult {
   CommandResult { exit_code: 2, stderr: "splatpack: {message}\n" }
 }
 
+test "a refused sample leaves no room beside my own tour" with scenarios {
+  scenarios.run(main, autostart: false, () => {
+    mine = `{"viewpoints":[{"from":[0,1.5,1.8],"toward":[0,1,-2],"width":8,"height":8}]}`
+    write_file("home/tour.json", mine)
+    expect run_command("sample --out home --splats 10")
+      == refusal("home/tour.json: it already exists")
+    expect pack_into("1MB", plan: "home/tour.json")
+      == refusal("home/room.ply: no such file or folder")
+    expect read_file("home/tour.json") == mine
+  })
+}
+
 test "unpack writes a PLY file, and refuses what it can't read" with scenarios {
   with_room(() => {
     file = scene.Scene { origin: vectors.Vec3.zero(), keepsakes: [] }.encode()
