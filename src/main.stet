@@ -252,6 +252,10 @@ fn unpack(packed: cli.File, options: Unpack) {
 }
 
 fn write_sample(options: Sample) {
+  // Every file's name is found to be free before the first one is saved.
+  claim before io.save_new(path, _, _) { io.exists(path) returned false }
+  claim before io.exists(_) { io.save_new never called }
+
   folder = options.out.path()
   io.make_folders(folder)
 

@@ -1,4 +1,5 @@
 // These tests run the real main on a simulated machine.
+import file_details
 import vectors
 import server/scenarios {
   CommandResult, check_concurrent, read_file, read_file_bytes, run_command, write_file,
@@ -46,6 +47,34 @@ test "a refused sample leaves no room beside my own tour" with scenarios {
     expect pack_into("1MB", plan: "home/tour.json")
       == refusal("home/room.ply: no such file or folder")
     expect read_file("home/tour.json") == mine
+  })
+}
+
+type Obstacle = file | folder | broken_link
+
+test "whatever has one of its names, sample leaves the folder as it was" with scenarios {
+  (name, obstacle) = (each("room.ply", "tour.json"), each(Obstacle.all))
+  scenarios.run(main, autostart: false, () => {
+    write_file("home/notes.txt", "mine")
+    match obstacle {
+      :file => write_file("home/{name}", "mine")
+      :folder => write_file("home/{name}/inside", "mine")
+      :broken_link => scenarios.main_host().edit_disk(disk => {
+        with Fs, Disk, FileInfo, FileControl = edit disk {
+          file_details.make_symlink("nowhere", "home/{name}")
+        }
+      })
+    }
+
+    before = scenarios.main_host().edit_disk(disk => disk.files)
+    expect run_command("sample --out home --splats 3") == refusal("home/{name}: it already exists")
+    expect scenarios.main_host().edit_disk(disk => disk.files) == before
+  })
+}
+
+test "of two samples into one folder, one writes both files" with scenarios {
+  scenarios.run(main, autostart: false, () => {
+    check_concurrent("sample --out home --splats 1", "sample --out home --splats 2")
   })
 }
 
