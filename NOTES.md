@@ -1,7 +1,9 @@
 # Notes
 
 ## Open questions about the spec
-None.
+- **Should `sample` remove its room.ply if another program creates tour.json while that's being
+  saved?** It doesn't, so in that moment rule 9 gives way to rule 7. Whoever is copying a tour in may
+  have just put a real capture at room.ply.
 
 ## Rules that must always hold
 1. Nothing inside a keepsake region is dropped or merged.
@@ -12,6 +14,7 @@ None.
 6. The comparison pictures show what's really in the packed file.
 7. My original capture is never overwritten.
 8. A viewpoint that shows me nothing of my room is never given decibels or called identical.
+9. A `sample` that's refused because a file exists leaves the folder as it was.
 
 ## Other rules that a user would notice
 - A splat is inside a region when its center is, and the boundary counts as inside.

@@ -258,10 +258,17 @@ fn write_sample(options: Sample) {
 
   folder = options.out.path()
   io.make_folders(folder)
+  room_path: Path = "{folder}/room.ply"
+  tour_path: Path = "{folder}/tour.json"
+
+  // A large room takes a while to make, so the names are checked after that, just before the saves.
+  room = ply.encode(sample.room(options.splats))
+  if io.exists(room_path) { fail io.error(room_path, :exists) }
+  if io.exists(tour_path) { fail io.error(tour_path, :exists) }
 
   // These never replace a file, which might be a real capture.
-  io.save_new("{folder}/room.ply", ply.encode(sample.room(options.splats)))
-  io.save_new("{folder}/tour.json", tour.encode(sample.room_tour()))
+  io.save_new(room_path, room)
+  io.save_new(tour_path, tour.encode(sample.room_tour()))
 }
 
 fn run(command: Command, edit printer: Printer) {
