@@ -26,9 +26,10 @@ Each picture in tablet/ has the original, the packed room, and their difference 
 bright. The decibels are PSNR, and above about 40 the two are hard to tell apart. `unpack` turns the
 packed file back into a PLY for a splat viewer. Its format is described in src/scene.stet.
 
-Equal pictures are called `identical`. But if the original's is all black, the line says `nothing in
-view`, whatever the packed one has, and you get a warning, since that viewpoint is probably mistyped.
-Its picture is still saved, and `pack` still exits with 0.
+Equal pictures are called `identical`. But if the original's is all black, the line says
+`nothing in view`, whatever the packed one has, and you get a warning, since that viewpoint is
+probably mistyped. Its picture is still saved, and `pack` still exits with 0. If you cut the output
+short, as with `| head -1`, all of the files are saved anyway.
 
 If the keepsakes alone don't fit, `pack` writes nothing, says how many bytes they need, and exits
 with 1. Within a few KB of that least budget, the rest of the room is merged into a few huge splats,
@@ -104,6 +105,14 @@ five million take 15 to 25 seconds and 3 GB.
   said that the file isn't the capture. That it spares the tour too is only tested.
 - The splats that `pack` hands over for the pictures are the capture's, and those in the file that
   it has just saved. Drawing them is only tested.
+- `sample` saves no file until the disk has said that the names of all that it saves are free.
+
+*What `pack` prints*
+- Two pictures are given decibels or called identical exactly when the original isn't all black, and
+  then they're called identical exactly when they're equal. The decibels' value, the printed line
+  and the warning are only tested.
+- Its lines are printed in just one way, which doesn't fail or end the command if the output is
+  closed. That it goes on to save every file is only tested.
 
 **Only tested:**
 - That packing and drawing don't crash, on extreme splats and from odd viewpoints. A huge capture or
@@ -115,6 +124,7 @@ five million take 15 to 25 seconds and 3 GB.
 - That the other splats are close to the originals, are in spatial order and don't repeat a
   keepsake.
 - That damage is noticed, and that a PLY or a tour is read as it was meant.
+- That the warning about shine is given exactly when the capture has some.
 - The renderer (against a plain one) and the PNG files.
 - That a kill, a power cut, a failing disk or a second `pack` never leaves a picture of another
   file.
