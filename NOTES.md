@@ -2,8 +2,8 @@
 
 ## Open questions about the spec
 - **Should `sample` remove its room.ply if another program creates tour.json while that's being
-  saved?** It doesn't, so in that moment rule 9 gives way to rule 7. Whoever is copying a tour in may
-  have just put a real capture at room.ply.
+  saved?** It doesn't, so in that moment rule 9 gives way to rule 7. Whoever is copying a tour in
+  may have just put a real capture at room.ply.
 
 ## Rules that must always hold
 1. Nothing inside a keepsake region is dropped or merged.
