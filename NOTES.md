@@ -1,9 +1,7 @@
 # Notes
 
 ## Open questions about the spec
-- **Should `sample` remove its room.ply if another program creates tour.json while that's being
-  saved?** It doesn't, so in that moment rule 9 gives way to rule 7. Whoever is copying a tour in
-  may have just put a real capture at room.ply.
+None.
 
 ## Rules that must always hold
 1. Nothing inside a keepsake region is dropped or merged.
@@ -14,7 +12,12 @@
 6. The comparison pictures show what's really in the packed file.
 7. My original capture is never overwritten.
 8. A viewpoint that shows me nothing of my room is never given decibels or called identical.
-9. A `sample` that's refused because a file exists leaves the folder as it was.
+9. A `sample` that's refused because a file exists leaves the folder as it was. But if another
+   program creates tour.json while room.ply is being saved, room.ply stays, since it may by then be
+   a real capture.
+10. No look of a walk, at a stop or halfway, scores worse than the look that its line names and its
+    picture shows.
+11. A tour with no walks gives the same lines, room.splats and pictures as before there were walks.
 
 ## Other rules that a user would notice
 - A splat is inside a region when its center is, and the boundary counts as inside.
@@ -42,7 +45,8 @@
 - Outside the keepsakes, a splat with an opacity below 1/255 is dropped at any budget, since viewers
   don't draw it.
 - Within a few KB of the least budget, merged splats may tint a keepsake.
-- Sharing a shape never makes a splat look more than about twice as wide from the nearest viewpoint.
+- Sharing a shape never makes a splat look more than about twice as wide from the nearest viewpoint
+  or stop.
 - `pack` aims to fill 99.5% of the budget, unless everything fits in less. A tiny room may leave its
   budget a few percent short. KB and MB are powers of 1,000, and KiB and MiB of 1,024.
 - A keepsake region with no splats in it gets a warning. An unknown name in a tour is refused.
@@ -50,8 +54,24 @@
   front of it aren't drawn, and the background is black.
 - Any pixel of the original that isn't black earns a viewpoint its score, and the decibels count the
   black pixels too. So a view that's mostly empty, or mostly too near to draw, scores high.
+- A tour needs a viewpoint or a walk, and has at most 500 stops in all. A walk needs two points or
+  more, a positive `step`, and 1 to 16,384 `pixels`. A leg is refused exactly when a viewpoint from
+  its start toward its end would be. A bad tour is refused before anything is printed or written.
+- Each leg is cut into the fewest equal parts that are no longer than 1.001 times `step`, give or
+  take a millionth, since points are read to about seven digits. Every point and every cut is a
+  stop, and a place that's passed twice counts twice.
+- A stop's looks are ahead, right, behind, left, up and down, in that order. Ahead is along the leg
+  that leaves it, or the last leg for the last stop, made level. The level looks are upright. The
+  picture's top is behind me looking up, and ahead looking down.
+- Packing treats the stops' looks as viewpoints after the tour's own, walk by walk and stop by stop.
+  The looks halfway between two stops face as the earlier stop's do, and never affect room.splats.
+- A walk's worst look is found by unrounded decibels. A tie goes to the earlier place, and then the
+  earlier look. A look with nothing in view is passed over silently, whatever the packed room shows
+  there. An identical walk's picture is of its first look that sees anything, and that of a walk
+  that sees nothing is of its very first look.
 - However early its standard output is closed, `pack` saves room.splats and every picture. If a line
   was lost it then exits with 141, or with 101 for a cause other than a closed pipe. A refusal keeps
   its own message and exit code.
-- `pack` replaces room.splats in its folder, and first removes any view-N.png there, so that no
-  picture is of an older file. `unpack` and `sample` never replace a file.
+- `pack` replaces room.splats in its folder, and first removes any view-N.png or walk-N.png there,
+  whatever the tour has, so that no picture is of an older file. `unpack` and `sample` never replace
+  a file.
