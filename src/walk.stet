@@ -1,0 +1,62 @@
+// A walk through the room: its path, and the stops along it.
+import json { Json }
+import vectors { Vec3 }
+import ./tour { Point, Side }
+
+pub const most_stops = 500.0  // in a whole tour
+
+// A part of a leg may be 1.001 steps long. The last millionth allows for the points' rounding, so
+// that a leg that's typed as just that long isn't cut.
+const longest_part = 1.001_001
+
+pub data Walk {
+  path: List<Point>,
+  step: F64 = 1.0,
+  up: Point = [0.0, 1.0, 0.0],
+  pixels: Side = 512,  // on each side of a look
+}
+  // The stops are counted before the legs are checked, since a vast leg has no direction in F32s.
+  where path.size >= 2, "a path needs at least two points",
+    step > 0.0, "step must be positive",
+    count_stops(path, step) <= most_stops, "a tour can have at most 500 stops",
+    (every i in 1..path.size { tour.facing(path[i - 1], path[i], up) is not none }),
+    "each leg must have a length, and not run along up"
+
+pub Walk is Json
+
+fn exact(point: Point) -> Vec3<F64> { tour.vector(point).to_f64() }
+
+// Counts are floats here, since a tiny step can give more parts than an Int holds.
+fn count_parts(from: Point, to: Point, step: F64) -> F64 {
+  max(((exact(to) - exact(from)).length() / longest_part / step).ceil(), 1.0)
+}
+
+pub fn count_stops(path: [Point], step: F64) -> F64 {
+  var stops = 1.0
+  for i in 1..path.size { stops += count_parts(path[i - 1], path[i], step) }
+  stops
+}
+
+// `ahead` is level, and its length is 1.
+pub data Stop { position: Vec3<F64>, ahead: Vec3<F64> }
+
+fn unit(direction: Vec3<F64>) -> Vec3<F64> {
+  direction.normalize() else panic("a leg has a length, and doesn't run along up")
+}
+
+pub fn Walk.stops(self) -> List<Stop> {
+  up = exact(@up)
+  var stops = List<Stop>()
+  for i in 1..@path.size {
+    (from, to) = (exact(@path[i - 1]), exact(@path[i]))
+    ahead = unit(up.cross((to - from).cross(up)))
+    parts = count_parts(@path[i - 1], @path[i], @step)
+    for part in 0..(parts.to_int() else panic("a walk's stops are limited")) {
+      stops.push(Stop { position: from + (to - from) * F64(part) / parts, ahead })
+    }
+
+    if i == @path.size - 1 { stops.push(Stop { position: to, ahead }) }
+  }
+
+  stops
+}
