@@ -49,6 +49,26 @@ pub fn Camera.new(view: Viewpoint) -> Camera {
   }
 }
 
+// Returns a square camera that's 90 degrees wide. It's aimed from zero and then moved, since far
+// from zero a point just ahead of it would be rounded off course.
+pub fn Camera.square(
+  position: Vec3<F32>,
+  forward: Vec3<F32>,
+  top: Vec3<F32>,
+  side: Side,
+) -> Camera {
+  view = Viewpoint {
+    from: [0.0, 0.0, 0.0],
+    toward: [forward.x, forward.y, forward.z],
+    up: [top.x, top.y, top.z],
+    degrees: 90.0,
+    width: side,
+    height: side,
+  }
+
+  Camera { ..Camera(view), position }
+}
+
 // Returns the range of the pixels whose centers are within `reach` of `center`.
 fn pixels_near(center: F32, reach: F32, count: Side) -> (u16, u16) {
   first = (center - reach - 0.5).ceil().to_int_clamped(0, count)

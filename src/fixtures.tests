@@ -1,8 +1,9 @@
-// Splats for other modules' tests.
+// Splats and viewpoints for other modules' tests.
 import random
 import vectors { Vec3, vec3 }
 import extra/space { Quat }
 import ./splat { Splat }
+import ./tour { Point, Side, Viewpoint }
 
 pub fn ball(position: Vec3<F32>, size: F32, color: Vec3<F32>, opacity: F32 = 0.9) -> Splat {
   Splat { position, size: vec3(size, size, size), rotation: Quat.identity(), color, opacity }
@@ -58,4 +59,18 @@ pub fn outline_error(a: Splat, b: Splat) -> F32 {
   }
 
   worst / a.size.max_abs_component()
+}
+
+// Returns the six looks of someone who faces along -z with y up, typed as viewpoints.
+pub fn looks_north(from: Point, side: Side) -> List<Viewpoint> {
+  (x, y, z) = (from[0], from[1], from[2])
+  ahead = Viewpoint { from, toward: [x, y, z - 1.0], degrees: 90.0, width: side, height: side }
+  [
+    ahead,
+    Viewpoint { ..ahead, toward: [x + 1.0, y, z] },
+    Viewpoint { ..ahead, toward: [x, y, z + 1.0] },
+    Viewpoint { ..ahead, toward: [x - 1.0, y, z] },
+    Viewpoint { ..ahead, toward: [x, y + 1.0, z], up: [0.0, 0.0, 1.0] },
+    Viewpoint { ..ahead, toward: [x, y - 1.0, z], up: [0.0, 0.0, -1.0] },
+  ]
 }

@@ -1,6 +1,7 @@
-// A walk through the room: its path, and the stops along it.
+// A walk through the room: its path, the stops along it, and the looks all round.
 import json { Json }
 import vectors { Vec3 }
+import ./camera { Camera }
 import ./tour { Point, Side }
 
 pub const most_stops = 500.0  // in a whole tour
@@ -59,4 +60,25 @@ pub fn Walk.stops(self) -> List<Stop> {
   }
 
   stops
+}
+
+pub type Way = ahead | right | behind | left | up | down
+
+fn Walk.camera(self, stop: Stop, way: Way) -> Camera {
+  (ahead, up) = (stop.ahead, unit(exact(@up)))
+  (forward, top) = match way {
+    :ahead => (ahead, up)
+    :right => (ahead.cross(up), up)
+    :behind => (-ahead, up)
+    :left => (up.cross(ahead), up)
+    :up => (up, -ahead)
+    :down => (-up, ahead)
+  }
+
+  Camera.square(stop.position.to_f32(), forward.to_f32(), top.to_f32(), @pixels)
+}
+
+// Returns the looks that guide the packing, stop by stop.
+pub fn Walk.stop_cameras(self) -> List<Camera> {
+  @stops().flat_map(stop => Way.all.map(way => @camera(stop, way)))
 }

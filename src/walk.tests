@@ -1,4 +1,5 @@
 import vectors { vec3 }
+import ./fixtures
 
 fn problem(walk: Str) -> Text {
   _ = json.decode_strict<Walk>("\{" + walk + "}") catch e { return "{e}" }
@@ -102,4 +103,48 @@ test "stops cut each leg into the fewest equal parts, and face along it, level" 
   }
 
   expect stops.size == at and count_stops(walk.path, walk.step) == F64(at)
+}
+
+test "a stop's looks are six viewpoints, however the leg slopes and however long up is" {
+  walk = Walk {
+    path: [[1.0, 2.0, 3.0], [1.0, each(F32(2), 9.0, -0.7), each(F32(2), -0.3, -46.0)]],
+    step: 100.0,
+    up: [0.0, each(F32(1), 0.3, 49.0), 0.0],
+    pixels: 7,
+  }
+
+  expect walk.stop_cameras()
+    == walk.path.flat_map(point => fixtures.looks_north(point, 7).map(view => Camera(view)))
+}
+
+test "with up reversed, right and left change places, and so do up and down" {
+  path: List<Point> = [[0.0, 0.0, 0.0], [0.0, 0.0, -1.0]]
+  looks = Walk { path, up: [0.0, -1.0, 0.0], pixels: 7 }.stop_cameras()
+  views = fixtures.looks_north(path[0], 7)
+  for i, k in [0, 3, 2, 1, 5, 4] {
+    top: Point = if i < 4 { [0.0, -1.0, 0.0] } else { [0.0, 0.0, -views[k].up[2]] }
+    expect looks[i] == Camera(tour.Viewpoint { ..views[k], up: top })
+  }
+}
+
+test "far from zero, a look still faces the way that it should" {
+  far = F32(1 << 26)
+  looks = Walk { path: [[far, far, far], [far, far, far - 8.0]], step: 8.0 }.stop_cameras()
+  ball = fixtures.ball(vec3(far + 16.0, far, far), 1.0, vec3(1.0, 1.0, 1.0))
+  expect looks[1].project(ball, 0) is some(sprite) and (sprite.x, sprite.y) == (256.0, 256.0)
+}
+
+test "any walk that can be read has six looks at each stop" (
+  from: [F32; 3],
+  to: [F32; 3],
+  up: [F32; 3],
+  parts: Quarters,
+) {
+  [a, b, c] = [from, to, up].map(point => "[{point[0]}, {point[1]}, {point[2]}]")
+    else panic("there are three")
+  step = (exact(to) - exact(from)).length() / F64(parts)
+  text = `{"path": [` + a + ", " + b + `], "up": ` + c + `, "step": ` + "{step}}"
+  walk = json.try_decode<Walk>(text) else return
+  expect walk.stop_cameras().size == 6 * (parts + 1)
+  expect walk.stop_cameras().all(look => look.position.is_finite())
 }
