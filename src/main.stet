@@ -25,7 +25,7 @@ type Command =
   | sample(Sample)                    // make up a room and a tour, to try the other commands on
 
 data Pack {
-  tour: cli.File,  // a JSON file of viewpoints and keepsake regions
+  tour: cli.File,  // a JSON file of viewpoints, walks and keepsake regions
   budget: Text,    // the most that the packed file may take, such as 750000, 750KB or 8MiB
   out: cli.File,   // the folder for room.splats and the comparison pictures
 }

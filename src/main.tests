@@ -172,7 +172,7 @@ test "mistakes in pack's inputs are explained" with scenarios {
     expect pack_into("1KB", capture: "small.json") == refusal("small.json: it isn't a PLY file")
     write_file("none.json", `{"viewpoints": []}`)
     expect pack_into("1KB", plan: "none.json")
-      == refusal(`none.json: "viewpoints": needs at least one viewpoint`)
+      == refusal("none.json: needs at least one viewpoint or walk")
 
     attic = tour.Keepsake { name: "the attic", low: [0.0, 50.0, 0.0], high: [1.0, 51.0, 1.0] }
     write_file("attic.json", tour.encode(Tour { ..small_tour(), keepsakes: [attic] }))

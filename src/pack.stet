@@ -66,7 +66,8 @@ fn middle_of(capture: [Splat]) -> Vec3<F32> {
 // the forest, where splats are merged or dropped. Nor does a splat that's too faint to draw, since
 // even rounding it could make it show.
 fn forest_of_others(capture: [Splat], plan: Tour, origin: Vec3<F32>) -> Forest {
-  cameras = plan.viewpoints.map(view => Camera(view))
+  cameras =
+    plan.viewpoints.map(view => Camera(view)) + plan.walks.flat_map(walk => walk.stop_cameras())
   sights = render.measure(cameras, capture)
   ranked =
     parallel.filled_by(capture.size, i => (grid.locate(origin, capture[i].position).rank(), i))

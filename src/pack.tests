@@ -1,6 +1,7 @@
 import ./fixtures { allowed_move, ball, cloud, distance_moved, expect_faithful, outline_error }
 import ./ply
 import ./tour { Keepsake, Viewpoint }
+import ./walk { Walk }
 
 const ahead = Viewpoint { from: [0.0, 0.0, 3.0], toward: [0.0, 0.0, 0.0], width: 32, height: 24 }
 const away = Viewpoint { ..ahead, toward: [0.0, 0.0, 9.0] }
@@ -221,4 +222,24 @@ test "a room can be packed and drawn from any viewpoint that a tour can have" (
   file = pack(capture, plan, most_bytes)
   expect file.size <= most_bytes
   expect render.draw(Camera(plan.viewpoints[0]), scene.unpack(file)).bytes.size == 3 * 9 * 5
+}
+
+test "walks pack as their stops' looks would, listed after the tour's own viewpoints" (
+  count: Few,
+  seed: Int,
+  spare: Spare,
+  has_viewpoint: Bool,
+) {
+  own: List<Viewpoint> = if has_viewpoint { [ahead] } else { [] }
+  walks: List<Walk> = [
+    Walk { path: [[0.0, 0.0, 1.5], [0.0, 0.0, -0.5]], pixels: 12 },
+    Walk { path: [[0.5, 0.0, 0.0], [0.5, 0.25, -0.5]], pixels: 5 },
+  ]
+
+  typed = own
+    + [F32(1.5), 0.5, -0.5].flat_map(z => fixtures.looks_north([0.0, 0.0, z], 12))
+    + walks[1].path.flat_map(point => fixtures.looks_north(point, 5))
+  capture = cloud(count, seed)
+  expect pack(capture, Tour { viewpoints: own, walks }, 30 + spare)
+    == pack(capture, Tour { viewpoints: typed }, 30 + spare)
 }

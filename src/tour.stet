@@ -1,7 +1,8 @@
-// The tour: the viewpoints that someone wants to look from, and the keepsakes that they've marked.
+// The tour: where someone wants to look from and walk, and the keepsakes that they've marked.
 import json { Json }
 import vectors { Vec3, vec3 }
 import extra/space { Mat3 }
+import ./walk { Walk }
 
 pub type Point = [F32; 3]
 pub type Side = Int where 1 <= it <= 16_384  // of a picture, in pixels
@@ -21,12 +22,18 @@ pub data Viewpoint {
 pub data Keepsake { name: Text, low: Point, high: Point }
   where low[0] <= high[0] and low[1] <= high[1] and low[2] <= high[2], "low is above high"
 
-pub type Viewpoints = List<Viewpoint> where it.size > 0, "needs at least one viewpoint"
-pub data Tour { viewpoints: Viewpoints, keepsakes: List<Keepsake> = [] }
+pub data Tour {
+  viewpoints: List<Viewpoint> = [],
+  walks: List<Walk> = [],
+  keepsakes: List<Keepsake> = [],
+}
+  where viewpoints.size > 0 or walks.size > 0, "needs at least one viewpoint or walk",
+    walks.sum(one => walk.count_stops(one.path, one.step)) <= walk.most_stops,
+    "a tour can have at most 500 stops"
 
 pub Viewpoint is Json
 pub Keepsake is Json
-pub Tour is Json
+pub Tour is Json { omits_defaults = true }  // so that the sample's tour doesn't list its walks
 
 pub fn vector(point: Point) -> Vec3<F32> { vec3(point[0], point[1], point[2]) }
 

@@ -35,3 +35,22 @@ test "a keepsake's boundary is inside it" (axis: vectors.Axis) {
   above[axis] = above[axis].nextafter(9.0)
   expect not box.contains(vector(below)) and not box.contains(vector(above))
 }
+
+test "a tour needs a viewpoint or a walk" {
+  walks = `"walks": [{"path": [[0, 0, 0], [1, 0, 0]]}]}`
+  tour = decode(each("\{", `{"viewpoints": [], `) + walks)
+  expect tour.viewpoints.is_empty() and tour.walks.size == 1 and decode(encode(tour)) == tour
+  expect decode(each("\{}", `{"viewpoints": [], "walks": []}`)) fails json.Error { .. }
+}
+
+test "the limit of 500 stops is on all of the walks together" {
+  long = `, "walks": [{"path": [[0, 0, 0], [497, 0, 0]]}, `
+  expect problem(ahead, long + `{"path": [[0, 0, 0], [1, 0, 0]]}]`) == "accepted"
+  expect problem(ahead, long + `{"path": [[0, 0, 0], [2, 0, 0]]}]`).contains("at most 500 stops")
+}
+
+test "a tour with no walks is written without that name, and with all of a viewpoint's" {
+  written = encode(decode(`{"viewpoints": [{` + ahead + "}]}"))
+  expect not written.contains("walks")
+  expect ["up", "degrees", "width", "height"].all(name => written.contains(name))
+}
