@@ -82,3 +82,26 @@ fn Walk.camera(self, stop: Stop, way: Way) -> Camera {
 pub fn Walk.stop_cameras(self) -> List<Camera> {
   @stops().flat_map(stop => Way.all.map(way => @camera(stop, way)))
 }
+
+// Stops are numbered from 1.
+pub type Place = at_stop(Int) | halfway_after(Int)
+pub data Look { place: Place, way: Way, camera: Camera }
+
+// It faces as this stop does.
+fn Stop.halfway_to(self, next: Stop) -> Stop {
+  Stop { position: (@position + next.position) / 2.0, ahead: @ahead }
+}
+
+// Returns the looks that the walk is judged by, in order along it.
+pub fn Walk.looks(self) -> List<Look> {
+  stops = @stops()
+  List.filled_by(6 * (2 * stops.size - 1), k => {
+    (i, way) = (k / 12, Way.all[k % 6])
+    if k % 12 < 6 {
+      Look { place: :at_stop(i + 1), way, camera: @camera(stops[i], way) }
+    } else {
+      halfway = stops[i].halfway_to(stops[i + 1])
+      Look { place: :halfway_after(i + 1), way, camera: @camera(halfway, way) }
+    }
+  })
+}

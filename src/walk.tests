@@ -148,3 +148,24 @@ test "any walk that can be read has six looks at each stop" (
   expect walk.stop_cameras().size == 6 * (parts + 1)
   expect walk.stop_cameras().all(look => look.position.is_finite())
 }
+
+test "a walk is also judged halfway, facing as the earlier stop does" {
+  corner = Walk {
+    path: [[0.0, 0.0, 0.0], [0.0, 1.0, -1.0], [1.0, 1.0, -1.0]],
+    step: 2.0,
+    pixels: 7,
+  }
+
+  places = corner.looks().chunks(6).list()
+  expect places.map(looks => looks[0].place)
+    == [:at_stop(1), :halfway_after(1), :at_stop(2), :halfway_after(2), :at_stop(3)]
+  for looks in places {
+    expect looks.map(look => look.way.name).join(" ") == "ahead right behind left up down"
+    expect looks.all(look => look.place == looks[0].place)
+  }
+
+  expect places[1].map(look => look.camera)
+    == fixtures.looks_north([0.0, 0.5, -0.5], 7).map(view => Camera(view))
+  expect corner.looks().filter(look => look.place is :at_stop(_)).map(look => look.camera)
+    == corner.stop_cameras()
+}
