@@ -10,8 +10,10 @@ import ./ply
 import ./render
 import ./sample
 import ./scene
+import ./score
 import ./splat { Splat }
 import ./tour { Tour }
+import ./walk { Look }
 
 const packed_name = "room.splats"
 
@@ -89,11 +91,14 @@ fn read_tour(file: cli.File) -> Tour {
   tour.decode(contents) catch e { fail Refusal { message: "{file}: {e}" } }
 }
 
-fn picture_name(number: Int) -> Text { "view-{number}.png" }
+type Subject = view | walk
+
+fn picture_name(subject: Subject, number: Int) -> Text { "{subject.name}-{number}.png" }
 
 fn is_picture_name(name: Str) -> Bool {
-  number = name.trim_prefix("view-").trim_suffix(".png").parse_digits(10) else return false
-  number > 0 and name == picture_name(number)
+  (_, some(rest)) = name.cut('-') else return false
+  number = rest.trim_suffix(".png").parse_digits(10) else return false
+  number > 0 and Subject.all.any(subject => name == picture_name(subject, number))
 }
 
 // Returns the pictures that an earlier run left in the folder.
@@ -134,6 +139,13 @@ fn splat_count(count: Int) -> Text {
   "{count.with_commas()} {if count == 1 { "splat" } else { "splats" }}"
 }
 
+fn describe_look(look: Look) -> Text {
+  match look.place {
+    :at_stop(number) => "at stop {number} looking {look.way.name}"
+    :halfway_after(number) => "between stops {number} and {number + 1} looking {look.way.name}"
+  }
+}
+
 fn save_pictures(
   outputs: Outputs,
   plan: Tour,
@@ -146,7 +158,7 @@ fn save_pictures(
 
   for i, view in plan.viewpoints {
     (before, after) = (render.draw(Camera(view), capture), render.draw(Camera(view), unpacked))
-    name = picture_name(i + 1)
+    name = picture_name(:view, i + 1)
     io.save(outputs.checked_path(name), picture.comparison(before, after).to_png())
     verdict: Text = match picture.likeness(before, after) {
       :nothing_in_view => {
@@ -158,6 +170,24 @@ fn save_pictures(
     }
 
     printer.print("{name}: {verdict}")
+  }
+
+  for i, route in plan.walks {
+    worst = score.worst_look(route, capture, unpacked)
+    (before, after) =
+      (render.draw(worst.look.camera, capture), render.draw(worst.look.camera, unpacked))
+    name = picture_name(:walk, i + 1)
+    io.save(outputs.checked_path(name), picture.comparison(before, after).to_png())
+    verdict: Text = match worst.likeness {
+      :nothing_in_view => {
+        Log.line("splatpack: warning: walk {i + 1} sees nothing of the capture")
+        "nothing in view"
+      }
+      :identical => "identical"
+      :decibels(ratio) => "at worst {ratio.to_fixed(1)} dB, {describe_look(worst.look)}"
+    }
+
+    printer.print("{name}: {route.stops().size} stops, {verdict}")
   }
 }
 
@@ -212,7 +242,8 @@ fn pack_room(capture_file: cli.File, options: Pack, edit printer: Printer) {
   // Each save and removal checks too, but a refusal here leaves the folder as it was.
   for name in earlier_pictures(folder) + [packed_name] { _ = outputs.checked_path(name) }
   plan = read_tour(options.tour)
-  for number in 1..=plan.viewpoints.size { _ = outputs.checked_path(picture_name(number)) }
+  for number in 1..=plan.viewpoints.size { _ = outputs.checked_path(picture_name(:view, number)) }
+  for number in 1..=plan.walks.size { _ = outputs.checked_path(picture_name(:walk, number)) }
   capture = read_capture(capture_file)
   describe_keepsakes(capture, plan, edit printer)
 

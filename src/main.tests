@@ -412,3 +412,112 @@ test "a refusal is still explained when the output is closed" with scenarios {
     expect process.stderr() == pack_into("10").stderr
   })
 }
+
+fn pack_walk(budget: Str, plan: Str, capture: Str = "home/room.ply") -> CommandResult {
+  write_file("walk.json", plan)
+  pack_into(budget, capture, plan: "walk.json")
+}
+
+// Returns the picture of the room in home/, and of the file in tablet/, from this viewpoint.
+fn picture_from(view: tour.Viewpoint, capture: Str = "home/room.ply") -> List<u8> {
+  before = render.draw(Camera(view), ply.decode(bytes_of(capture)))
+  after = render.draw(Camera(view), scene.unpack(bytes_of("tablet/room.splats")))
+  picture.comparison(before, after).to_png()
+}
+
+test "a walk's line follows the views', and its picture is of the look that it names"
+    with scenarios {
+  scenarios.run(main, autostart: false, () => {
+    expect run_command("sample --out home --splats 2000") == CommandResult {}
+    plan = `{"viewpoints":[{"from":[0.2,1.5,1.8],"toward":[0,1,-2],"width":64,"height":48}],`
+      + `"walks":[{"path":[[-1.5,1.5,1.25],[1.5,1.5,1.25],[1.5,1.5,-0.75]],"pixels":32}],`
+      + `"keepsakes":[{"name":"the painting","low":[-0.6,1.25,-1.95],"high":[0.6,2.1,-1.85]}]}`
+    expect pack_walk("8KB", plan) == CommandResult {
+      stdout: "the painting: 44 splats protected\n"
+        + "room.splats: 1,097 of 2,000 splats, in 7,971 of 8,000 bytes\nview-1.png: 36.3 dB\n"
+        + "walk-1.png: 6 stops, at worst 25.7 dB, at stop 4 looking behind\n",
+    }
+
+    behind = fixtures.looks_north([1.5, 1.5, 1.25], 32)[2]
+    expect bytes_of("tablet/walk-1.png") == picture_from(behind)
+  })
+}
+
+test "a tour of walks alone, whose worst look may be between two stops" with scenarios {
+  scenarios.run(main, autostart: false, () => {
+    expect run_command("sample --out home --splats 2000") == CommandResult {}
+    plan = `{"walks":[{"path":[[-1.5,1.5,1],[1.5,1.5,1],[-1,1.5,1]],"step":4,"pixels":24},`
+      + `{"path":[[1.5,1,1.5],[1.5,2,-1.5]],"step":2,"up":[0,-1,0],"pixels":16}]}`
+    expect pack_walk("5KB", plan) == CommandResult {
+      stdout: "room.splats: 744 of 2,000 splats, in 4,989 of 5,000 bytes\n"
+        + "walk-1.png: 3 stops, at worst 26.8 dB, at stop 3 looking down\n"
+        + "walk-2.png: 3 stops, at worst 19.6 dB, between stops 2 and 3 looking behind\n",
+    }
+
+    down = fixtures.looks_north([-1.0, 1.5, 1.0], 24)[5]
+    behind = fixtures.looks_north([1.5, 1.75, -0.75], 16)[2]
+    expect bytes_of("tablet/walk-1.png")
+      == picture_from(tour.Viewpoint { ..down, up: [-1.0, 0.0, 0.0] })
+    expect bytes_of("tablet/walk-2.png")
+      == picture_from(tour.Viewpoint { ..behind, up: [0.0, -1.0, 0.0] })
+  })
+}
+
+test "looks that tie, that see nothing, and that are identical" with scenarios {
+  scenarios.run(main, autostart: false, () => {
+    write_file("one.ply", trained_capture([(2.0, matte)]))
+    plan = `{"viewpoints":[],"walks":[{"path":[[0,0,0],[0,0,0.5]],"pixels":1},`
+      + `{"path":[[0.5,0,-4],[0.5,0,-2]],"pixels":8},{"path":[[2.5,0,-5],[2.5,0,-4.5]],"pixels":1}]}`
+    expect pack_walk("1KB", plan, capture: "one.ply") == CommandResult {
+      stdout: "room.splats: 1 of 1 splat, in 53 of 1,000 bytes\n"
+        + "walk-1.png: 2 stops, at worst 52.9 dB, at stop 1 looking ahead\n"
+        + "walk-2.png: 3 stops, at worst 61.9 dB, at stop 3 looking ahead\n"
+        + "walk-3.png: 2 stops, identical\n",
+    }
+
+    // Walking away from the splat, the first look that sees it is behind.
+    away = `{"walks":[{"path":[[2.5,0,-4.5],[2.5,0,-5]],"pixels":1}]}`
+    expect pack_walk("1KB", away, capture: "one.ply").stdout.ends_with("2 stops, identical\n")
+    behind = fixtures.looks_north([2.5, 0.0, -4.5], 1)[2]
+    expect bytes_of("tablet/walk-1.png") == picture_from(behind, capture: "one.ply")
+  })
+}
+
+test "a walk that sees nothing gets a warning, in a tour of 500 stops" with scenarios {
+  scenarios.run(main, autostart: false, () => {
+    write_file("empty.ply", ply.encode([]))
+    plan = `{"walks":[{"path":[[0,0,0],[0.3,0,0]],"step":0.1,"pixels":1},`
+      + `{"path":[[0,0,0],[0,0,495]],"pixels":1}]}`
+    expect pack_walk("1KB", plan, capture: "empty.ply") == CommandResult {
+      stdout: "room.splats: 0 of 0 splats, in 30 of 1,000 bytes\n"
+        + "walk-1.png: 4 stops, nothing in view\nwalk-2.png: 496 stops, nothing in view\n",
+      stderr: "splatpack: warning: walk 1 sees nothing of the capture\n"
+        + "splatpack: warning: walk 2 sees nothing of the capture\n",
+    }
+
+    black = picture.Picture { width: 3, height: 1, bytes: List.filled(9, 0) }
+    expect bytes_of("tablet/walk-2.png") == black.to_png()
+  })
+}
+
+test "a bad walk is refused before anything is printed or written" with scenarios {
+  (walks, message) = each(
+    (
+      `{"path":[[0,0,0],[0.301,0,0]],"step":0.1,"pixels":1},{"path":[[0,0,0],[0,0,495]],"pixels":1}`,
+      "a tour can have at most 500 stops",
+    ),
+    (
+      `{"path":[[0,0,0],[1,0,0],[1,2,0]],"pixels":1}`,
+      `"walks[0]": each leg must have a length, and not run along up`,
+    ),
+  )
+
+  scenarios.run(main, autostart: false, () => {
+    write_file("shiny.ply", trained_capture([(2.0, [1.0; 9])]))
+    write_file("tablet/walk-1.png", "old")
+    write_file("walk.json", `{"walks":[` + walks + "]}")
+    before = scenarios.main_host().edit_disk(disk => disk.files)
+    expect pack_into("1KB", "shiny.ply", "walk.json") == refusal("walk.json: {message}")
+    expect scenarios.main_host().edit_disk(disk => disk.files) == before
+  })
+}
