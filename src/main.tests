@@ -17,11 +17,20 @@ fn small_tour() -> Tour {
   }
 }
 
+// The same, with a walk of two stops.
+fn walking_tour() -> Tour {
+  Tour {
+    ..small_tour(),
+    walks: [walk.Walk { path: [[0.0, 1.5, 1.0], [0.0, 1.5, 0.0]], pixels: 6 }],
+  }
+}
+
 // Runs the commands on a machine that has a small sample room in the folder `home`.
 fn with_room(commands: fn()) {
   scenarios.run(main, autostart: false, () => {
     expect run_command("sample --out home --splats 600") == CommandResult {}
     write_file("small.json", tour.encode(small_tour()))
+    write_file("walking.json", tour.encode(walking_tour()))
     commands()
   })
 }
@@ -143,8 +152,23 @@ test "an earlier run's pictures are removed, and nothing else is" with scenarios
   })
 }
 
+test "an earlier walk's picture is removed, even by a tour with no walks" with scenarios {
+  plan = each("small.json", "walking.json")
+  with_room(() => {
+    mine = [
+      "walk-02.png", "walk-0.png", "walk-2", "walk-view-2.png", "view-walk-2.png", "stop-2.png",
+    ]
+    for name in mine { write_file("tablet/{name}", "old") }
+    for number in 1..=2 { write_file("tablet/walk-{number}.png", "old") }
+    expect pack_into("1KB", plan: plan).exit_code == 0
+    expect read_file_bytes("tablet/walk-2.png") is none
+    expect (read_file_bytes("tablet/walk-1.png") is none) == (plan == "small.json")
+    expect mine.all(name => read_file("tablet/{name}") == "old")
+  })
+}
+
 test "an input is never replaced" with scenarios {
-  name = each("room.splats", "view-1.png", "view-9.png")
+  name = each("room.splats", "view-1.png", "view-9.png", "walk-1.png", "walk-2.png")
   with_room(() => {
     expect run_command("sample --out tablet --splats 1").exit_code == 0
     write_file("tablet/{name}", bytes_of("home/room.ply"))
@@ -163,6 +187,18 @@ test "on a disk that ignores case, an input named like a picture isn't replaced"
     expect bytes_of("tablet/View-1.png") == bytes_of("home/room.ply")
     expect outcome.exit_code == 2 and read_file("tablet/room.splats") is none
     expect outcome.stderr == "splatpack: the output view-1.png would replace an input\n"
+  })
+}
+
+test "a walk's picture doesn't replace an input either, whatever its case" with scenarios {
+  (name, output) = each(("walk-2.png", "walk-2.png"), ("Walk-1.png", "walk-1.png"))
+  with_room(() => {
+    scenarios.main_host().edit_disk(disk => { disk.ignores_case = true })
+    write_file("tablet/{name}", ply.encode([]))
+    before = scenarios.main_host().edit_disk(disk => disk.files)
+    expect pack_into("1KB", "tablet/{name}", "walking.json")
+      == refusal("the output {output} would replace an input")
+    expect scenarios.main_host().edit_disk(disk => disk.files) == before
   })
 }
 
@@ -199,12 +235,31 @@ test "whatever fails, no picture is of another file, and the capture is safe" wi
   })
 }
 
-test "two packs into one folder don't mix their files" with scenarios {
+test "whatever fails, no walk's picture is of another file" with scenarios {
   set_time_limit(120s)
   with_room(() => {
+    expect run_command("sample --out tiny --splats 40") == CommandResult {}
+    var pairs = List<(List<u8>, List<u8>)>()
+    for budget in ["900", "100"] {
+      expect pack_into(budget, "tiny/room.ply", "walking.json").exit_code == 0
+      pairs.push((bytes_of("tablet/room.splats"), bytes_of("tablet/walk-1.png")))
+    }
+
+    expect pairs[0].1 != pairs[1].1
+    _ = simulate(() => pack_into("900", "tiny/room.ply", "walking.json"))
+    if read_file_bytes("tablet/walk-1.png") is some(shown) {
+      expect pairs.has((bytes_of("tablet/room.splats"), shown))
+    }
+  })
+}
+
+test "two packs into one folder don't mix their files" with scenarios {
+  set_time_limit(120s)
+  second_tour = each("small.json", "walking.json")
+  with_room(() => {
     expect run_command("sample --out tiny --splats 12") == CommandResult {}
-    command = "pack tiny/room.ply --tour small.json --out tablet --budget"
-    check_concurrent("{command} 120", "{command} 900")
+    command = "pack tiny/room.ply --out tablet --tour"
+    check_concurrent("{command} small.json --budget 120", "{command} {second_tour} --budget 900")
   })
 }
 
@@ -390,10 +445,11 @@ test "there's a warning exactly when an f_rest_ value isn't zero" (extras: List<
 }
 
 test "whenever its output is closed, pack saves every file" with scenarios {
-  lines_read = each(0..5)
+  (plan, lines) = each(("small.json", 5), ("walking.json", 6))
+  lines_read = each(0..lines)
   with_room(() => {
-    whole = pack_into("1KB")
-    process = scenarios.start_command("pack home/room.ply -t small.json -b 1KB -o cut")
+    whole = pack_into("1KB", plan: plan)
+    process = scenarios.start_command("pack home/room.ply -t {plan} -b 1KB -o cut")
     while process.stdout().count("\n") < lines_read { scenarios.wait(1ms) }
     process.close_output()
     expect process.wait_for_exit(10s) == if process.stdout() == whole.stdout { 0 } else { 141 }
@@ -401,6 +457,8 @@ test "whenever its output is closed, pack saves every file" with scenarios {
     for name in ["room.splats", "view-1.png", "view-2.png"] {
       expect read_file_bytes("cut/{name}") == bytes_of("tablet/{name}")
     }
+
+    expect read_file_bytes("cut/walk-1.png") == read_file_bytes("tablet/walk-1.png")
   })
 }
 
