@@ -13,7 +13,7 @@ import ./scene
 import ./score
 import ./splat { Splat }
 import ./tour { Tour }
-import ./walk { Look }
+import ./walk { Look, Walk }
 
 const packed_name = "room.splats"
 
@@ -146,6 +146,40 @@ fn describe_look(look: Look) -> Text {
   }
 }
 
+fn save_walk(
+  outputs: Outputs,
+  number: Int,
+  route: Walk,
+  capture: [Splat],
+  unpacked: [Splat],
+  edit printer: Printer,
+) {
+  // The picture shows the worst look, and that's the one that the line names.
+  spec found = score.worst_look(route, capture, unpacked).look
+  claim before describe_look(look) { identical(look, found) }
+  claim before io.save(_, contents, _) {
+    contents
+      == picture.comparison(render.draw(found.camera, capture), render.draw(found.camera, unpacked))
+        .to_png()
+  }
+
+  worst = score.worst_look(route, capture, unpacked)
+  (before, after) =
+    (render.draw(worst.look.camera, capture), render.draw(worst.look.camera, unpacked))
+  name = picture_name(:walk, number)
+  io.save(outputs.checked_path(name), picture.comparison(before, after).to_png())
+  verdict: Text = match worst.likeness {
+    :nothing_in_view => {
+      Log.line("splatpack: warning: walk {number} sees nothing of the capture")
+      "nothing in view"
+    }
+    :identical => "identical"
+    :decibels(ratio) => "at worst {ratio.to_fixed(1)} dB, {describe_look(worst.look)}"
+  }
+
+  printer.print("{name}: {route.stops().size} stops, {verdict}")
+}
+
 fn save_pictures(
   outputs: Outputs,
   plan: Tour,
@@ -173,21 +207,7 @@ fn save_pictures(
   }
 
   for i, route in plan.walks {
-    worst = score.worst_look(route, capture, unpacked)
-    (before, after) =
-      (render.draw(worst.look.camera, capture), render.draw(worst.look.camera, unpacked))
-    name = picture_name(:walk, i + 1)
-    io.save(outputs.checked_path(name), picture.comparison(before, after).to_png())
-    verdict: Text = match worst.likeness {
-      :nothing_in_view => {
-        Log.line("splatpack: warning: walk {i + 1} sees nothing of the capture")
-        "nothing in view"
-      }
-      :identical => "identical"
-      :decibels(ratio) => "at worst {ratio.to_fixed(1)} dB, {describe_look(worst.look)}"
-    }
-
-    printer.print("{name}: {route.stops().size} stops, {verdict}")
+    save_walk(outputs, i + 1, route, capture, unpacked, edit printer)
   }
 }
 

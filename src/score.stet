@@ -21,12 +21,28 @@ fn is_worse(a: Likeness, b: Likeness) -> Bool {
   }
 }
 
+// `worst` has decibels if `other` has, and no more of them. It's in view if `other` is.
+spec fn is_as_bad(worst: Likeness, other: Likeness) -> Bool {
+  match other {
+    :nothing_in_view => true
+    :identical => worst is :identical | :decibels(_)
+    :decibels(theirs) => worst is :decibels(least) and not (theirs < least)
+  }
+}
+
 // Returns the position of the worst score, or of the first if several tie.
 fn find_worst(scores: [Likeness]) -> Size {
   require not scores.is_empty()
+  claim result < scores.size
+  claim every score in scores { is_as_bad(scores[result], score) }
+  claim every i in 0..result { scores[i] != scores[result] }
 
   var worst = 0
   for i, score in scores {
+    invariant 0 <= worst <= i and worst < scores.size
+    invariant every k in 0..i { is_as_bad(scores[worst], scores[k]) }
+    invariant every k in 0..worst { scores[k] != scores[worst] }
+
     if is_worse(score, scores[worst]) { worst = i }
   }
 
@@ -35,6 +51,19 @@ fn find_worst(scores: [Likeness]) -> Size {
 
 // No pictures are kept, since a walk may have thousands.
 pub fn worst_look(route: Walk, capture: [Splat], unpacked: [Splat]) -> Scored {
+  // The score is that of the look that's named, and no look of the walk has a worse one.
+  claim identical(result.likeness, likeness_of(result.look, capture, unpacked))
+  claim every look in route.looks() {
+    is_as_bad(result.likeness, likeness_of(look, capture, unpacked))
+  }
+
+  // It's the first of the walk's looks to have that score.
+  claim any i in 0..route.looks().size {
+    identical(result.look, route.looks()[i]) and every k in 0..i {
+      likeness_of(route.looks()[k], capture, unpacked) != result.likeness
+    }
+  }
+
   looks = route.looks()
   scores = looks.map(look => likeness_of(look, capture, unpacked))
   worst = find_worst(scores)

@@ -94,6 +94,27 @@ fn Stop.halfway_to(self, next: Stop) -> Stop {
 
 // Returns the looks that the walk is judged by, in order along it.
 pub fn Walk.looks(self) -> List<Look> {
+  // No way is left out, at any stop or between any two.
+  claim every i, stop in @stops() {
+    every way: Way {
+      identical(result[12 * i + Int(way)], Look {
+        place: :at_stop(i + 1),
+        way,
+        camera: @camera(stop, way),
+      })
+    }
+  }
+
+  claim every i in 0..@stops().size - 1 {
+    every way: Way {
+      identical(result[12 * i + 6 + Int(way)], Look {
+        place: :halfway_after(i + 1),
+        way,
+        camera: @camera(@stops()[i].halfway_to(@stops()[i + 1]), way),
+      })
+    }
+  }
+
   stops = @stops()
   List.filled_by(6 * (2 * stops.size - 1), k => {
     (i, way) = (k / 12, Way.all[k % 6])
