@@ -1,8 +1,9 @@
 # splatpack
 
 Shrinks a captured room of Gaussian splats to a size that you choose, so that it fits on a tablet.
-It draws the room from your viewpoints to find what matters, merges or drops the splats that matter
-least, and rounds the rest. Splats in a keepsake region are never dropped or merged.
+It draws the room from your viewpoints and along your walks to find what matters, merges or drops
+the splats that matter least, and rounds the rest. Splats in a keepsake region are never dropped or
+merged.
 
 ## Try it
 
@@ -35,6 +36,28 @@ If the keepsakes alone don't fit, `pack` writes nothing, says how many bytes the
 with 1. Within a few KB of that least budget, the rest of the room is merged into a few huge splats,
 which may tint a keepsake like fog. The pictures show it. A bad option or file exits with 2.
 
+## Walk through it
+
+Four views leave out what's behind you. To keep the room for walking through, give a path:
+
+    echo '{"walks": [{"path": [[-1.5,1.5,1.25], [1.5,1.5,1.25], [1.5,1.5,-0.75]]}]}' > walk.json
+    ./splatpack pack home/room.ply --tour walk.json --budget 600KB --out tablet
+
+That crosses the sample room at eye height and turns left. This tour marks no keepsakes, so `pack`
+prints just:
+
+    room.splats: 110,846 of 300,000 splats, in 597,921 of 600,000 bytes
+    walk-1.png: 6 stops, at worst 34.0 dB, between stops 5 and 6 looking right
+
+Each leg of the path is cut into equal parts of about `step` or less, and every point and cut is a
+stop. From each stop `pack` looks ahead, right, behind, left, up and down, and packs for those looks
+as it does for viewpoints. That flatters them, so it also judges the six looks halfway between each
+two stops. The line and walk-1.png are of the worst look of all. If that's between stops, a smaller
+`step` may help.
+
+A look with nothing in view is passed over, since ceilings often aren't captured. The line says
+`identical` if all the others are, and `nothing in view`, with a warning, if there are no others.
+
 ## Your own room
 
 A capture is the binary PLY that Gaussian splat trainers write. Only each splat's base color is
@@ -48,6 +71,7 @@ file, in the capture's own coordinates:
     {"from": [0.2, 1.5, 1.8], "toward": [0, 1, -2]},
     {"from": [-1.7, 1.5, 1.3], "toward": [2, 0.9, -0.9], "degrees": 60, "width": 1280, "height": 800}
   ],
+  "walks": [{"path": [[-1.5, 1.5, 1.25], [1.5, 1.5, 1.25]], "step": 0.5, "pixels": 800}],
   "keepsakes": [{"name": "the clock", "low": [1.4, 1.55, -1.95], "high": [1.9, 2.05, -1.85]}]
 }
 ```
@@ -56,8 +80,13 @@ A view is 70 degrees wide and 640 by 480 pixels unless you say otherwise. If it'
 `"up": [0, -1, 0]`. Look at every part of the room that you care about, at about the tablet's
 resolution, since what no viewpoint sees is the first to go. A keepsake is a box between two corners.
 
+A walk has a `step` of 1 and an `up` of `[0, 1, 0]` unless you say otherwise, and its looks are 90
+degrees wide and 512 `pixels` on a side. No leg may run along `up`. A tour needs a viewpoint or a
+walk, and may have up to 500 stops in all.
+
 On four cores, with four viewpoints, a million splats take about 3 seconds and 500 MB of memory, and
-five million take 15 to 25 seconds and 3 GB.
+five million take 15 to 25 seconds and 3 GB. In the sample room each stop adds about 0.2 seconds, so
+500 take a minute and a half.
 
 ## How sure is it?
 
@@ -107,6 +136,14 @@ five million take 15 to 25 seconds and 3 GB.
   it has just saved. Drawing them is only tested.
 - `sample` saves no file until the disk has said that the names of all that it saves are free.
 
+*Walks*
+- A walk is judged by all six looks at each of its stops, and halfway between each two. Where the
+  stops are, and which way each look faces, is only tested.
+- None of those looks scores worse than the one that's chosen, and none before it has the same
+  score. One with nothing in view is chosen only if they're all like that.
+- The walk's picture is of the chosen look, and that's the look that its line is given to name. The
+  line's words and numbers, and the warning, are only tested.
+
 *What `pack` prints*
 - Two pictures are given decibels or called identical exactly when the original isn't all black, and
   then they're called identical exactly when they're equal. The decibels' value, the printed line
@@ -124,6 +161,9 @@ five million take 15 to 25 seconds and 3 GB.
 - That the other splats are close to the originals, are in spatial order and don't repeat a
   keepsake.
 - That damage is noticed, and that a PLY or a tour is read as it was meant.
+- That a walk packs exactly as its stops' looks would if they were typed, and that a bad one is
+  refused.
+- That a tour with no walks gives the same files as before there were walks, on one sample room.
 - That the warning about shine is given exactly when the capture has some.
 - The renderer (against a plain one) and the PNG files.
 - That a kill, a power cut, a failing disk or a second `pack` never leaves a picture of another
