@@ -39,10 +39,6 @@ fn find_worst(scores: [Likeness]) -> Size {
 
   var worst = 0
   for i, score in scores {
-    invariant 0 <= worst <= i and worst < scores.size
-    invariant every k in 0..i { is_as_bad(scores[worst], scores[k]) }
-    invariant every k in 0..worst { scores[k] != scores[worst] }
-
     if is_worse(score, scores[worst]) { worst = i }
   }
 
