@@ -1,10 +1,13 @@
 # Notes
 
 ## Open questions about the spec
-None.
+What should happen to a splat that's inside both a keepsake and a box to leave out? The ticket for
+`leave_out` says that a box's splats go, but SPEC.md and rule 1 say that a keepsake's never do, and
+the ticket doesn't lift that. So for now the splat stays, and `pack` warns of it. To be rid of it,
+shrink the keepsake.
 
 ## Rules that must always hold
-1. Nothing inside a keepsake region is dropped or merged.
+1. Nothing inside a keepsake region is dropped or merged, even if a box to leave out covers it.
 2. The packed file is never larger than my budget.
 3. I'm refused only if the keepsakes alone don't fit, and I'm then told a budget that will work.
 4. Every splat that comes out of a packed file has a positive size and a valid opacity.
@@ -18,6 +21,9 @@ None.
 10. No look of a walk, at a stop or halfway, scores worse than the look that its line names and its
     picture shows.
 11. A tour with no walks gives the same lines, room.splats and pictures as before there were walks.
+12. A splat that was left out has no effect on room.splats or on any picture, whatever the budget.
+13. A tour with nothing to leave out gives the same lines, room.splats and pictures as before there
+    was `leave_out`.
 
 ## Other rules that a user would notice
 - A splat is inside a region when its center is, and the boundary counts as inside.
@@ -27,7 +33,7 @@ None.
   along each axis by at most 1/256 of its width, or 1/65,536 of its distance from the middle of the
   capture if that's more, give or take a millionth of that. Its two shorter axes stay within 3.5%,
   down to 2^-28 of the longest, and the longest turns by under 0.2 degrees. The middle of a capture
-  is the median of its splats along each axis.
+  is the median along each axis of its splats that aren't left out.
 - The packed file holds colors up to 4 times a screen's brightest, longest axes from 2^-28 to
   2^28, and positions in steps of 2^-42 at the finest. Values outside those, such as a size of
   zero, take the nearest that it holds.
@@ -50,6 +56,14 @@ None.
 - `pack` aims to fill 99.5% of the budget, unless everything fits in less. A tiny room may leave its
   budget a few percent short. KB and MB are powers of 1,000, and KiB and MiB of 1,024.
 - A keepsake region with no splats in it gets a warning. An unknown name in a tour is refused.
+- Once splats are left out, the scores, the warnings of seeing nothing and the bytes that a refusal
+  asks for are those of a capture that never had them. But the capture is checked whole, and they
+  still count for the warning about shine and for the total in the room.splats line.
+- A box to leave out is written and refused as a keepsake's is. The boxes' lines follow the
+  keepsakes', in the tour's order, even if the budget is then refused. A splat in two boxes counts in
+  both. An empty box gets a warning and no line.
+- A box's line counts only the splats that really go. If keepsakes protect any of its splats, a
+  warning says how many, and if they protect them all, its line says `0 splats left out`.
 - A view is 1 to 170 degrees wide, and 1 to 16,384 pixels on a side. Splats within 0.05 units in
   front of it aren't drawn, and the background is black.
 - Any pixel of the original that isn't black earns a viewpoint its score, and the decibels count the
