@@ -2,9 +2,9 @@
 import vectors { Vec3 }
 import ./rounded { Rounded }
 import ./splat { Splat }
-import ./tour { Keepsake }
+import ./tour { Region }
 
-pub fn is_protected(splat: Splat, regions: [Keepsake]) -> Bool {
+pub fn is_protected(splat: Splat, regions: [Region]) -> Bool {
   claim result == any region in regions {
     region.low[0] <= splat.position.x <= region.high[0]
       and region.low[1] <= splat.position.y <= region.high[1]
@@ -18,7 +18,7 @@ pub fn is_protected(splat: Splat, regions: [Keepsake]) -> Bool {
 fn kept_as(splat: Splat, origin: Vec3<F32>) -> Rounded? { rounded.round_finely(splat, origin) }
 
 // Returns one finely rounded splat for each that's in a region, in spatial order.
-pub fn set_aside(capture: [Splat], regions: [Keepsake], origin: Vec3<F32>) -> List<Rounded> {
+pub fn set_aside(capture: [Splat], regions: [Region], origin: Vec3<F32>) -> List<Rounded> {
   // Nothing is dropped, and nothing is merged, not even two splats that are the same.
   claim result.size == capture.count(splat => is_protected(splat, regions))
   claim every splat in capture {

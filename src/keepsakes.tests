@@ -1,7 +1,7 @@
 import vectors { vec3 }
 import ./fixtures { ball }
 
-const shelf = Keepsake { name: "shelf", low: [0.0, 0.0, 0.0], high: [2.0, 1.0, 1.0] }
+const shelf = Region { name: "shelf", low: [0.0, 0.0, 0.0], high: [2.0, 1.0, 1.0] }
 
 fn bead(x: F32) -> Splat { ball(vec3(x, 0.5, 0.5), 0.1, vec3(1.0, 0.0, 0.0)) }
 

@@ -210,7 +210,7 @@ test "mistakes in pack's inputs are explained" with scenarios {
     expect pack_into("1KB", plan: "none.json")
       == refusal("none.json: needs at least one viewpoint or walk")
 
-    attic = tour.Keepsake { name: "the attic", low: [0.0, 50.0, 0.0], high: [1.0, 51.0, 1.0] }
+    attic = tour.Region { name: "the attic", low: [0.0, 50.0, 0.0], high: [1.0, 51.0, 1.0] }
     write_file("attic.json", tour.encode(Tour { ..small_tour(), keepsakes: [attic] }))
     expect pack_into("1KB", plan: "attic.json").stderr
       == "splatpack: warning: no splat is inside the attic, so it protects nothing\n"
@@ -360,7 +360,7 @@ test "shine gets one warning, even if the budget is then refused" with scenarios
   scenarios.run(main, autostart: false, () => {
     polished: [F32; 9] = [0.0, 0.0, 0.0, 0.0, 0.0, 0.0, 0.0, 0.0, 0.5]
     write_file("shiny.ply", trained_capture([(2.0, matte), (8.0, polished)]))
-    vase = tour.Keepsake { name: "the vase", low: [-1.0, -1.0, 1.0], high: [1.0, 1.0, 3.0] }
+    vase = tour.Region { name: "the vase", low: [-1.0, -1.0, 1.0], high: [1.0, 1.0, 3.0] }
     view = square_view([0.0, 0.0, 0.0], [0.0, 0.0, 1.0])
     write_file("tour.json", tour.encode(Tour { viewpoints: [view], keepsakes: [vase] }))
     expect pack_into("1KB", capture: "shiny.ply", plan: "tour.json") == CommandResult {

@@ -1,11 +1,11 @@
 import ./fixtures { allowed_move, ball, cloud, distance_moved, expect_faithful, outline_error }
 import ./ply
-import ./tour { Keepsake, Viewpoint }
+import ./tour { Region, Viewpoint }
 import ./walk { Walk }
 
 const ahead = Viewpoint { from: [0.0, 0.0, 3.0], toward: [0.0, 0.0, 0.0], width: 32, height: 24 }
 const away = Viewpoint { ..ahead, toward: [0.0, 0.0, 9.0] }
-const corner = Keepsake { name: "corner", low: [0.0, 0.0, -1.0], high: [1.0, 1.0, 1.0] }
+const corner = Region { name: "corner", low: [0.0, 0.0, -1.0], high: [1.0, 1.0, 1.0] }
 const gray: Vec3<F32> = vec3(0.5, 0.5, 0.5)
 
 fn needed_for(capture: [Splat], plan: Tour) -> Size {
@@ -56,7 +56,7 @@ test "keepsakes far from the middle, or in a room far from zero, stay close" {
 
   capture =
     cloud(60, 6).map(one => Splat { ..one, position: one.position + vec3(room, 0.0, 0.0) }) + marked
-  box = Keepsake { name: "shed", low: [shed - 1.0, -1.0, -1.0], high: [shed + 1.0, 1.0, 1.0] }
+  box = Region { name: "shed", low: [shed - 1.0, -1.0, -1.0], high: [shed + 1.0, 1.0, 1.0] }
   plan = Tour { viewpoints: [ahead], keepsakes: [box] }
   expect middle_of(capture).x.is_near(room, 1.0)
   expect_keepsakes(pack(capture, plan, needed_for(capture, plan) + 200), marked, middle_of(capture))
@@ -65,7 +65,7 @@ test "keepsakes far from the middle, or in a room far from zero, stay close" {
 test "keepsakes stay close when stray splats come at regular places in the capture" {
   var capture = cloud(2002, 7).map(one => Splat { ..one, size: one.size * 0.1 })
   for i in 0..1200 by 2 { capture[i].position.x -= 1000.0 }
-  plan = Tour { viewpoints: [ahead], keepsakes: [Keepsake { ..corner, low: [0.8, 0.8, -1.0] }] }
+  plan = Tour { viewpoints: [ahead], keepsakes: [Region { ..corner, low: [0.8, 0.8, -1.0] }] }
   marked = capture.filter(one => one.position.x >= 0.8 and one.position.y >= 0.8)
   expect_keepsakes(pack(capture, plan, needed_for(capture, plan)), marked, vec3(-1.0, 0.0, 0.0))
 }
@@ -94,7 +94,7 @@ type Percent = Int where 5 <= it <= 95
 // A file's size can jump as the price falls, since one more splat may change the whole codebook.
 fn expect_to_fill(seed: Int, percent: Percent) {
   capture = cloud(150, seed)
-  plan = Tour { viewpoints: [ahead], keepsakes: [Keepsake { ..corner, low: [0.5, 0.5, -1.0] }] }
+  plan = Tour { viewpoints: [ahead], keepsakes: [Region { ..corner, low: [0.5, 0.5, -1.0] }] }
   needed = needed_for(capture, plan)
   spare = (pack(capture, plan, 1 << 20).size - needed) * percent / 100
   file = pack(capture, plan, needed + spare)
@@ -124,7 +124,7 @@ test "a budget that falls in a jump of 60 bytes" { expect_to_fill(-110_596_802_0
 
 test "a keepsake isn't among the other splats too" {
   capture = cloud(100, 8)
-  everything = Keepsake { name: "all", low: [-1.0, -1.0, -1.0], high: [1.0, 1.0, 1.0] }
+  everything = Region { name: "all", low: [-1.0, -1.0, -1.0], high: [1.0, 1.0, 1.0] }
   plan = Tour { viewpoints: [ahead], keepsakes: [each(corner, everything)] }
   expect scene.unpack(pack(capture, plan, 100_000)).size == 100
 }

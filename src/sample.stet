@@ -5,7 +5,7 @@ import random
 import vectors { Vec3, vec3 }
 import extra/space { Mat3, Quat }
 import ./splat { Splat }
-import ./tour { Keepsake, Point, Tour, Viewpoint }
+import ./tour { Region, Point, Tour, Viewpoint }
 
 type Vector = Vec3<F32>
 type Finish = plain(u32) | wallpaper | boards | rug | window | painting | books | clock
@@ -177,8 +177,8 @@ pub fn room_tour() -> Tour {
       Viewpoint { from: [0.5, 1.55, -0.3], toward: [0.6, 1.5, -2.0], degrees: 80.0 },
     ],
     keepsakes: [
-      Keepsake { name: "the painting", low: [-0.6, 1.25, -1.95], high: [0.6, 2.1, -1.85] },
-      Keepsake { name: "the clock", low: [1.4, 1.55, -1.95], high: [1.9, 2.05, -1.85] },
+      Region { name: "the painting", low: [-0.6, 1.25, -1.95], high: [0.6, 2.1, -1.85] },
+      Region { name: "the clock", low: [1.4, 1.55, -1.95], high: [1.9, 2.05, -1.85] },
     ],
   }
 }

@@ -18,21 +18,21 @@ pub data Viewpoint {
   where 1.0 <= degrees <= 170.0, "degrees must be from 1 to 170",
     facing(from, toward, up) is not none, "must look toward another point, and not along up"
 
-// A box whose edges follow the capture's axes.
-pub data Keepsake { name: Text, low: Point, high: Point }
+// A named box whose edges follow the capture's axes.
+pub data Region { name: Text, low: Point, high: Point }
   where low[0] <= high[0] and low[1] <= high[1] and low[2] <= high[2], "low is above high"
 
 pub data Tour {
   viewpoints: List<Viewpoint> = [],
   walks: List<Walk> = [],
-  keepsakes: List<Keepsake> = [],
+  keepsakes: List<Region> = [],
 }
   where viewpoints.size > 0 or walks.size > 0, "needs at least one viewpoint or walk",
     walks.sum(one => walk.count_stops(one.path, one.step)) <= walk.most_stops,
     "a tour can have at most 500 stops"
 
 pub Viewpoint is Json
-pub Keepsake is Json
+pub Region is Json
 pub Tour is Json { omits_defaults = true }  // so that the sample's tour doesn't list its walks
 
 pub fn vector(point: Point) -> Vec3<F32> { vec3(point[0], point[1], point[2]) }
@@ -46,7 +46,7 @@ pub fn facing(from: Point, toward: Point, up: Point) -> Mat3<F32>? {
   Mat3 { x: right, y: forward.cross(right), z: forward }.transpose()
 }
 
-pub fn Keepsake.contains(self, position: Vec3<F32>) -> Bool {
+pub fn Region.contains(self, position: Vec3<F32>) -> Bool {
   @low[0] <= position.x <= @high[0]
     and @low[1] <= position.y <= @high[1]
     and @low[2] <= position.z <= @high[2]

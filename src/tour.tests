@@ -28,7 +28,7 @@ test "mistakes are refused" {
 }
 
 test "a keepsake's boundary is inside it" (axis: vectors.Axis) {
-  box = Keepsake { name: "clock", low: [0.1, 0.2, 0.3], high: [1.0, 2.0, 3.0] }
+  box = Region { name: "clock", low: [0.1, 0.2, 0.3], high: [1.0, 2.0, 3.0] }
   expect box.contains(vector(box.low)) and box.contains(vector(box.high))
   var below = copy box.low, above = copy box.high
   below[axis] = below[axis].nextafter(-9.0)
