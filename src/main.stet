@@ -4,6 +4,7 @@ import io
 import settings
 import system
 import ./camera { Camera }
+import ./leave_out
 import ./pack
 import ./picture
 import ./ply
@@ -27,7 +28,7 @@ type Command =
   | sample(Sample)                    // make up a room and a tour, to try the other commands on
 
 data Pack {
-  tour: cli.File,  // a JSON file of viewpoints, walks and keepsake regions
+  tour: cli.File,  // a JSON file of viewpoints, walks, keepsakes and boxes to leave out
   budget: Text,    // the most that the packed file may take, such as 750000, 750KB or 8MiB
   out: cli.File,   // the folder for room.splats and the comparison pictures
 }
@@ -230,9 +231,11 @@ fn pack_room(capture_file: cli.File, options: Pack, edit printer: Printer) {
     save_pictures,
   ]
 
-  // What's packed is the capture, with the tour and the budget, that the command line gave.
+  // What's packed is the capture, less what's left out, with the tour and the budget that the
+  // command line gave.
   claim before pack.pack(splats, marked, most_bytes) {
-    (last read_capture(capture_file) returned given and identical(splats, given))
+    (last read_capture(capture_file) returned given
+        and identical(splats, leave_out.remainder(given, marked)))
       and (last read_tour(options.tour) returned wanted and identical(marked, wanted))
       and settings.SizeBase.decimal.parse_size(options.budget) == most_bytes
   }
@@ -244,7 +247,7 @@ fn pack_room(capture_file: cli.File, options: Pack, edit printer: Printer) {
 
   claim if succeeds { save_packed returned _ }
 
-  // The pictures are of the capture that was packed, and of the file that was saved.
+  // The pictures are of the splats that were packed, and of the file that was saved.
   claim before save_pictures(_, _, original, shown, _) {
     (last pack.pack(packed, _, _) returned _ and identical(original, packed))
       and (last save_packed(_, file) returned _ and identical(shown, scene.unpack(file)))
@@ -266,8 +269,10 @@ fn pack_room(capture_file: cli.File, options: Pack, edit printer: Printer) {
   for number in 1..=plan.walks.size { _ = outputs.checked_path(picture_name(:walk, number)) }
   capture = read_capture(capture_file)
   describe_keepsakes(capture, plan, edit printer)
+  captured_count = capture.size
+  room = leave_out.remainder(capture, plan)
 
-  file = pack.pack(capture, plan, budget) catch pack.TooSmall(least) {
+  file = pack.pack(room, plan, budget) catch pack.TooSmall(least) {
     fail Refusal {
       exit_code: 1,
       message: "the protected regions alone need {least.needed} bytes, for {splat_count(least.splats)}, "
@@ -283,11 +288,11 @@ fn pack_room(capture_file: cli.File, options: Pack, edit printer: Printer) {
   for name in earlier_pictures(folder) { io.remove(outputs.checked_path(name)) }
   save_packed(outputs, file)
   printer.print(
-    "{packed_name}: {unpacked.size.with_commas()} of {splat_count(capture.size)}, "
+    "{packed_name}: {unpacked.size.with_commas()} of {splat_count(captured_count)}, "
       + "in {file.size.with_commas()} of {budget.with_commas()} bytes"
   )
 
-  save_pictures(outputs, plan, capture, unpacked, edit printer)
+  save_pictures(outputs, plan, room, unpacked, edit printer)
 }
 
 // It never replaces a file, which might be the original capture.

@@ -1,4 +1,5 @@
 // These tests run the real main on a simulated machine.
+import arrays
 import file_details
 import vectors
 import server/scenarios {
@@ -577,5 +578,61 @@ test "a bad walk is refused before anything is printed or written" with scenario
     before = scenarios.main_host().edit_disk(disk => disk.files)
     expect pack_into("1KB", "shiny.ply", "walk.json") == refusal("walk.json: {message}")
     expect scenarios.main_host().edit_disk(disk => disk.files) == before
+  })
+}
+
+// A box on a grid of half units, so that boxes often overlap each other and have splats in them.
+type Box { low: [Step; 3], size: [Step; 3] }
+type Step = Int where 0 <= it <= 4
+
+fn Box.region(self) -> tour.Region {
+  tour.Region {
+    name: "a box",
+    low: arrays.map(@low, step => F32(step) / 2.0 - 1.5),
+    high: arrays.filled_by(k => F32(@low[k] + @size[k]) / 2.0 - 1.0),
+  }
+}
+
+fn Box.holds(self, splat: Splat) -> Bool {
+  at = [splat.position.x, splat.position.y, splat.position.z]
+  [0, 1, 2].all(k => F32(@low[k] - 3) <= 2.0 * at[k] <= F32(@low[k] + @size[k] - 2))
+}
+
+type Budget = Int where 0 <= it <= 700
+
+test "files, scores and refusals are those of a capture that never had what's left out" (
+  seed: Int,
+  boxes: [Box; 2],
+  keepsake: Box,
+  budget: Budget,
+) with scenarios {
+  cloud = fixtures.cloud(40, seed)
+  rest = cloud.filter(splat => keepsake.holds(splat) or not boxes.any(box => box.holds(splat)))
+  plain = Tour {
+    viewpoints: [square_view([0.0, 0.0, 3.0], [0.0, 0.0, 0.0], side: 16)],
+    walks: [walk.Walk { path: [[0.0, 0.0, 1.0], [0.0, 0.0, 0.0]], pixels: 4 }],
+    keepsakes: [keepsake.region()],
+  }
+
+  scenarios.run(main, autostart: false, () => {
+    write_file("whole.ply", ply.encode(cloud))
+    write_file("boxes.json", tour.encode(Tour {
+      ..plain,
+      leave_out: boxes.map(box => box.region()),
+    }))
+
+    write_file("rest.ply", ply.encode(rest))
+    write_file("plain.json", tour.encode(plain))
+    got = run_command("pack whole.ply -t boxes.json -b {budget} -o got")
+    wanted = run_command("pack rest.ply -t plain.json -b {budget} -o wanted")
+
+    expect got == CommandResult {
+      ..wanted,
+      stdout: wanted.stdout.replace(" of {splat_count(rest.size)}, ", " of 40 splats, "),
+    }
+
+    for name in ["room.splats", "view-1.png", "walk-1.png"] {
+      expect read_file_bytes("got/{name}") == read_file_bytes("wanted/{name}")
+    }
   })
 }

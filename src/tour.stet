@@ -1,4 +1,4 @@
-// The tour: where someone wants to look from and walk, and the keepsakes that they've marked.
+// The tour: where someone wants to look from and walk, and what they want kept or left out.
 import json { Json }
 import vectors { Vec3, vec3 }
 import extra/space { Mat3 }
@@ -26,6 +26,7 @@ pub data Tour {
   viewpoints: List<Viewpoint> = [],
   walks: List<Walk> = [],
   keepsakes: List<Region> = [],
+  leave_out: List<Region> = [],
 }
   where viewpoints.size > 0 or walks.size > 0, "needs at least one viewpoint or walk",
     walks.sum(one => walk.count_stops(one.path, one.step)) <= walk.most_stops,
@@ -33,7 +34,7 @@ pub data Tour {
 
 pub Viewpoint is Json
 pub Region is Json
-pub Tour is Json { omits_defaults = true }  // so that the sample's tour doesn't list its walks
+pub Tour is Json { omits_defaults = true }  // so that the sample's tour has no empty lists
 
 pub fn vector(point: Point) -> Vec3<F32> { vec3(point[0], point[1], point[2]) }
 

@@ -54,3 +54,26 @@ test "a tour with no walks is written without that name, and with all of a viewp
   expect not written.contains("walks")
   expect ["up", "degrees", "width", "height"].all(name => written.contains(name))
 }
+
+test "the boxes to leave out may be absent or empty, and are read like keepsakes" {
+  start = `{"viewpoints": [{` + ahead + "}]"
+  expect decode(start + each("}", `, "leave_out": []}`)).leave_out.is_empty()
+  tour = decode(start + `, "leave_out": [{"name": "a", "low": [0, 1, 2], "high": [3, 4, 5]}]}`)
+  expect tour.leave_out == [Region { name: "a", low: [0.0, 1.0, 2.0], high: [3.0, 4.0, 5.0] }]
+  expect tour.keepsakes.is_empty() and decode(encode(tour)) == tour
+}
+
+test "a bad box to leave out is refused just as a bad keepsake is" {
+  box = each(
+    `{"name": "a", "low": [0, 2, 0], "high": [1, 1, 1]}`,
+    `{"name": "a", "low": [0, 0], "high": [1, 1, 1]}`,
+    `{"name": "a", "low": [0, 0, 0], "high": [1, 1, 1e99]}`,
+    `{"name": "a", "low": [0, 0, 0], "hihg": [1, 1, 1]}`,
+    `{"low": [0, 0, 0], "high": [1, 1, 1]}`,
+  )
+
+  as_keepsake = problem(ahead, `, "keepsakes": [` + box + "]")
+  expect as_keepsake != "accepted"
+  expect problem(ahead, `, "leave_out": [` + box + "]")
+    == as_keepsake.replace("keepsakes", "leave_out")
+}
