@@ -136,6 +136,25 @@ fn describe_keepsakes(capture: [Splat], plan: Tour, edit printer: Printer) {
   }
 }
 
+fn describe_left_out(capture: [Splat], plan: Tour, edit printer: Printer) {
+  for region in plan.leave_out {
+    inside = capture.count(splat => region.contains(splat.position))
+    name = system.unquoted_line(region.name)
+    if inside == 0 {
+      Log.line("splatpack: warning: no splat is inside {name}, so it leaves nothing out")
+      continue
+    }
+
+    gone =
+      capture.count(splat => region.contains(splat.position) and leave_out.is_left_out(splat, plan))
+    printer.print("{name}: {splat_count(gone)} left out")
+    if gone < inside {
+      spared = system.unquoted_line(splat_count(inside - gone))
+      Log.line("splatpack: warning: keepsakes protect {spared} inside {name} from being left out")
+    }
+  }
+}
+
 fn splat_count(count: Int) -> Text {
   "{count.with_commas()} {if count == 1 { "splat" } else { "splats" }}"
 }
@@ -269,6 +288,7 @@ fn pack_room(capture_file: cli.File, options: Pack, edit printer: Printer) {
   for number in 1..=plan.walks.size { _ = outputs.checked_path(picture_name(:walk, number)) }
   capture = read_capture(capture_file)
   describe_keepsakes(capture, plan, edit printer)
+  describe_left_out(capture, plan, edit printer)
   captured_count = capture.size
   room = leave_out.remainder(capture, plan)
 

@@ -585,9 +585,9 @@ test "a bad walk is refused before anything is printed or written" with scenario
 type Box { low: [Step; 3], size: [Step; 3] }
 type Step = Int where 0 <= it <= 4
 
-fn Box.region(self) -> tour.Region {
+fn Box.region(self, name: Str) -> tour.Region {
   tour.Region {
-    name: "a box",
+    name,
     low: arrays.map(@low, step => F32(step) / 2.0 - 1.5),
     high: arrays.filled_by(k => F32(@low[k] + @size[k]) / 2.0 - 1.0),
   }
@@ -596,6 +596,10 @@ fn Box.region(self) -> tour.Region {
 fn Box.holds(self, splat: Splat) -> Bool {
   at = [splat.position.x, splat.position.y, splat.position.z]
   [0, 1, 2].all(k => F32(@low[k] - 3) <= 2.0 * at[k] <= F32(@low[k] + @size[k] - 2))
+}
+
+fn other_lines(output: Str) -> Text {
+  output.lines().filter(line => not line.contains("a carton")).map(line => "{line}\n").join("")
 }
 
 type Budget = Int where 0 <= it <= 700
@@ -611,14 +615,14 @@ test "files, scores and refusals are those of a capture that never had what's le
   plain = Tour {
     viewpoints: [square_view([0.0, 0.0, 3.0], [0.0, 0.0, 0.0], side: 16)],
     walks: [walk.Walk { path: [[0.0, 0.0, 1.0], [0.0, 0.0, 0.0]], pixels: 4 }],
-    keepsakes: [keepsake.region()],
+    keepsakes: [keepsake.region("a vase")],
   }
 
   scenarios.run(main, autostart: false, () => {
     write_file("whole.ply", ply.encode(cloud))
     write_file("boxes.json", tour.encode(Tour {
       ..plain,
-      leave_out: boxes.map(box => box.region()),
+      leave_out: boxes.map(box => box.region("a carton")),
     }))
 
     write_file("rest.ply", ply.encode(rest))
@@ -626,13 +630,146 @@ test "files, scores and refusals are those of a capture that never had what's le
     got = run_command("pack whole.ply -t boxes.json -b {budget} -o got")
     wanted = run_command("pack rest.ply -t plain.json -b {budget} -o wanted")
 
-    expect got == CommandResult {
-      ..wanted,
-      stdout: wanted.stdout.replace(" of {splat_count(rest.size)}, ", " of 40 splats, "),
-    }
+    expect got.exit_code == wanted.exit_code
+    expect other_lines(got.stderr) == wanted.stderr
+    expect other_lines(got.stdout)
+      == wanted.stdout.replace(" of {splat_count(rest.size)}, ", " of 40 splats, ")
+    expect got.stdout.lines().filter(line => line.starts_with("a carton")).map(line => copy line)
+      == boxes.filter(box => cloud.any(splat => box.holds(splat))).map(box => {
+        gone = cloud.count(splat => box.holds(splat) and not keepsake.holds(splat))
+        "a carton: {splat_count(gone)} left out"
+      })
 
     for name in ["room.splats", "view-1.png", "walk-1.png"] {
       expect read_file_bytes("got/{name}") == read_file_bytes("wanted/{name}")
     }
+  })
+}
+
+const doorway = `"viewpoints":[{"from":[0.2,1.5,1.8],"toward":[0,1,-2],"width":64,"height":48}]`
+
+const painting =
+  `"keepsakes":[{"name":"the painting","low":[-0.6,1.25,-1.95],"high":[0.6,2.1,-1.85]}]`
+
+const table_box = `{"name":"the table","low":[-0.6,0.1,-0.4],"high":[0.6,0.6,0.4]}`
+const everything = `{"name":"everything","low":[-99,-99,-99],"high":[99,99,99]}`
+
+// Runs the commands on a machine that has a sample room of 2,000 splats in the folder `home`.
+fn with_larger_room(commands: fn()) {
+  scenarios.run(main, autostart: false, () => {
+    expect run_command("sample --out home --splats 2000") == CommandResult {}
+    commands()
+  })
+}
+
+// `rest` is the tour's other fields.
+fn pack_without(
+  boxes: Str,
+  rest: Str,
+  budget: Str,
+  capture: Str = "home/room.ply",
+) -> CommandResult {
+  write_file("out.json", "\{{rest},\"leave_out\":[{boxes}]}")
+  pack_into(budget, capture, plan: "out.json")
+}
+
+test "a box's line follows the keepsakes', and an empty list adds nothing" with scenarios {
+  with_larger_room(() => {
+    expect pack_without(table_box, "{doorway},{painting}", "8KB") == CommandResult {
+      stdout: "the painting: 44 splats protected\nthe table: 26 splats left out\n"
+        + "room.splats: 1,121 of 2,000 splats, in 7,975 of 8,000 bytes\nview-1.png: 39.8 dB\n",
+    }
+
+    expect pack_without("", "{doorway},{painting}", "8KB") == CommandResult {
+      stdout: "the painting: 44 splats protected\n"
+        + "room.splats: 1,120 of 2,000 splats, in 7,983 of 8,000 bytes\nview-1.png: 39.7 dB\n",
+    }
+  })
+}
+
+test "a splat in two boxes counts in both, and an empty box gets a warning" with scenarios {
+  with_larger_room(() => {
+    boxes = `{"name":"the rug","low":[-1.4,0.03,-1],"high":[1.4,0.45,1.1]},`
+      + `{"name":"the shed","low":[20,0,20],"high":[22,2,22]},`
+      + table_box
+    walks = `"walks":[{"path":[[-1.5,1.5,1],[1.5,1.5,1]],"step":2,"pixels":24}]`
+    expect pack_without(boxes, walks, "6KB") == CommandResult {
+      stdout: "the rug: 137 splats left out\nthe table: 26 splats left out\n"
+        + "room.splats: 811 of 2,000 splats, in 5,987 of 6,000 bytes\n"
+        + "walk-1.png: 3 stops, at worst 25.3 dB, at stop 2 looking left\n",
+      stderr: "splatpack: warning: no splat is inside the shed, so it leaves nothing out\n",
+    }
+  })
+}
+
+test "a box gets its line even if the budget is refused, and the budget that's named works"
+    with scenarios {
+  with_larger_room(() => {
+    bookcase = `{"name":"the bookcase","low":[2,0.05,-1.3],"high":[2.45,2,0.5]}`
+    expect pack_without(bookcase, "{doorway},{painting}", "100") == CommandResult {
+      exit_code: 1,
+      stdout: "the painting: 44 splats protected\nthe bookcase: 247 splats left out\n",
+      stderr: "splatpack: the protected regions alone need 700 bytes, for 44 splats, "
+        + "but the budget is 100\n",
+    }
+
+    expect pack_without(bookcase, "{doorway},{painting}", "700").exit_code == 0
+  })
+}
+
+test "leaving out the whole room gives a file with no splats" with scenarios {
+  with_larger_room(() => {
+    expect pack_without(everything, doorway, "1KB") == CommandResult {
+      stdout: "everything: 2,000 splats left out\n"
+        + "room.splats: 0 of 2,000 splats, in 30 of 1,000 bytes\nview-1.png: nothing in view\n",
+      stderr: blind_warning(1),
+    }
+
+    expect scene.unpack(bytes_of("tablet/room.splats")).is_empty()
+  })
+}
+
+test "a keepsake's splats are never left out, and a box that covers them is warned of"
+    with scenarios {
+  with_larger_room(() => {
+    canvas = `{"name":"the canvas","low":[-0.6,1.25,-1.95],"high":[0.6,2.1,-1.85]}`
+    outcome = pack_without("{everything},{canvas}", "{doorway},{painting}", "8KB")
+    expect outcome.exit_code == 0 and scene.unpack(bytes_of("tablet/room.splats")).size == 44
+    expect outcome.stdout.starts_with(
+      "the painting: 44 splats protected\neverything: 1,956 splats left out\n"
+        + "the canvas: 0 splats left out\nroom.splats: 44 of 2,000 splats, "
+    )
+
+    expect outcome.stderr
+      == "splatpack: warning: keepsakes protect 44 splats inside everything from being left out\n"
+        + "splatpack: warning: keepsakes protect 44 splats inside the canvas from being left out\n"
+  })
+}
+
+test "a bad box is refused before anything is printed or written" with scenarios {
+  with_larger_room(() => {
+    upside_down = `{"name":"the table","low":[-0.6,0.7,-0.4],"high":[0.6,0.6,0.4]}`
+    expect pack_without(upside_down, "{doorway},{painting}", "8KB")
+      == refusal(`out.json: "leave_out[0]": low is above high`)
+    expect read_file_bytes("tablet/room.splats") is none
+  })
+}
+
+test "a splat that's left out is still checked, and its shine is still warned of" with scenarios {
+  scenarios.run(main, autostart: false, () => {
+    speck = `{"name":"the speck","low":[0,0,2],"high":[0,0,2]}`
+    view = `"viewpoints":[{"from":[0,0,10],"toward":[0,0,2],"width":8,"height":8}]`
+    var file = trained_capture([(2.0, [1.0; 9])])
+    write_file("one.ply", file)
+    expect pack_without(speck, view, "1KB", capture: "one.ply") == CommandResult {
+      stdout: "the speck: 1 splat left out\n"
+        + "room.splats: 0 of 1 splat, in 30 of 1,000 bytes\nview-1.png: nothing in view\n",
+      stderr: shine_warning + blind_warning(1),
+    }
+
+    file.store_le32(file.size - 4, F32.nan().bits())
+    write_file("bad.ply", file)
+    expect pack_without(speck, view, "1KB", capture: "bad.ply")
+      == refusal("bad.ply: splat 1 has a value that isn't a usable number")
   })
 }
