@@ -4,11 +4,13 @@ import io
 import settings
 import system
 import ./camera { Camera }
+import ./keepsakes
 import ./leave_out
 import ./pack
 import ./picture
 import ./ply
 import ./render
+import ./rounded
 import ./sample
 import ./scene
 import ./score
@@ -265,6 +267,17 @@ fn pack_room(capture_file: cli.File, options: Pack, edit printer: Printer) {
   }
 
   claim if succeeds { save_packed returned _ }
+
+  // Whatever is left out, the saved file has every splat of the capture that's in a keepsake.
+  claim before save_packed(_, file) {
+    (last read_capture(capture_file) returned given
+      and last pack.pack(room, marked, _) returned _
+      and every splat in given {
+        if keepsakes.is_protected(splat, marked.keepsakes) {
+          any kept in scene.unpack(file) { rounded.is_faithful(kept, splat, pack.middle_of(room)) }
+        }
+      })
+  }
 
   // The pictures are of the splats that were packed, and of the file that was saved.
   claim before save_pictures(_, _, original, shown, _) {

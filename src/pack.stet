@@ -50,7 +50,7 @@ fn median(capture: [Splat], axis: vectors.Axis) -> F32 {
 }
 
 // Returns a point among most of the splats, wherever the stray ones are.
-fn middle_of(capture: [Splat]) -> Vec3<F32> {
+pub fn middle_of(capture: [Splat]) -> Vec3<F32> {
   claim if every splat in capture { splat.position.is_finite() } {
     result.is_finite()
       and is_median(result.x, capture, 0)
