@@ -6,6 +6,11 @@ What should happen to a splat that's inside both a keepsake and a box to leave o
 the ticket doesn't lift that. So for now the splat stays, and `pack` warns of it. To be rid of it,
 shrink the keepsake.
 
+Was the capture in that ticket's last case, "the speck", meant to have shine? The case expects the
+warning about shine, but all of its `f_rest_` values are zero, which has never been warned of, and
+the ticket says that the warning is as before. So that capture gets no warning, and the case fails
+on that point alone. The same splat with any shine does get it, even when it's left out.
+
 ## Rules that must always hold
 1. Nothing inside a keepsake region is dropped or merged, even if a box to leave out covers it.
 2. The packed file is never larger than my budget.

@@ -755,16 +755,17 @@ test "a bad box is refused before anything is printed or written" with scenarios
   })
 }
 
-test "a splat that's left out is still checked, and its shine is still warned of" with scenarios {
+test "a splat that's left out is still checked, and warned of if it has shine" with scenarios {
+  (shine, warning) = each(([F32(1); 9], "{shine_warning}"), (matte, ""))
   scenarios.run(main, autostart: false, () => {
     speck = `{"name":"the speck","low":[0,0,2],"high":[0,0,2]}`
     view = `"viewpoints":[{"from":[0,0,10],"toward":[0,0,2],"width":8,"height":8}]`
-    var file = trained_capture([(2.0, [1.0; 9])])
+    var file = trained_capture([(2.0, shine)])
     write_file("one.ply", file)
     expect pack_without(speck, view, "1KB", capture: "one.ply") == CommandResult {
       stdout: "the speck: 1 splat left out\n"
         + "room.splats: 0 of 1 splat, in 30 of 1,000 bytes\nview-1.png: nothing in view\n",
-      stderr: shine_warning + blind_warning(1),
+      stderr: warning + blind_warning(1),
     }
 
     file.store_le32(file.size - 4, F32.nan().bits())
