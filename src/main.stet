@@ -140,18 +140,17 @@ fn describe_keepsakes(capture: [Splat], plan: Tour, edit printer: Printer) {
 
 fn describe_left_out(capture: [Splat], plan: Tour, edit printer: Printer) {
   for region in plan.leave_out {
-    inside = capture.count(splat => region.contains(splat.position))
+    inside = capture.filter(splat => region.contains(splat.position))
     name = system.unquoted_line(region.name)
-    if inside == 0 {
+    if inside.is_empty() {
       Log.line("splatpack: warning: no splat is inside {name}, so it leaves nothing out")
       continue
     }
 
-    gone =
-      capture.count(splat => region.contains(splat.position) and leave_out.is_left_out(splat, plan))
+    gone = inside.count(splat => leave_out.is_left_out(splat, plan))
     printer.print("{name}: {splat_count(gone)} left out")
-    if gone < inside {
-      spared = system.unquoted_line(splat_count(inside - gone))
+    if gone < inside.size {
+      spared = system.unquoted_line(splat_count(inside.size - gone))
       Log.line("splatpack: warning: keepsakes protect {spared} inside {name} from being left out")
     }
   }
