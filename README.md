@@ -58,6 +58,28 @@ two stops. The line and walk-1.png are of the worst look of all. If that's betwe
 A look with nothing in view is passed over, since ceilings often aren't captured. The line says
 `identical` if all the others are, and `nothing in view`, with a warning, if there are no others.
 
+## Leave something out
+
+To be rid of packing cartons, or here the sample's table, list boxes in `leave_out`:
+
+    echo '{"viewpoints": [{"from": [0.2,1.5,1.8], "toward": [0,1,-2]}],
+      "leave_out": [{"name": "the table", "low": [-0.6,0.1,-0.4], "high": [0.6,0.6,0.4]}]}' > tidy.json
+    ./splatpack pack home/room.ply --tour tidy.json --budget 600KB --out tablet
+
+That prints:
+
+    the table: 3,509 splats left out
+    room.splats: 117,221 of 300,000 splats, in 598,189 of 600,000 bytes
+    view-1.png: 45.9 dB
+
+A splat goes if its center is in a box or on its boundary. The file, the pictures and the scores are
+those of a capture that never had it, so what stood behind it counts as seen, and its absence costs
+no decibels. Nothing is filled in where the capture has nothing behind it. An empty box gets a
+warning in place of its line.
+
+A keepsake outranks a box. A splat that's in both stays, the box's line doesn't count it, and a
+warning says how many stayed.
+
 ## Your own room
 
 A capture is the binary PLY that Gaussian splat trainers write. Only each splat's base color is
@@ -78,7 +100,8 @@ file, in the capture's own coordinates:
 
 A view is 70 degrees wide and 640 by 480 pixels unless you say otherwise. If it's upside down, add
 `"up": [0, -1, 0]`. Look at every part of the room that you care about, at about the tablet's
-resolution, since what no viewpoint sees is the first to go. A keepsake is a box between two corners.
+resolution, since what no viewpoint sees is the first to go. A keepsake is a box between two corners,
+and a box in `leave_out` is written in the same way.
 
 A walk has a `step` of 1 and an `up` of `[0, 1, 0]` unless you say otherwise, and its looks are 90
 degrees wide and 512 `pixels` on a side. No leg may run along `up`. A tour needs a viewpoint or a
@@ -93,9 +116,9 @@ five million take 15 to 25 seconds and 3 GB. In the sample room each stop adds a
 **Proved,** for every input. What's said of packing covers the runs that finish.
 
 *The budget*
-- `pack` packs the capture and the tour that it read, into the budget that you gave. If it succeeds,
-  it has saved the file that packing returned, which is never larger than that budget. Reading
-  `--budget` as a number is only tested.
+- `pack` packs the capture and the tour that it read, less what's left out, into the budget that you
+  gave. If it succeeds, it has saved the file that packing returned, which is never larger than that
+  budget. Reading `--budget` as a number is only tested.
 - Packing refuses a budget exactly when a file of the keepsakes alone is larger, and reports that
   file's size.
 - If the room fits however finely it's packed, you get the finest file, or one that takes 99.5% of
@@ -111,9 +134,17 @@ five million take 15 to 25 seconds and 3 GB. In the sample room each stop adds a
 - Its move is within the limit in NOTES.md plus a ten-millionth of its own coordinate, which is
   about one step of a float, or is under 1.2e-13 units. The limit without that allowance is only
   tested, and so are its two shorter axes and its rotation.
-- The middle of the capture, from which that limit is measured, has at most half of the splats on
-  either side of it along each axis.
+- The middle of the capture, from which that limit is measured, has at most half of the splats that
+  aren't left out on either side of it along each axis.
 - This stops at the decoded splats. That they're still as close in the PLY is only tested.
+
+*Leaving out*
+- A splat is left out exactly when its center is in one of the boxes, or on its boundary, and isn't
+  in a keepsake. The rest stay as they were, in their order. With no boxes, they all stay.
+- Packing and the pictures are given only the rest, and that's the same with or without a splat
+  that's left out, whatever the splat is like and wherever it comes in the capture.
+- Whatever the boxes are, each of the capture's keepsake splats comes back from the saved file.
+- The boxes' lines and warnings are only tested.
 
 *Valid splats*
 - Every splat that's decoded, from any bytes at all, has three positive, finite sizes and an opacity
@@ -132,8 +163,8 @@ five million take 15 to 25 seconds and 3 GB. In the sample room each stop adds a
 *Your files*
 - `unpack` and `sample` never replace or remove a file. `pack` does neither until the disk has
   said that the file isn't the capture. That it spares the tour too is only tested.
-- The splats that `pack` hands over for the pictures are the capture's, and those in the file that
-  it has just saved. Drawing them is only tested.
+- The splats that `pack` hands over for the pictures are those that it packed, and those in the file
+  that it has just saved. Drawing them is only tested.
 - `sample` saves no file until the disk has said that the names of all that it saves are free.
 
 *Walks*
@@ -164,6 +195,8 @@ five million take 15 to 25 seconds and 3 GB. In the sample room each stop adds a
 - That a walk packs exactly as its stops' looks would if they were typed, and that a bad one is
   refused.
 - That a tour with no walks gives the same files as before there were walks, on one sample room.
+- That a tour with nothing to leave out gives the same lines and files as before there was
+  `leave_out`, on one sample room.
 - That the warning about shine is given exactly when the capture has some.
 - The renderer (against a plain one) and the PNG files.
 - That a kill, a power cut, a failing disk or a second `pack` never leaves a picture of another
