@@ -1,5 +1,4 @@
 // These tests run the real main on a simulated machine.
-import arrays
 import file_details
 import vectors
 import server/scenarios {
@@ -586,11 +585,13 @@ type Box { low: [Step; 3], size: [Step; 3] }
 type Step = Int where 0 <= it <= 4
 
 fn Box.region(self, name: Str) -> tour.Region {
-  tour.Region {
-    name,
-    low: arrays.map(@low, step => F32(step) / 2.0 - 1.5),
-    high: arrays.filled_by(k => F32(@low[k] + @size[k]) / 2.0 - 1.0),
+  var low: tour.Point = [0.0; 3], high: tour.Point = [0.0; 3]
+  for k in 0..3 {
+    low[k] = F32(@low[k]) / 2.0 - 1.5
+    high[k] = F32(@low[k] + @size[k]) / 2.0 - 1.0
   }
+
+  tour.Region { name, low, high }
 }
 
 fn Box.holds(self, splat: Splat) -> Bool {
@@ -657,7 +658,7 @@ const everything = `{"name":"everything","low":[-99,-99,-99],"high":[99,99,99]}`
 // Runs the commands on a machine that has a sample room of 2,000 splats in the folder `home`.
 fn with_larger_room(commands: fn()) {
   scenarios.run(main, autostart: false, () => {
-    expect run_command("sample --out home --splats 2000") == CommandResult {}
+    write_file("home/room.ply", ply.encode(sample.room(2000)))
     commands()
   })
 }
