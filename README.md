@@ -113,76 +113,76 @@ five million take 15 to 25 seconds and 3 GB. In the sample room each stop adds a
 
 ## How sure is it?
 
-**Proved,** for every input. What's said of packing covers the runs that finish.
+**Proved,** for every input, with three limits:
+- What's said of packing covers the runs that finish.
+- The proofs start from what was read. That the capture, the tour and `--budget` are read as you
+  meant them is only tested.
+- What `pack` shows you is only tested: how the pictures are drawn, the decibels' value, and the
+  words and numbers in its lines, warnings and refusals.
 
 *The budget*
-- `pack` packs the capture and the tour that it read, less what's left out, into the budget that you
-  gave. If it succeeds, it has saved the file that packing returned, which is never larger than that
-  budget. Reading `--budget` as a number is only tested.
-- Packing refuses a budget exactly when a file of the keepsakes alone is larger, and reports that
-  file's size.
+- `pack` packs your capture, less what's left out, with your tour and your budget. If it succeeds,
+  it has saved that packed file, which is never larger than the budget.
+- A budget is refused exactly when a file of the keepsakes alone is larger. That file's size is the
+  budget that's asked for, so a second try with it isn't refused.
 - If the room fits however finely it's packed, you get the finest file, or one that takes 99.5% of
-  the bytes that the keepsakes leave. What a tighter budget keeps, and how good any file looks, is
-  only tested.
+  the bytes that the keepsakes leave.
+- What's kept outside the keepsakes, and how good it looks, is only tested, however large the budget.
 
 *Keepsakes*
-- Each splat in a keepsake region is set aside once, even if it has an identical twin.
-- Whatever is written to a packed file reads back exactly. So the file that packing returns always
-  unpacks, and has a splat for each one that was set aside.
-- Each keepsake comes back with its color and opacity within 1/255 and its longest axis within 2%,
-  or that near to the most or least that a file can hold (NOTES.md).
-- Its move is within the limit in NOTES.md plus a ten-millionth of its own coordinate, which is
-  about one step of a float, or is under 1.2e-13 units. The limit without that allowance is only
-  tested, and so are its two shorter axes and its rotation.
-- The middle of the capture, from which that limit is measured, has at most half of the splats that
-  aren't left out on either side of it along each axis.
-- This stops at the decoded splats. That they're still as close in the PLY is only tested.
+- Each splat in a keepsake region is stored once as a keepsake, even if it has an identical twin.
+- Whatever is written to a packed file reads back exactly. So a file that `pack` makes always
+  unpacks, and has a splat for each keepsake splat.
+- Each comes back with its base color and opacity within 1/255, and its longest axis within 2%. A
+  value that a file can't hold, such as a color over 4 times a screen's brightest, first becomes the
+  nearest that it can (NOTES.md). Its two shorter axes and its rotation are only tested.
+- Along each axis, it moves by at most 1/256 of its width, or 1/65,536 of its distance from the
+  middle of the capture if that's more. The middle is the median of the splats that aren't left out.
+  The proof allows a little more for rounding: a millionth of that limit, a ten-millionth of the
+  splat's own coordinate, and 1.2e-13 units.
+- These rules are about the splats in room.splats. That they're still as close in the PLY that
+  `unpack` saves is only tested. Nothing is proved about other splats covering them, as fog can.
 
 *Leaving out*
 - A splat is left out exactly when its center is in one of the boxes, or on its boundary, and isn't
   in a keepsake. The rest stay as they were, in their order. With no boxes, they all stay.
-- Packing and the pictures are given only the rest, and that's the same with or without a splat
-  that's left out, whatever the splat is like and wherever it comes in the capture.
+- Packing and the pictures are given only the rest, so they get the same splats as from a capture
+  that never had those that are left out.
 - Whatever the boxes are, each of the capture's keepsake splats comes back from the saved file.
-- The boxes' lines and warnings are only tested.
 
 *Valid splats*
-- Every splat that's decoded, from any bytes at all, has three positive, finite sizes and an opacity
+- Every splat that's unpacked, from any bytes at all, has three positive, finite sizes and an opacity
   strictly between 0 and 1.
-- Each row of the PLY that `unpack` saves has a logit that gives such an opacity, and the logarithms
-  of those sizes. That the logarithms give the sizes back is tested, for every size that a file can
-  hold. The PLY's header is only tested.
+- The PLY that `unpack` saves has such an opacity for each splat, and the logarithms of its sizes.
+  That those give the sizes back is tested, for every size that a file can hold. The rest of the PLY
+  is only tested: its header, positions, colors and rotations.
 
 *Damaged files*
 - No packed file, PLY file or tour can crash the code that reads it, short of running out of memory.
-- A packed file gives at most 1,048,576 splats plus one for each of its bytes, and one that lists
-  more is refused before any are decoded. Memory itself isn't proved. Unpacking was measured at
-  about 260 bytes a splat, so a forged file can take some 270 MB, and as much again for each
-  megabyte that it has.
+  That damage is noticed, and the file refused, is only tested.
+- A packed file gives at most 1,048,576 splats plus one for each of its bytes. One that lists more is
+  refused before any are decoded. The proof is looser: never more than twice that many are decoded.
+- Memory use isn't proved. Unpacking was measured at about 260 bytes a splat, so a forged file can
+  take some 270 MB, and as much again for each megabyte that it has.
 
 *Your files*
-- `unpack` and `sample` never replace or remove a file. `pack` does neither until the disk has
-  said that the file isn't the capture. That it spares the tour too is only tested.
-- The splats that `pack` hands over for the pictures are those that it packed, and those in the file
-  that it has just saved. Drawing them is only tested.
-- `sample` saves no file until the disk has said that the names of all that it saves are free.
+- `unpack` and `sample` never replace or remove a file. `pack` does so only after checking on the
+  disk that the file isn't your capture. That it spares the tour too is only tested.
+- `sample` checks that all of its files' names are free before it saves any.
+- Printing a line can't fail or end `pack`, even if its standard output is closed. That it goes on
+  to save every file is only tested.
 
-*Walks*
+*Pictures and walks*
+- The code that makes the pictures is given the splats that were packed, and those in the file that
+  was just saved. That it draws each viewpoint and walk from them is only tested.
+- A view is scored, with decibels or as identical, exactly when the original's picture isn't all
+  black. It's then identical exactly when the two pictures are equal.
 - A walk is judged by all six looks at each of its stops, and halfway between each two. Where the
   stops are, and which way each look faces, is only tested.
-- None of those looks scores worse than the one that's chosen, and none before it has the same
-  score. One with nothing in view is chosen only if they're all like that.
-- The walk's picture is of the chosen look, and that's the look that its line is given to name. The
-  line's words and numbers, and the warning, are only tested.
+- A walk's picture and line are of its worst look, or of the first if several tie. A look with
+  nothing in view is chosen only if they're all like that.
 
-*What `pack` prints*
-- Two pictures are given decibels or called identical exactly when the original isn't all black, and
-  then they're called identical exactly when they're equal. The decibels' value, the printed line
-  and the warning are only tested.
-- Its lines are printed in just one way, which doesn't fail or end the command if the output is
-  closed. That it goes on to save every file is only tested.
-
-**Only tested:**
+**Also only tested:**
 - That packing and drawing don't crash, on extreme splats and from odd viewpoints. A huge capture or
   view can still run out of memory.
 - Picture quality, and that a tight budget is used, on the sample room at six budgets from 45 to 800
@@ -191,12 +191,10 @@ five million take 15 to 25 seconds and 3 GB. In the sample room each stop adds a
   needle into a ball.
 - That the other splats are close to the originals, are in spatial order and don't repeat a
   keepsake.
-- That damage is noticed, and that a PLY or a tour is read as it was meant.
 - That a walk packs exactly as its stops' looks would if they were typed, and that a bad one is
   refused.
-- That a tour with no walks gives the same files as before there were walks, on one sample room.
-- That a tour with nothing to leave out gives the same lines and files as before there was
-  `leave_out`, on one sample room.
+- That a tour with no walks, or with nothing to leave out, gives the same files as before those were
+  added, on one sample room each.
 - That the warning about shine is given exactly when the capture has some.
 - The renderer (against a plain one) and the PNG files.
 - That a kill, a power cut, a failing disk or a second `pack` never leaves a picture of another
