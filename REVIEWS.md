@@ -32,3 +32,74 @@ None of these breaks a written rule. "The sample" is what `sample` makes, with i
    written twice, the first view scores 33.8 dB at 150KB and 35.4 dB at 400KB. Written once, it
    scores 39.5 and 49.1. The loss is at the furniture's edges, and the pictures show it. It may
    matter for real captures, since trainers clone splats.
+
+## 2027-01-09, a second look
+Three bugs were found. The last two are minor.
+
+### Bug 1. Some budgets give a nearly empty file, far worse than a smaller budget's
+This makes a flat, colored mosaic of 250,000 splats, all of one size and opacity:
+
+```python
+import struct
+names = "x y z f_dc_0 f_dc_1 f_dc_2 opacity scale_0 scale_1 scale_2 rot_0 rot_1 rot_2 rot_3"
+head = "ply\nformat binary_little_endian 1.0\nelement vertex 250000\n"
+head += "".join(f"property float {name}\n" for name in names.split()) + "end_header\n"
+rows = [struct.pack("<14f", x / 250 - 1, y / 250 + 0.5, -2,
+                    *[(x * a + y * b) % 64 / 20 - 1.6 for a, b in [(37, 11), (13, 29), (7, 53)]],
+                    2, -6.2, -6.2, -8.6, 1, 0, 0, 0) for y in range(500) for x in range(500)]
+open("mosaic.ply", "wb").write(head.encode() + b"".join(rows))
+open("front.json", "w").write(
+    '{"viewpoints": [{"from": [0,1.5,1], "toward": [0,1.5,-2], "width": 2048, "height": 1536}]}')
+```
+
+`pack mosaic.ply --tour front.json --budget SIZE --out tablet` then gives these, each with exit code
+0 and no warning:
+
+| Budget | Splats kept | Bytes used | view-1.png |
+|-|-|-|-|
+| 450KB | 139,774 | 448,923 | 17.9 dB |
+| **500KB** | **2,992** | **10,340** | **11.7 dB** |
+| 600KB | 172,552 | 543,457 | 19.8 dB |
+| **700KB** | **2,992** | **10,338** | **11.7 dB** |
+| 800KB | 250,000 | 797,277 | 28.0 dB |
+
+The right answer is a file that about fills the budget. NOTES.md says that `pack` aims for 99.5%,
+and allows only a tiny room to fall a few percent short. Here it uses 2%, though the file that it
+makes for 450KB would fit too.
+
+It doesn't need a grid. Take `sample --splats 20000`, set every `scale_` to -9 and every `opacity`
+to 2, as in a point cloud, and look from `[0.2,1.5,1.8]` toward `[0,1,-2]`. 16KB keeps 3,807 splats
+and 18KB keeps 4,348, but 17KB keeps 85, in 584 bytes. So empty a file was seen only where the
+splats share one size and opacity, and never on the unchanged sample.
+
+### Bug 2. A capture of the wrong length is accepted if its header lists another element
+In the sample's room.ply, put `element face 0` and `property list uchar int vertex_indices` before
+`end_header`, as mesh editors do. That packs as before. Now damage it in one of two ways, and pack it
+into 600KB with the sample's tour:
+- Insert four zero bytes after splat 150,000. Half of the room is read as garbage, `pack` prints
+  `the painting: 3,412 splats protected` in place of 7,031, and the third view scores 45.4 dB.
+- Change the header's 300000 to 200000. A third of the room is lost, the painting has 4,663 splats,
+  and every view scores 43 dB or more.
+
+Both exit with 0 and no warning. Both should be refused, by rule 5 in NOTES.md, since zero faces
+can't account for the bytes left over. Without those two lines they are refused, with `its length
+doesn't match the number of splats in its header`.
+
+### Bug 3. `pack` refuses a folder that's written with `/.` at its end
+`pack home/room.ply --tour home/tour.json --budget 600KB --out tablet/.` does all of the packing,
+creates tablet/, saves nothing, and exits with 2. It prints `splatpack: (an invalid path, such as one
+with a name that's empty, . or .., or contains a slash): the path or the operation is invalid`. So do
+`./.` and `"$PWD/."`. It should save the files, since that's an ordinary name for the folder, and
+`sample --out home/.` and `pack --out .` both work. No earlier file is lost.
+
+### Also tried, with nothing found
+- 8,400 packs of small samples, at random budgets and with zoomed, distant and walking tours. None
+  left over 5% of a budget above 2,500 bytes. (Bug 1 came from 6,000 more, on other captures.)
+- 50 pictures of views and walks, with a tilted `up` and a box left out, against a separate renderer
+  that was given the unpacked PLY. No byte was off by more than 1, and the decibels matched.
+- Keepsakes 2 cm from the wall, in and out of view, judged by eye at 10 to 300 KB over the least
+  budget. A capture with floaters, a distant sky and widely varied splats. Repacking four times.
+- Nine million splats in a trainer's 62 columns (a 2.2 GB file, 30 s, 5.8 GB), which gave the same
+  files as in 14 columns. 4,000 keepsake boxes on the sample (9 s).
+- About 20 odd PLY files, repeated keys in a tour, 40 ways to name the output, dangling links, a
+  limit on file size, a folder that's locked, and four signals while the pictures are being made.
