@@ -243,3 +243,74 @@ test "walks pack as their stops' looks would, listed after the tour's own viewpo
   expect pack(capture, Tour { viewpoints: own, walks }, 30 + spare)
     == pack(capture, Tour { viewpoints: typed }, 30 + spare)
 }
+
+// Splats that are alike are merged, dropped or rounded at about the same price, or at exactly the
+// same one, so the size of their file jumps.
+type AlikeRoom {
+  count: Many,
+  seed: Int,
+  layout: Layout,
+  size: SharedSize?,
+  has_one_color: Bool,
+  has_one_shape: Bool,
+}
+
+type Many = Int where 100 <= it <= 300
+type Layout = scattered | in_a_grid | in_fours | in_one_place
+
+table SharedSize | width: F32 {
+  nothing        | 0.0
+  speck          | 1e-4
+  blob           | 0.05
+}
+
+fn AlikeRoom.splats(self) -> List<Splat> {
+  varied = cloud(@count, @seed)
+  List.filled_by(@count, i => {
+    var one = varied[i]
+    one.position = match @layout {
+      :scattered => one.position
+      :in_a_grid => vec3(F32(i % 16) / 8.0 - 1.0, F32(i / 16) / 8.0 - 1.0, 0.0)
+      :in_fours => varied[i / 4].position
+      :in_one_place => varied[0].position
+    }
+
+    if @has_one_shape {
+      (one.size, one.rotation) = (varied[0].size, varied[0].rotation)
+    }
+
+    if @has_one_color { one.color = gray }
+    if @size is some(size) {
+      (one.size, one.opacity) = (one.size.normalize_or_zero() * size.width, 0.9)
+    }
+
+    one
+  })
+}
+
+// 50 bytes are 0.5% of 10KB, so that these small rooms stand for larger ones too.
+test "splats, and nothing else, fill all but 50 bytes of a budget that the room doesn't fit in" (
+  room: AlikeRoom,
+  percent: Percent,
+  is_seen: Bool,
+  has_keepsake: Bool,
+) {
+  set_time_limit(120s)
+  capture = room.splats()
+  marked: List<Region> = if has_keepsake { [Region { ..corner, low: [0.5; 3] }] } else { [] }
+  plan = Tour { viewpoints: [if is_seen { ahead } else { away }], keepsakes: marked }
+  needed = needed_for(capture, plan)
+  most_bytes = needed + (pack(capture, plan, 1 << 20).size - needed) * percent / 100
+  file = pack(capture, plan, most_bytes)
+  expect most_bytes - 50 <= file.size <= most_bytes
+
+  // It has no padding, no shape that goes unused, and no more splats than there were.
+  packed = scene.decode(file)
+  expect packed.encode() == file and packed.splats().size <= capture.size
+  for index in 0..packed.codebook.size {
+    expect packed.others.any(one => one.source == :shared(index))
+  }
+
+  expect packed.others.map(one => one.cell.rank()).is_sorted()
+  expect packed.keepsakes == keepsakes_alone(capture, plan).keepsakes
+}
