@@ -6,10 +6,14 @@ pub const lowest = -60.0
 const highest = 60.0
 const first_guess = -10.0
 const most_trials = 24
+const most_halvings = 24
 const full_enough = 0.995
 
 // `excess` is the logarithm of the file's size over the size that's aimed for.
 type Trial { log_price: F64, excess: F64 }
+
+// A price whose file fits, and a lower one whose file doesn't.
+data Gap { fits: F64, too_large: F64 }
 
 // Halving the price tends to make a file about a third larger. `boldness` grows with each trial, to
 // get across a stretch where the size hardly changes.
@@ -47,6 +51,38 @@ fn share_used(size: Size, least: Size, budget: Size) -> F64 {
 // It takes 99.5% of that room.
 pub spec fn is_full(size: Size, least: Size, budget: Size) -> Bool {
   share_used(size, least, budget) >= 0.995
+}
+
+// It takes 99.5% of the whole budget. Under 10KB it may leave the same 50 bytes as it could there,
+// which are only a few splats.
+pub fn is_enough(size: Size, budget: Size) -> Bool {
+  claim if result and budget >= 10_000 { 1000 * size >= 995 * budget }
+  claim if 1000 * size >= 995 * budget { result }
+
+  200 * (budget - size) <= max(budget, 10_000)
+}
+
+// Where many splats are alike, the size is level and then very steep, and guessing from its slope
+// only creeps toward the budget. Halving doesn't depend on the slope.
+fn halve(budget: Size, take first: List<u8>, wide: Gap, make: fn(F64) -> List<u8>) -> List<u8> {
+  proved require first.size <= budget
+  claim result.size <= budget
+  claim result == old first or any price: F64 { result == make(price) }
+  claim if is_enough((old first).size, budget) { result == old first }
+
+  var best = first, gap = wide
+  for _ in 0..most_halvings {
+    if is_enough(best.size, budget) { break }
+    log_price = (gap.fits + gap.too_large) / 2.0
+    file = make(log_price)
+    if file.size > budget {
+      gap.too_large = log_price
+    } else {
+      (best, gap.fits) = (file, log_price)
+    }
+  }
+
+  best
 }
 
 // Returns the best file from `make` that fits, or `fallback` if none does. `make` is given the
@@ -92,5 +128,6 @@ pub fn fill(budget: Size, take fallback: List<u8>, make: fn(F64) -> List<u8>) ->
     }
   }
 
-  best
+  (some(a), some(b)) = (over, under) else return best
+  halve(budget, best, Gap { fits: b.log_price, too_large: a.log_price }, make)
 }

@@ -32,3 +32,20 @@ test "a size that jumps over the budget gives the smaller file" {
     log_price => bytes(if log_price.exp2() < 37.0 { 5000 } else { 200 }),
   ).size == 200
 }
+
+// It's level, and then rises to a megabyte as the logarithm of the price falls by `width`.
+fn ramp(log_price: F64, width: F64, least: Int) -> List<u8> {
+  bytes(least + (1e6 * (-7.3 - log_price) / width).to_int_clamped(0, 1_000_000))
+}
+
+test "a size that's level and then steep still fills the budget" {
+  (budget, width) = (each(10_000, 500_000, 900_000), each(1.0, 0.01))
+  size = fill(budget, bytes(30), log_price => ramp(log_price, width, 100)).size
+  expect 995 * budget / 1000 <= size <= budget
+}
+
+test "a file that takes 99.5% of the budget stays, even if that's nearly all keepsakes" {
+  least = each(994_999, 995_000)
+  size = fill(1_000_000, bytes(least), log_price => ramp(log_price, 1e-3, least)).size
+  expect (size == least) == (least == 995_000)
+}
