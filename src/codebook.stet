@@ -128,12 +128,14 @@ pub fn Codebook.choose(self, one: Candidate, price: F64) -> (ShapeSource, F32) {
   (:shared(index), F32(one.splat.size.to_f64().length() / unit_size))
 }
 
+pub fn Codebook.shapes(self) -> List<Shape> { @entries.map(entry => entry.shape) }
+
 // Returns just the shapes that the splats use, and renumbers the splats to match. The commonest
 // come first, since small numbers are the cheapest to store.
-pub fn Codebook.keep_used(self, edit splats: [Rounded]) -> List<Shape> {
+pub fn keep_used(shapes: [Shape], edit splats: [Rounded]) -> List<Shape> {
   claim every splat in splats { splat.has_shape(result.size) }
 
-  var uses = List.filled(@entries.size, 0)
+  var uses = List.filled(shapes.size, 0)
   for i, splat in splats {
     invariant every done in splats[..i] {
       if done.source is :shared(index) { index < uses.size and uses[index] > 0 }
@@ -160,5 +162,5 @@ pub fn Codebook.keep_used(self, edit splats: [Rounded]) -> List<Shape> {
     if splat.source is :shared(index) { splat.source = :shared(numbers[index]) }
   }
 
-  used.map(index => @entries[index].shape)
+  used.map(index => shapes[index])
 }

@@ -13,7 +13,7 @@ fn shared_at(price: F64, splats: [Splat]) -> Scene {
     one.round(Vec3.zero(), 0.0, size, source)
   })
 
-  shapes = book.keep_used(edit others)
+  shapes = keep_used(book.shapes(), edit others)
   Scene { origin: Vec3.zero(), codebook: shapes, keepsakes: [], others }
 }
 

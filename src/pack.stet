@@ -4,7 +4,7 @@ import vectors { Vec3, vec3 }
 import ./budget
 import ./camera { Camera }
 import ./candidate { Candidate }
-import ./codebook
+import ./draft { Draft }
 import ./grid
 import ./keepsakes
 import ./merging { Forest }
@@ -82,22 +82,6 @@ fn forest_of_others(capture: [Splat], plan: Tour, origin: Vec3<F32>) -> Forest {
   })
 }
 
-fn scene_at(price: F64, forest: Forest, base: Scene) -> Scene {
-  claim identical(result.origin, base.origin) and result.keepsakes == base.keepsakes
-  claim every splat in result.others { splat.has_shape(result.codebook.size) }
-
-  chosen = forest.cut(price)
-  book = codebook.train(chosen)
-  var others = parallel.map(chosen, one => {
-    (source, size) = book.choose(one, price)
-    one.round(base.origin, price, size, source)
-  })
-
-  shapes = book.keep_used(edit others)
-  parallel.sort_by_int(edit others, splat => splat.cell.rank())
-  Scene { ..base, codebook: shapes, others }
-}
-
 fn keepsakes_alone(capture: [Splat], plan: Tour) -> Scene {
   claim result.keepsakes == keepsakes.set_aside(capture, plan.keepsakes, result.origin)
   claim result.others.is_empty() and result.codebook.is_empty()
@@ -122,7 +106,8 @@ fn file_at(log_price: F64, forest: Forest, base: Scene) -> List<u8> {
     has_keepsakes_of(result, base)
   }
 
-  scene_at(log_price.exp2(), forest, base).encode()
+  price = log_price.exp2()
+  Draft(forest.cut(price), price, base.origin).into_scene(base).encode()
 }
 
 pub fn pack(capture: [Splat], plan: Tour, most_bytes: Size) -> List<u8> {
