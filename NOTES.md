@@ -25,10 +25,13 @@ on that point alone. The same splat with any shine does get it, even when it's l
    a real capture.
 10. No look of a walk, at a stop or halfway, scores worse than the look that its line names and its
     picture shows.
-11. A tour with no walks gives the same lines, room.splats and pictures as before there were walks.
+11. A tour with no walks gives the same lines, room.splats and pictures as before there were walks,
+    if its file took 99.5% of the budget then.
 12. A splat that was left out has no effect on room.splats or on any picture, whatever the budget.
 13. A tour with nothing to leave out gives the same lines, room.splats and pictures as before there
-    was `leave_out`.
+    was `leave_out`, if its file took 99.5% of the budget then.
+14. A budget of 10KB or more is at least 95% used, by splats and not by added filler, unless the
+    finest packing of my whole room takes less.
 
 ## Other rules that a user would notice
 - A splat is inside a region when its center is, and the boundary counts as inside.
@@ -58,8 +61,11 @@ on that point alone. The same splat with any shine does get it, even when it's l
 - Within a few KB of the least budget, merged splats may tint a keepsake.
 - Sharing a shape never makes a splat look more than about twice as wide from the nearest viewpoint
   or stop.
-- `pack` aims to fill 99.5% of the budget, unless everything fits in less. A tiny room may leave its
-  budget a few percent short. KB and MB are powers of 1,000, and KiB and MiB of 1,024.
+- `pack` aims to fill 99.5% of the budget, unless everything fits in less. Under 10KB it may leave 50
+  bytes. KB and MB are powers of 1,000, and KiB and MiB of 1,024.
+- If so many splats are alike that no one way of packing them all fills the budget, part of the room
+  is packed more finely than the rest. If padding is in the way, the spare bytes go to rounding its
+  splats finely, each with its own shape, even where that looks no different.
 - A keepsake region with no splats in it gets a warning. An unknown name in a tour is refused.
 - Once splats are left out, the scores, the warnings of seeing nothing and the bytes that a refusal
   asks for are those of a capture that never had them. But the capture is checked whole, and they

@@ -32,6 +32,9 @@ Equal pictures are called `identical`. But if the original's is all black, the l
 probably mistyped. Its picture is still saved, and `pack` still exits with 0. If you cut the output
 short, as with `| head -1`, all of the files are saved anyway.
 
+A budget of 10KB or more is at least 95% used, and nearly always 99.5%, unless the whole room fits
+in less.
+
 If the keepsakes alone don't fit, `pack` writes nothing, says how many bytes they need, and exits
 with 1. Within a few KB of that least budget, the rest of the room is merged into a few huge splats,
 which may tint a keepsake like fog. The pictures show it. A bad option or file exits with 2.
@@ -185,8 +188,10 @@ five million take 15 to 25 seconds and 3 GB. In the sample room each stop adds a
 **Also only tested:**
 - That packing and drawing don't crash, on extreme splats and from odd viewpoints. A huge capture or
   view can still run out of memory.
-- Picture quality, and that a tight budget is used, on the sample room at six budgets from 45 to 800
-  KB. Neither was tried on a real capture.
+- That a budget of 10KB or more is at least 95% used, unless the whole room fits in less. It's tried
+  on the sample room, and on rooms whose splats share a size, a shape, a color or a place.
+- Picture quality, on the sample room at six budgets from 45 to 800 KB, a point cloud and a mosaic.
+  No real capture was tried.
 - That a splat that's too faint to draw doesn't come to show, and that a shared shape doesn't turn a
   needle into a ball.
 - That the other splats are close to the originals, are in spatial order and don't repeat a

@@ -1,4 +1,4 @@
-// Searches for the lowest price at which a file fits its budget.
+// Searches for the finest file that fits a budget.
 
 // Prices are handled as base 2 logarithms. At the lowest nothing is given up, and at the highest
 // everything is.
@@ -13,7 +13,10 @@ const full_enough = 0.995
 type Trial { log_price: F64, excess: F64 }
 
 // A price whose file fits, and a lower one whose file doesn't.
-data Gap { fits: F64, too_large: F64 }
+pub data Gap { fits: F64, too_large: F64 }
+
+// It has a gap if the size jumps there, from too little of the budget to too much.
+pub data Found { file: List<u8>, gap: Gap? = none }
 
 // Halving the price tends to make a file about a third larger. `boldness` grows with each trial, to
 // get across a stretch where the size hardly changes.
@@ -59,16 +62,17 @@ pub fn is_enough(size: Size, budget: Size) -> Bool {
   claim if result and budget >= 10_000 { 1000 * size >= 995 * budget }
   claim if 1000 * size >= 995 * budget { result }
 
-  200 * (budget - size) <= max(budget, 10_000)
+  budget - size <= max(budget, 10_000) / 200
 }
 
 // Where many splats are alike, the size is level and then very steep, and guessing from its slope
 // only creeps toward the budget. Halving doesn't depend on the slope.
-fn halve(budget: Size, take first: List<u8>, wide: Gap, make: fn(F64) -> List<u8>) -> List<u8> {
+fn halve(budget: Size, take first: List<u8>, wide: Gap, make: fn(F64) -> List<u8>) -> Found {
   proved require first.size <= budget
-  claim result.size <= budget
-  claim result == old first or any price: F64 { result == make(price) }
-  claim if is_enough((old first).size, budget) { result == old first }
+  claim result.file.size <= budget
+  claim result.file == old first or any price: F64 { result.file == make(price) }
+  claim if is_enough((old first).size, budget) { result.file == old first }
+  claim (result.gap is none) == is_enough(result.file.size, budget)
 
   var best = first, gap = wide
   for _ in 0..most_halvings {
@@ -82,22 +86,23 @@ fn halve(budget: Size, take first: List<u8>, wide: Gap, make: fn(F64) -> List<u8
     }
   }
 
-  best
+  if is_enough(best.size, budget) { Found { file: best } } else { Found { file: best, gap } }
 }
 
 // Returns the best file from `make` that fits, or `fallback` if none does. `make` is given the
 // logarithm of a price.
-pub fn fill(budget: Size, take fallback: List<u8>, make: fn(F64) -> List<u8>) -> List<u8> {
+pub fn fill(budget: Size, take fallback: List<u8>, make: fn(F64) -> List<u8>) -> Found {
   proved require fallback.size <= budget
-  claim result.size <= budget
+  claim result.file.size <= budget
 
   // It falls back only if even the file at the highest price doesn't fit.
-  claim (result == fallback and make(highest).size > budget)
-    or any price: F64 { result == make(price) }
+  claim (result.file == fallback and make(highest).size > budget)
+    or any price: F64 { result.file == make(price) }
 
   // If every file fits, it returns the finest, or one that all but fills the budget.
   claim if every price: F64 { make(price).size <= budget } {
-    result == make(lowest) or is_full(result.size, fallback.size, budget)
+    result.gap is none
+      and (result.file == make(lowest) or is_full(result.file.size, fallback.size, budget))
   }
 
   least = fallback.size
@@ -128,6 +133,42 @@ pub fn fill(budget: Size, take fallback: List<u8>, make: fn(F64) -> List<u8>) ->
     }
   }
 
-  (some(a), some(b)) = (over, under) else return best
+  (some(a), some(b)) = (over, under) else return Found { file: best }
   halve(budget, best, Gap { fits: b.log_price, too_large: a.log_price }, make)
+}
+
+// Returns a file that fits, and is no smaller than `first`. `make` is given a step from 1 to
+// `steps`, and makes a file that's at most a little larger than the one before, or than `first`.
+pub fn fill_by_steps(
+  budget: Size,
+  take first: List<u8>,
+  steps: Size,
+  make: fn(Size) -> List<u8>,
+) -> List<u8> {
+  proved require first.size <= budget
+  claim (old first).size <= result.size <= budget
+  claim result == old first or any step: Size { result == make(step) }
+
+  // It's enough, or else it's as large as a step whose next doesn't fit, or as the last step.
+  claim is_enough(result.size, budget) or any step in 0..=steps {
+    (step == 0 or make(step).size <= result.size)
+      and (step == steps or make(step + 1).size > budget)
+  }
+
+  var best = first, fits: Size = 0, most = steps
+  while fits < most and not is_enough(best.size, budget) {
+    invariant fits <= most <= steps and (fits == 0 or make(fits).size <= best.size)
+    invariant most == steps or make(most + 1).size > budget
+
+    step = most - (most - fits) / 2
+    file = make(step)
+    if file.size > budget {
+      most = step - 1
+    } else {
+      fits = step
+      if file.size >= best.size { best = file }
+    }
+  }
+
+  best
 }

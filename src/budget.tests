@@ -3,12 +3,12 @@ fn bytes(count: Int) -> List<u8> { List.filled(count, 0) }
 test "a smooth curve is followed in a few trials" {
   budget = each(2000, 30_000, 900_000)
   var trials = 0
-  file = fill(budget, bytes(100), log_price => {
+  found = fill(budget, bytes(100), log_price => {
     trials += 1
     bytes(100 + (500.0 * log_price.exp2().pow(-0.5)).to_int_clamped(0, 2_000_000))
   })
 
-  expect 0.99 * F64(budget) <= F64(file.size) <= F64(budget) and trials <= 8
+  expect 0.99 * F64(budget) <= F64(found.file.size) <= F64(budget) and trials <= 8
 }
 
 test "with room to spare, it ends at the lowest price" {
@@ -22,15 +22,13 @@ test "with room to spare, it ends at the lowest price" {
 }
 
 test "if nothing fits, the fallback is returned" {
-  expect fill(3, [1, 2, 3], _ => bytes(4)) == [1, 2, 3]
+  expect fill(3, [1, 2, 3], _ => bytes(4)) == Found { file: [1, 2, 3] }
 }
 
-test "a size that jumps over the budget gives the smaller file" {
-  expect fill(
-    900,
-    bytes(10),
-    log_price => bytes(if log_price.exp2() < 37.0 { 5000 } else { 200 }),
-  ).size == 200
+test "a size that jumps over the budget gives the smaller file, and where it jumps" {
+  found = fill(900, bytes(10), log_price => bytes(if log_price < 5.2 { 5000 } else { 200 }))
+  expect found.file.size == 200
+  expect found.gap is some(gap) and 5.19999 < gap.too_large < 5.2 <= gap.fits < 5.20001
 }
 
 // It's level, and then rises to a megabyte as the logarithm of the price falls by `width`.
@@ -40,12 +38,26 @@ fn ramp(log_price: F64, width: F64, least: Int) -> List<u8> {
 
 test "a size that's level and then steep still fills the budget" {
   (budget, width) = (each(10_000, 500_000, 900_000), each(1.0, 0.01))
-  size = fill(budget, bytes(30), log_price => ramp(log_price, width, 100)).size
+  size = fill(budget, bytes(30), log_price => ramp(log_price, width, 100)).file.size
   expect 995 * budget / 1000 <= size <= budget
 }
 
 test "a file that takes 99.5% of the budget stays, even if that's nearly all keepsakes" {
   least = each(994_999, 995_000)
-  size = fill(1_000_000, bytes(least), log_price => ramp(log_price, 1e-3, least)).size
+  size = fill(1_000_000, bytes(least), log_price => ramp(log_price, 1e-3, least)).file.size
   expect (size == least) == (least == 995_000)
+}
+
+type Growth = Int where -100 <= it <= 50
+
+test "steps of at most 50 bytes fill a budget, however the size falls between them" (
+  growths: List<Growth>,
+  percent: u8,
+) {
+  var sizes: List<Int> = [100]
+  for growth in growths { sizes.push(max(sizes[sizes.size - 1] + growth, 0)) }
+  last = sizes[growths.size]
+  budget = max(last * percent / 200, 100)
+  size = fill_by_steps(budget, bytes(100), growths.size, step => bytes(sizes[step])).size
+  expect max(min(last, budget - 50), 100) <= size <= budget
 }

@@ -26,7 +26,8 @@ pub data Candidate {
   splat: Splat,
   weight: F64,  // how many pixels' worth of it is seen, which is what an error in its color costs
   detail: F64,  // what an error in its place or its outline costs
-  blur: F64,    // the variance that the nearest viewpoint's pixels add to its size
+  blur: F64,  // the variance that the nearest viewpoint's pixels add to its size
+  place: Size = 0,  // in spatial order, of the last captured splat that it stands for
 }
 
 // A splat that nobody sees still gets a little weight, so that spare bytes go to the rest of the

@@ -18,7 +18,8 @@ type Node { candidate: Candidate, error: F64 = 0.0, halves: (u32, u32)? = none }
 // The trees of one run of splats. A node comes after its halves.
 type Grove { nodes: List<Node>, roots: List<u32> }
 
-pub type Forest { groves: List<Grove> }
+// Its candidates' places are less than `size`.
+pub type Forest { groves: List<Grove>, pub readonly size: Size }
 
 type Partner { position: Size, error: F64 }
 
@@ -53,7 +54,9 @@ fn Grove.new(take leaves: List<Candidate>) -> Grove {
       if is_mutual {
         clusters[i] = cluster.join(clusters[i], clusters[j])
         error = nodes[roots[i]].error + nodes[roots[j]].error + partner.error
-        nodes.push(Node { candidate: clusters[i].merged(), error, halves: (roots[i], roots[j]) })
+        place = max(nodes[roots[i]].candidate.place, nodes[roots[j]].candidate.place)
+        merged = Candidate { ..clusters[i].merged(), place }
+        nodes.push(Node { candidate: merged, error, halves: (roots[i], roots[j]) })
         roots[i] = u32(nodes.size - 1)
       }
 
@@ -73,8 +76,11 @@ pub fn grow(count: Size, leaf: pure fn(Size) -> Candidate) -> Forest {
   Forest {
     groves: parallel.filled_by(count.ceil_div(grove_size), number => {
       first = number * grove_size
-      Grove(List.filled_by(min(grove_size, count - first), i => leaf(first + i)))
+      Grove(List.filled_by(min(grove_size, count - first), i => {
+        Candidate { ..leaf(first + i), place: first + i }
+      }))
     }),
+    size: count,
   }
 }
 

@@ -13,6 +13,7 @@ test "as the price rises, like splats are merged, and then all are dropped" {
   expect forest.cut(0.0).size == 4
   expect forest.cut(1e-3).map(one => (one.splat.color.x, one.weight)).sorted_by(pair => pair)
     == [(0.0, 2.0), (1.0, 2.0)]
+  expect forest.cut(1e-3).map(one => one.place).sorted() == [2, 3]
   expect forest.cut(1.0).is_empty()
 }
 
@@ -26,4 +27,10 @@ test "a long run of identical splats becomes one for each grove" {
   set_time_limit(120s)
   merged = forest_of(List.filled(grove_size + 5, bead(0.0, 1.0))).cut(1e-3)
   expect merged.map(one => one.weight) == [F64(grove_size), 5.0]
+}
+
+test "at any price, each splat has a place of its own" (count: u8, seed: Int, log_price: i8) {
+  forest = forest_of(cloud(count / 4, seed))
+  places = forest.cut(F64(1).ldexp(log_price / 8)).map(one => one.place)
+  expect Set.of(places).size == places.size and places.all(place => place < count / 4)
 }

@@ -103,13 +103,14 @@ fn expect_to_fill(seed: Int, percent: Percent) {
   base = keepsakes_alone(capture, plan)
   forest = forest_of_others(capture, plan, base.origin)
   var fits = F64.infinity(), too_large = -F64.infinity()
-  expect file == budget.fill(needed + spare, base.encode(), log_price => {
+  found = budget.fill(needed + spare, base.encode(), log_price => {
     tried = file_at(log_price, forest, base)
     if tried.size <= needed + spare { fits = log_price } else { too_large = log_price }
     tried
   })
 
   expect 0.0 <= fits - too_large < 0.1
+  expect file == found.file or file.size >= max(found.file.size, needed + spare - 50)
 }
 
 test "a tight budget is used, unless a slightly finer file is too large" (

@@ -1,6 +1,7 @@
 #!/usr/bin/env python3
 """Identical splats take almost no bytes. This checks that the built program, $PROGRAM, reads back
-its own file of them, and refuses a forged one that would fill memory. It runs in an empty folder."""
+its own file of them, fills a smaller budget without padding, and refuses a forged file that would
+fill memory. It runs in an empty folder."""
 import json
 import os
 import struct
@@ -48,6 +49,16 @@ with open("out/room.splats", "rb") as packed:
 assert len(file) == 6 * 16_384 + 4, len(file)
 run("unpack", "out/room.splats", "-o", "back.ply")
 assert os.path.getsize("back.ply") == os.path.getsize("room.ply")
+
+# Padding grows by 16,384 bytes at a time, so it's the splats that have to fill this budget.
+run("pack", "room.ply", "-t", "tour.json", "-b", "60KB", "-o", "tight")
+with open("tight/room.splats", "rb") as packed:
+    tight = packed.read()
+at = field_end(tight, 17) + 2
+assert tight[at - 2] == 0  # There are no keepsakes, and the next byte counts the other streams.
+for _ in range(tight[at - 1]):
+    at = field_end(tight, at)
+assert at + 4 == len(tight) and 59_700 <= len(tight) <= 60_000, (at, len(tight))
 
 # The forged file has the first stream 200 times: three million splats in some 30 KB.
 sections = field_end(file, 17)
