@@ -775,3 +775,59 @@ test "a splat that's left out is still checked, and warned of if it has shine" w
       == refusal("bad.ply: splat 1 has a value that isn't a usable number")
   })
 }
+
+// Returns the capture with these lines at the end of its header, and these bytes after its splats.
+fn with_elements(capture: [u8], lines: Str, tail: [u8]) -> List<u8> {
+  capture.replace("end_header\n", "{lines}end_header\n") + tail
+}
+
+const wrong_length = "its length doesn't match the number of splats in its header"
+
+test "a capture with no faces is refused if it has stray bytes, or splats that aren't counted"
+    with scenarios {
+  with_room(() => {
+    faces = "element face 0\nproperty list uchar int vertex_indices\n"
+    whole = with_elements(bytes_of("home/room.ply"), faces, [])
+    middle = whole.size - 300 * 56
+    write_file(
+      "bad.ply",
+      each(
+        whole[..middle] + [0, 0, 0, 0] + whole[middle..],
+        whole + [0, 0, 0, 0],
+        whole.replace("vertex 600", "vertex 400"),
+      ),
+    )
+
+    expect pack_into("2KB", "bad.ply") == refusal("bad.ply: {wrong_length}")
+    expect read_file_bytes("tablet/room.splats") is none
+  })
+}
+
+// A capture with a large, half clear splat at each depth, and the coefficient of its red.
+fn plain_capture(splats: [(F32, F32)]) -> List<u8> {
+  var file = ply.encode([]).replace("vertex 0", "vertex {splats.size}")
+  for (depth, red) in splats {
+    row: [F32; 14] = [0.0, 0.0, depth, red, 0.0, 2.0, 0.0, 0.0, 0.0, 0.0, 2.0, 0.0, 0.0, 0.0]
+    for value in row { file.put_le32(value.bits()) }
+  }
+
+  file
+}
+
+const front = `"viewpoints":[{"from":[0,0,10],"toward":[0,0,2],"width":8,"height":8}]`
+
+test "a capture's faces and camera are ignored, but not if they're cut short" with scenarios {
+  scenarios.run(main, autostart: false, () => {
+    lines = "element face 2\nproperty list uchar int vertex_indices\n"
+      + "element camera 1\nproperty float focal\nproperty uchar kind\n"
+    tail = concat([[3], [0; 12], [4], [0; 16], [0, 0, 0, 0x41, 1]])
+    mesh = with_elements(plain_capture([(2.0, 0.5)]), lines, tail)
+    write_file("mesh.ply", mesh)
+    write_file("short.ply", mesh[..mesh.size - 9] + mesh[mesh.size - 5..])
+    write_file("tour.json", "\{{front}}")
+    expect pack_into("30", "short.ply", "tour.json") == refusal("short.ply: {wrong_length}")
+    expect pack_into("30", "mesh.ply", "tour.json") == CommandResult {
+      stdout: "room.splats: 0 of 1 splat, in 30 of 30 bytes\nview-1.png: 22.3 dB\n",
+    }
+  })
+}
