@@ -119,9 +119,111 @@ test "a wrong header or length is refused" {
   expect decode(file + [0]) fails :wrong_length
 }
 
-test "damage never panics" (position: u16, byte: u8?) {
-  var file = file_with(plain_row)
+test "damage never panics" (extras: List<Extra>, position: u16, byte: u8?) {
+  var file = file_with_extras(extras, 0)
   at = Int(position) % file.size
   if byte is some(value) { file[at] = value } else { file.truncate(at) }
   _ = decode(file) catch _ { [] }
+}
+
+table Whole | size: Size {
+  char      | 1
+  uchar     | 1
+  int8      | 1
+  uint8     | 1
+  short     | 2
+  ushort    | 2
+  int16     | 2
+  uint16    | 2
+  int       | 4
+  uint      | 4
+  int32     | 4
+  uint32    | 4
+}
+
+table Item | size: Size {
+  uchar    | 1
+  short    | 2
+  float    | 4
+  float32  | 4
+  double   | 8
+  float64  | 8
+}
+
+// An element that follows the splats. A property with a `length` is a list, with as many items in
+// each row as `items` says.
+type Extra { rows: Few, properties: List<ExtraProperty> }
+type ExtraProperty { length: Whole?, item: Item, items: [Length; 3] }
+type Few = Int where 0 <= it <= 3
+type Length = Int where 0 <= it <= 300
+
+fn file_with_extras(extras: [Extra], filler: u8) -> List<u8> {
+  var lines = "", tail = List<u8>()
+  for extra in extras {
+    lines.add("element thing {extra.rows}\n")
+    for one in extra.properties {
+      list: Text = if one.length is some(length) { "list {length.name} " } else { "" }
+      lines.add("property {list}{one.item.name} x\n")
+    }
+
+    for row in 0..extra.rows {
+      for one in extra.properties {
+        var items = 1
+        if one.length is some(length) {
+          most = if length.size > 1 { 300 } else if length is :char | :int8 { 127 } else { 255 }
+          items = min(one.items[row], most)
+          tail.extend(u32(items).le_bytes()[..length.size])
+        }
+
+        tail.grow_by(items * one.item.size, filler)
+      }
+    }
+  }
+
+  file_with(plain_row, "", lines) + tail
+}
+
+test "whatever follows the splats, a capture is read only if it ends where its header says" (
+  extras: List<Extra>,
+  filler: u8,
+  change: u16,
+) {
+  file = file_with_extras(extras, filler)
+  expect decode(file) == decode(file_with(plain_row))
+
+  (_, some(body)) = file.cut_bytes("end_header\n") else panic("a PLY has a header")
+  for bytes in [1, 1 + change % body.size] {
+    expect decode(file[..file.size - bytes]) fails :wrong_length
+    expect decode(file + List.filled(bytes, filler)) fails :wrong_length
+  }
+}
+
+test "an element whose length the header doesn't give is refused, even with no rows" {
+  line = each(
+    "property half x",
+    "property list uchar half x",
+    "property list half int x",
+    "property list float int x",
+    "property list uchar x",
+    "property x",
+    "element edge -1",
+    "element edge some",
+  )
+
+  expect decode(
+    file_with(plain_row, "", "element face {each(0, 1)}\n{line}\n")
+  ) fails :bad_header_line(19)
+}
+
+test "a list's length can't be negative, and no count is too large to check" {
+  tail = each(0, 255, 65_535)
+  for (length, size) in [("char", 1), ("int16", 2), ("int", 4)] {
+    start = file_with(plain_row, "", "element face 1\nproperty list {length} uchar x\n")
+    expect decode(start + List.filled(size + tail, 0xff)) fails :wrong_length
+  }
+
+  many = "element face 70000000000000000\n"
+  expect decode(file_with(plain_row, "", many)) == decode(file_with(plain_row))
+  properties = each("property double x\n".repeat(40), "property list uchar int x\n")
+  expect decode(file_with(plain_row + [0.0], "", many + properties)) fails :wrong_length
 }
