@@ -32,6 +32,7 @@ on that point alone. The same splat with any shine does get it, even when it's l
     was `leave_out`, if its file took 99.5% of the budget then.
 14. A budget of 10KB or more is at least 95% used, by splats and not by added filler, unless the
     finest packing of my whole room takes less.
+15. A capture that's longer or shorter than its header says is never packed.
 
 ## Other rules that a user would notice
 - A splat is inside a region when its center is, and the boundary counts as inside.
@@ -48,6 +49,9 @@ on that point alone. The same splat with any shine does get it, even when it's l
 - A capture is the binary PLY that Gaussian splat trainers write. One with a NaN, an infinite
   position, size or color, or an all-zero rotation is refused, and the message gives the splat's
   number.
+- Elements after the splats are ignored, but count toward the capture's length, each list by its own
+  length. A negative length is a wrong length. An unknown type, a list whose length is a float, or a
+  count that isn't a whole number is a bad header, even in an element with no rows.
 - A splat has shine if any of its `f_rest_` values, of whatever number type, isn't zero. Negative
   zero is zero, and a NaN isn't. That's warned of once, even if the budget is then refused.
 - The budget covers room.splats alone. The pictures don't count against it.

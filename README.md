@@ -162,7 +162,8 @@ five million take 15 to 25 seconds and 3 GB. In the sample room each stop adds a
 
 *Damaged files*
 - No packed file, PLY file or tour can crash the code that reads it, short of running out of memory.
-  That damage is noticed, and the file refused, is only tested.
+  That damage is noticed, and the file refused, is only tested. That includes a capture that's
+  longer or shorter than its header says.
 - A packed file gives at most 1,048,576 splats plus one for each of its bytes. One that lists more is
   refused before any are decoded. The proof is looser: never more than twice that many are decoded.
 - Memory use isn't proved. Unpacking was measured at about 260 bytes a splat, so a forged file can

@@ -2,6 +2,7 @@
 //
 // A text header lists the properties of each vertex, and a row of numbers follows for each. Sizes
 // are stored as logarithms, opacity as a logit, and color as a spherical harmonic's coefficient.
+import cursor
 import parallel
 import vectors { Vec3, vec3 }
 import extra/space { Quat }
@@ -44,8 +45,15 @@ type Layout {
   row_size: Size,
   offsets: List<Size>,
   shine_mask: List<u8>,  // the bits of a row that are all clear if its f_rest_ values are zero
-  has_other_elements: Bool,
+  other_elements: List<Element>,
 }
+
+// An element that follows the splats, such as a mesh's faces. Only its length matters.
+type Element { rows: Size, properties: List<Property> = [] }
+
+// It's one number, unless it's a list, which starts with its length.
+type Property { length: LengthType? = none, number_size: Size }
+type LengthType { size: Size, is_signed: Bool }
 
 table number_size(type_name: Str) -> Size? {
   "char" or "uchar" or "int8" or "uint8"     => 1
@@ -55,10 +63,26 @@ table number_size(type_name: Str) -> Size? {
   else                                       => none
 }
 
+fn is_float(type_name: Str) -> Bool { type_name is "float" | "float32" | "double" | "float64" }
+
+// `words` are those that follow "property". Returns none if they don't say how long it is.
+fn read_property(words: [Str]) -> Property? {
+  match words {
+    [type_name, _] => Property { number_size: try number_size(type_name) }
+    ["list", length_type, type_name, _] if not is_float(length_type) => {
+      size = try number_size(length_type)
+      length = LengthType { size, is_signed: not length_type.starts_with("u") }
+      Property { length, number_size: try number_size(type_name) }
+    }
+    else => none
+  }
+}
+
+fn read_count(digits: Str) -> Size? { Size.of(try digits.parse_digits(10)) }
+
 // Returns the bits that make a number of this type other than zero. A float's sign isn't one.
 fn nonzero_bits(type_name: Str, size: Size) -> List<u8> {
-  is_float = type_name is "float" | "float32" | "double" | "float64"
-  List.filled_by(size, i => if is_float and i == size - 1 { 0x7f } else { 0xff })
+  List.filled_by(size, i => if is_float(type_name) and i == size - 1 { 0x7f } else { 0xff })
 }
 
 fn read_header(file: [u8]) -> Layout {
@@ -75,7 +99,7 @@ fn read_header(file: [u8]) -> Layout {
   if not file.starts_with("ply") { fail Invalid.not_ply }
   var at: Size = 0, line_number: Size = 0, row_size: Size = 0, count: Size? = none
   var floats = Map<Text, Size>(), shine_mask = List<u8>()
-  var is_binary = false, has_other_elements = false
+  var is_binary = false, other_elements = List<Element>()
   loop {
     invariant every _, offset in floats { offset + 4 <= row_size }
 
@@ -84,15 +108,20 @@ fn read_header(file: [u8]) -> Layout {
     at += length + 1
     line_number += 1
     bad_line = Invalid.bad_header_line(line_number)
-    match line.words().list() {
+    words = line.words().list()
+    match words {
       ["end_header"] => break
       [] | ["ply"] | ["comment", ..] | ["obj_info", ..] => {}
       ["format", name, _] => is_binary = name == "binary_little_endian"
-      ["element", "vertex", digits] if count is none => {
-        count = Size.of(digits.parse_digits(10) else fail bad_line) else fail bad_line
+      ["element", "vertex", digits] if count is none =>
+        count = read_count(digits) else fail bad_line
+      ["element", _, digits] if count is not none => {
+        other_elements.push(Element { rows: read_count(digits) else fail bad_line })
       }
-      ["element", _, _] if count is not none => has_other_elements = true
-      ["property", ..] if has_other_elements => {}
+      ["property", ..] if not other_elements.is_empty() => {
+        property = read_property(words[1..]) else fail bad_line
+        other_elements[other_elements.size - 1].properties.push(property)
+      }
       ["property", type_name, name] if count is not none => {
         if type_name is "float" | "float32" { floats[name] = row_size }
         size = number_size(type_name) else fail bad_line
@@ -112,7 +141,7 @@ fn read_header(file: [u8]) -> Layout {
     row_size,
     offsets,
     shine_mask,
-    has_other_elements,
+    other_elements,
   }
 }
 
@@ -174,18 +203,48 @@ fn to_values(splat: Splat) -> [F32; property_count] {
   [at.x, at.y, at.z, color.x, color.y, color.z, logit, size.x, size.y, size.z, w, x, y, z]
 }
 
-// Returns the splats' rows, without any other elements that follow them.
+// Reads `count` things of this size.
+fn read_run(edit input: cursor.Cursor, count: Int, size: Size) -> [u8] {
+  claim if succeeds { result.size == count * size }
+
+  length = count.checked_mul(size) else fail Invalid.wrong_length
+  input.bytes(length) catch _ { fail Invalid.wrong_length }
+}
+
+fn LengthType.read(self, edit input: cursor.Cursor) -> u32 {
+  bytes = read_run(edit input, 1, @size)
+  if @is_signed and bytes.last() is some(0x80..=0xff) { fail Invalid.wrong_length }
+  var length = u32(0)
+  for byte in reverse bytes { length = (length <<% 8) | byte }
+  length
+}
+
+fn Element.skip(self, edit input: cursor.Cursor) {
+  // Only rows with a list are taken one by one. Each has a byte or more, so a false count just runs
+  // into the end of the file.
+  if @properties.all(property => property.length is none) {
+    for property in @properties { _ = read_run(edit input, @rows, property.number_size) }
+    return
+  }
+
+  for _ in 0..@rows {
+    for property in @properties {
+      count = if property.length is some(length) { length.read(edit input) } else { 1 }
+      _ = read_run(edit input, count, property.number_size)
+    }
+  }
+}
+
+// Returns the splats' rows, if the other elements take exactly the rest of the file.
 fn Layout.rows_in(self, file: [u8]) -> [u8] {
   require @start <= file.size
   claim if succeeds { result.size == @count * @row_size }
 
-  rest = file[@start..]
-  length = @count.checked_mul(@row_size) else fail Invalid.wrong_length
-  if length > rest.size or (length < rest.size and not @has_other_elements) {
-    fail Invalid.wrong_length
-  }
-
-  rest[..length]
+  var input = cursor.new(file[@start..])
+  rows = read_run(edit input, @count, @row_size)
+  for element in @other_elements { element.skip(edit input) }
+  if not input.is_at_end() { fail Invalid.wrong_length }
+  rows
 }
 
 // Whether any splat's color changes with the angle, which `decode` leaves out.

@@ -32,7 +32,7 @@ test "a row, worked by hand" {
 test "other properties and elements are skipped" {
   first = "comment from a phone\r\nproperty double time\n"
   last = "property float f_rest_0\nelement face 0\nproperty list uchar int corners\n"
-  expect decode(file_with([7.0, 7.0] + plain_row + [7.0, 7.0], first, last))
+  expect decode(file_with([7.0, 7.0] + plain_row + [7.0], first, last))
     == decode(file_with(plain_row))
 }
 
@@ -44,7 +44,8 @@ test "a value is shine unless it's zero, and only if it's a splat's" {
   )
   expect not has_shine(file_with(plain_row + [each(0.0, -0.0)], "", named))
   expect not has_shine(file_with(plain_row + [1.0], "", "element camera 1\n" + named))
-  expect not has_shine(file_with(plain_row + [0.0] + [1.0; 15], "", named + "element face 1\n"))
+  faces = "element face 15\nproperty float area\n"
+  expect not has_shine(file_with(plain_row + [0.0] + [1.0; 15], "", named + faces))
 }
 
 test "what's written reads back" (count: u8, seed: Int) {
