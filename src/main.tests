@@ -831,3 +831,23 @@ test "a capture's faces and camera are ignored, but not if they're cut short" wi
     }
   })
 }
+
+fn bright_warning(name: Str, count: Str) -> Text {
+  "splatpack: warning: {name} has {count} too bright to store exactly\n"
+}
+
+test "a keepsake that's too bright gets a warning, even if the budget is then refused"
+    with scenarios {
+  scenarios.run(main, autostart: false, () => {
+    write_file("lamp.ply", plain_capture([(2.0, 32.0), (2.0, 0.5), (8.0, 32.0)]))
+    lamp = `"keepsakes":[{"name":"the lamp","low":[-1,-1,1],"high":[1,1,3]}]`
+    write_file("tour.json", "\{{front},{lamp}}")
+    warning = bright_warning("the lamp", "1 splat")
+    packed = pack_into("1KB", "lamp.ply", "tour.json")
+    expect packed.exit_code == 0 and packed.stderr == warning
+
+    refused = pack_into("0", "lamp.ply", "tour.json")
+    expect refused.exit_code == 1 and refused.stdout == "the lamp: 2 splats protected\n"
+    expect refused.stderr.starts_with(warning + "splatpack: the protected regions alone need")
+  })
+}
