@@ -851,3 +851,45 @@ test "a keepsake that's too bright gets a warning, even if the budget is then re
     expect refused.stderr.starts_with(warning + "splatpack: the protected regions alone need")
   })
 }
+
+table Glow      | shade: F32 {
+  dim           | 0.5
+  just_fits     | 3.999
+  a_little_over | 4.01
+  dazzling      | 1e30
+}
+
+// It goes by what comes back from the file, and knows nothing of the limit.
+test "each keepsake's warning counts just the splats that come back dimmer" (
+  glows: List<[Glow; 3]>,
+  seed: Int,
+  boxes: [Box; 3],
+) with scenarios {
+  var cloud = fixtures.cloud(min(glows.size, 40), seed)
+  for i in 0..cloud.size {
+    cloud[i].color = vectors.vec3(glows[i][0].shade, glows[i][1].shade, glows[i][2].shade)
+  }
+
+  var marked = List<tour.Region>()
+  for i, box in boxes { marked.push(box.region("lamp {i}")) }
+  view = square_view([0.0, 0.0, 3.0], [0.0, 0.0, 0.0], side: 1)
+  scenarios.run(main, autostart: false, () => {
+    write_file("lamps.ply", ply.encode(cloud))
+    write_file("tour.json", tour.encode(Tour { viewpoints: [view], keepsakes: marked }))
+    outcome = pack_into("1MB", "lamps.ply", "tour.json")
+    unpacked = scene.unpack(bytes_of("tablet/room.splats"))
+    dimmed = cloud.filter(splat => {
+      kept = unpacked.min_by(one => fixtures.distance_moved(splat, one)) else panic("it's lost")
+      (splat.color - kept.color).max_abs_component() >= 1.0 / 255.0
+    })
+
+    var wanted = ""
+    for i, box in boxes {
+      count = dimmed.count(splat => box.holds(splat))
+      if count > 0 { wanted.add(bright_warning("lamp {i}", splat_count(count))) }
+    }
+
+    warnings = outcome.stderr.lines().filter(line => line.contains("too bright"))
+    expect warnings.map(line => "{line}\n").join("") == wanted
+  })
+}
