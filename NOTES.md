@@ -33,6 +33,7 @@ on that point alone. The same splat with any shine does get it, even when it's l
 14. A budget of 10KB or more is at least 95% used, by splats and not by added filler, unless the
     finest packing of my whole room takes less.
 15. A capture that's longer or shorter than its header says is never packed.
+16. No keepsake is dimmed to fit the file's brightest color without a warning.
 
 ## Other rules that a user would notice
 - A splat is inside a region when its center is, and the boundary counts as inside.
@@ -46,6 +47,9 @@ on that point alone. The same splat with any shine does get it, even when it's l
 - The packed file holds colors up to 4 times a screen's brightest, longest axes from 2^-28 to
   2^28, and positions in steps of 2^-42 at the finest. Values outside those, such as a size of
   zero, take the nearest that it holds.
+- Each keepsake with splats that are over 4 in any channel gets a warning that counts them, in the
+  tour's order, even if the budget is then refused. A splat in two keepsakes counts in both, and one
+  that's in none gets no warning.
 - A capture is the binary PLY that Gaussian splat trainers write. One with a NaN, an infinite
   position, size or color, or an all-zero rotation is refused, and the message gives the splat's
   number.

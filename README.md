@@ -87,8 +87,9 @@ warning says how many stayed.
 
 A capture is the binary PLY that Gaussian splat trainers write. Only each splat's base color is
 kept, so shine that changes with the angle is lost, in keepsakes and in the pictures too. The
-decibels don't count that loss, so `pack` warns you if the capture has any shine. A tour is a JSON
-file, in the capture's own coordinates:
+decibels don't count that loss, so `pack` warns you if the capture has any shine. It also warns of a
+keepsake that has colors over 4 times a screen's brightest, since they're dimmed to that. A tour is
+a JSON file, in the capture's own coordinates:
 
 ```json
 {
@@ -139,6 +140,9 @@ five million take 15 to 25 seconds and 3 GB. In the sample room each stop adds a
 - Each comes back with its base color and opacity within 1/255, and its longest axis within 2%. A
   value that a file can't hold, such as a color over 4 times a screen's brightest, first becomes the
   nearest that it can (NOTES.md). Its two shorter axes and its rotation are only tested.
+- None is dimmed without a warning. Before anything is packed or the budget is refused, each keepsake
+  that has a splat over 4 in any channel is warned of. The count in the warning, and that no other
+  keepsake gets one, are only tested.
 - Along each axis, it moves by at most 1/256 of its width, or 1/65,536 of its distance from the
   middle of the capture if that's more. The middle is the median of the splats that aren't left out.
   The proof allows a little more for rounding: a millionth of that limit, a ten-millionth of the

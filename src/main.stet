@@ -125,17 +125,31 @@ fn Outputs.checked_path(self, name: Str) -> Path {
   path
 }
 
+fn warn_of_dimming(keepsake: Str, count: Int) {
+  claim Log.line called
+
+  (name, splats) = (system.unquoted_line(keepsake), system.unquoted_line(splat_count(count)))
+  Log.line("splatpack: warning: {name} has {splats} too bright to store exactly")
+}
+
 // A region with nothing in it was probably marked in the wrong place.
-fn describe_keepsakes(capture: [Splat], plan: Tour, edit printer: Printer) {
-  for region in plan.keepsakes {
-    count = capture.count(splat => region.contains(splat.position))
-    name = system.unquoted_line(region.name)
-    if count == 0 {
-      Log.line("splatpack: warning: no splat is inside {name}, so it protects nothing")
-    } else {
-      printer.print("{name}: {splat_count(count)} protected")
-    }
+fn describe_keepsake(capture: [Splat], region: tour.Region, edit printer: Printer) {
+  claim if any splat in capture {
+    region.contains(splat.position) and rounded.is_too_bright(splat.color)
+  } {
+    warn_of_dimming(region.name, _) called
   }
+
+  inside = capture.filter(splat => region.contains(splat.position))
+  name = system.unquoted_line(region.name)
+  if inside.is_empty() {
+    Log.line("splatpack: warning: no splat is inside {name}, so it protects nothing")
+    return
+  }
+
+  printer.print("{name}: {splat_count(inside.size)} protected")
+  too_bright = inside.count(splat => rounded.is_too_bright(splat.color))
+  if too_bright > 0 { warn_of_dimming(region.name, too_bright) }
 }
 
 fn describe_left_out(capture: [Splat], plan: Tour, edit printer: Printer) {
@@ -260,6 +274,18 @@ fn pack_room(capture_file: cli.File, options: Pack, edit printer: Printer) {
       and settings.SizeBase.decimal.parse_size(options.budget) == most_bytes
   }
 
+  // Before that, and so before any refusal of the budget, each keepsake that would be dimmed is
+  // named.
+  claim before pack.pack(_, marked, _) {
+    last read_capture(capture_file) returned given and every region in marked.keepsakes {
+      if any splat in given {
+        region.contains(splat.position) and rounded.is_too_bright(splat.color)
+      } {
+        warn_of_dimming(region.name, _) called
+      }
+    }
+  }
+
   // What's saved is what packing returned, and that fits the budget that it was given.
   claim before save_packed(_, file) {
     last pack.pack(_, _, most_bytes) returned packed and file == packed and file.size <= most_bytes
@@ -299,7 +325,7 @@ fn pack_room(capture_file: cli.File, options: Pack, edit printer: Printer) {
   for number in 1..=plan.viewpoints.size { _ = outputs.checked_path(picture_name(:view, number)) }
   for number in 1..=plan.walks.size { _ = outputs.checked_path(picture_name(:walk, number)) }
   capture = read_capture(capture_file)
-  describe_keepsakes(capture, plan, edit printer)
+  for region in plan.keepsakes { describe_keepsake(capture, region, edit printer) }
   describe_left_out(capture, plan, edit printer)
   captured_count = capture.size
   room = leave_out.remainder(capture, plan)

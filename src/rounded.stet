@@ -65,6 +65,13 @@ fn color_amounts(full: Vec3<F32>) -> (Int, Int, Int) {
   )
 }
 
+// Whether it has to be dimmed to be stored.
+pub fn is_too_bright(color: Vec3<F32>) -> Bool {
+  claim result == (color.x > 4.0 or color.y > 4.0 or color.z > 4.0)
+
+  color.x > brightest or color.y > brightest or color.z > brightest
+}
+
 fn shade_of(steps: Int) -> F32 { max(F32(steps), 0.0) / steps_per_unit }
 
 fn color_of(brightness: Int, orange: Int, green: Int) -> Vec3<F32> {
@@ -151,6 +158,16 @@ pub spec fn is_faithful(kept: Splat, original: Splat, origin: Vec3<F32>) -> Bool
     and shape.is_near_length(kept.size.x, original.size.max_abs_component())
     and kept.size.y <= kept.size.x
     and kept.size.z <= kept.size.x
+}
+
+// A keepsake that isn't too bright isn't dimmed.
+pub proof fn keeps_its_color(kept: Splat, original: Splat, origin: Vec3<F32>) {
+  require is_faithful(kept, original, origin) and not is_too_bright(original.color)
+  require original.is_captured()
+
+  claim (F64(kept.color.x) - F64(original.color.x)).abs() < 1.0 / 255.0
+    and (F64(kept.color.y) - F64(original.color.y)).abs() < 1.0 / 255.0
+    and (F64(kept.color.z) - F64(original.color.z)).abs() < 1.0 / 255.0
 }
 
 // It has a shape of its own, and is restored as a splat that's faithful to the original.

@@ -82,3 +82,10 @@ test "a splat with no size, or an extreme one, comes back valid" {
   expect restored.size.z > 0.0 and restored.size.is_finite() and 0.0 < restored.opacity < 1.0
   expect restored.color == color.map(part => min(part, 4.0))
 }
+
+test "a color of exactly 4 is stored, and anything over is too bright" {
+  var parts: [F32; 3] = [4.0; 3]
+  expect not is_too_bright(vec3(parts[0], parts[1], parts[2]))
+  parts[each(0..3)] = 4.0000005
+  expect is_too_bright(vec3(parts[0], parts[1], parts[2]))
+}
