@@ -893,3 +893,23 @@ test "each keepsake's warning counts just the splats that come back dimmer" (
     expect warnings.map(line => "{line}\n").join("") == wanted
   })
 }
+
+fn empty_warning(number: Int) -> Text {
+  "splatpack: warning: viewpoint {number} is mostly empty, so its score flatters it\n"
+}
+
+test "a distant view of an empty file keeps its high score, and gets a warning" with scenarios {
+  scenarios.run(main, autostart: false, () => {
+    write_file("one.ply", plain_capture([(2.0, 0.5)]))
+    write_tour("tour.json", [
+      square_view([0.0, 0.0, 10.0], [0.0, 0.0, 2.0]),
+      square_view([0.0, 0.0, 40.0], [0.0, 0.0, 2.0], side: 32),
+    ])
+
+    expect pack_into("30", "one.ply", "tour.json") == CommandResult {
+      stdout: "room.splats: 0 of 1 splat, in 30 of 30 bytes\n"
+        + "view-1.png: 22.3 dB\nview-2.png: 35.2 dB\n",
+      stderr: empty_warning(2),
+    }
+  })
+}
