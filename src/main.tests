@@ -913,3 +913,35 @@ test "a distant view of an empty file keeps its high score, and gets a warning" 
     }
   })
 }
+
+type Distance = Int where 1 <= it <= 60
+type FewPixels = Int where 1 <= it <= 20
+
+test "a view is warned of just when it has decibels and under a tenth of its original is lit" (
+  views: [(Distance, FewPixels, FewPixels); 3],
+  seed: Int,
+  budget: Budget,
+) with scenarios {
+  viewpoints = views.map(((distance, width, height)) => {
+    tour.Viewpoint { from: [0.0, 0.0, F32(distance)], toward: [0.0; 3], width, height }
+  })
+
+  route = walk.Walk { path: [[0.0, 0.0, 40.0], [0.0, 0.0, 39.0]], pixels: 12 }
+  scenarios.run(main, autostart: false, () => {
+    write_file("home/room.ply", ply.encode(fixtures.cloud(12, seed)))
+    write_file("tour.json", tour.encode(Tour { viewpoints, walks: [route] }))
+    outcome = pack_into("{30 + budget}", plan: "tour.json")
+    var wanted = ""
+    for i, view in viewpoints {
+      original = render.draw(Camera(view), ply.decode(bytes_of("home/room.ply")))
+      black = original.bytes.chunks(3).filter(pixel => pixel == [0, 0, 0]).size
+      has_decibels = outcome.stdout.lines()[i + 1].ends_with(" dB")
+      if has_decibels and 10 * black > 9 * view.width * view.height {
+        wanted += empty_warning(i + 1)
+      }
+    }
+
+    warnings = outcome.stderr.lines().filter(line => not line.contains("sees nothing"))
+    expect outcome.exit_code == 0 and warnings.map(line => "{line}\n").join("") == wanted
+  })
+}
