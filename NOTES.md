@@ -86,7 +86,9 @@ on that point alone. The same splat with any shine does get it, even when it's l
 - A view is 1 to 170 degrees wide, and 1 to 16,384 pixels on a side. Splats within 0.05 units in
   front of it aren't drawn, and the background is black.
 - Any pixel of the original that isn't black earns a viewpoint its score, and the decibels count the
-  black pixels too. So a view that's mostly empty, or mostly too near to draw, scores high.
+  black pixels too. So a view that's mostly empty, or mostly too near to draw, scores high. A
+  viewpoint with decibels is warned of if under a tenth of those pixels aren't black. Exactly a tenth
+  gets no warning, nor do `identical`, `nothing in view` or walks.
 - A tour needs a viewpoint or a walk, and has at most 500 stops in all. A walk needs two points or
   more, a positive `step`, and 1 to 16,384 `pixels`. A leg is refused exactly when a viewpoint from
   its start toward its end would be. A bad tour is refused before anything is printed or written.

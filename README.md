@@ -24,8 +24,10 @@ merged.
     view-4.png: 43.3 dB
 
 Each picture in tablet/ has the original, the packed room, and their difference made four times as
-bright. The decibels are PSNR, and above about 40 the two are hard to tell apart. `unpack` turns the
-packed file back into a PLY for a splat viewer. Its format is described in src/scene.stet.
+bright. The decibels are PSNR. In a view that the room fills, above about 40 the two are hard to
+tell apart. Empty space counts as a perfect match, so you get a warning if the room takes under a
+tenth of a viewpoint's picture. `unpack` turns the packed file back into a PLY for a splat viewer.
+Its format is described in src/scene.stet.
 
 Equal pictures are called `identical`. But if the original's is all black, the line says
 `nothing in view`, whatever the packed one has, and you get a warning, since that viewpoint is
@@ -205,7 +207,7 @@ five million take 15 to 25 seconds and 3 GB. In the sample room each stop adds a
   refused.
 - That a tour with no walks, or with nothing to leave out, gives the same files as before those were
   added, on one sample room each.
-- That the warning about shine is given exactly when the capture has some.
+- That the warnings about shine and about a mostly empty view are given exactly when they're due.
 - The renderer (against a plain one) and the PNG files.
 - That a kill, a power cut, a failing disk or a second `pack` never leaves a picture of another
   file.

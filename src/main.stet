@@ -235,7 +235,15 @@ fn save_pictures(
         "nothing in view"
       }
       :identical => "identical"
-      :decibels(ratio) => "{ratio.to_fixed(1)} dB"
+      :decibels(ratio) => {
+        if before.is_mostly_empty() {
+          Log.line(
+            "splatpack: warning: viewpoint {i + 1} is mostly empty, so its score flatters it"
+          )
+        }
+
+        "{ratio.to_fixed(1)} dB"
+      }
     }
 
     printer.print("{name}: {verdict}")

@@ -9,6 +9,16 @@ const max_stored_block = 65_535
 
 pub fn Picture.row(self, y: Size) -> [u8] { @bytes[3 * @width * y..3 * @width * (y + 1)] }
 
+// Whether under a tenth of its pixels aren't black.
+pub fn Picture.is_mostly_empty(self) -> Bool {
+  var lit = 0
+  for pixel in @bytes.chunks(3) {
+    if pixel.any(byte => byte > 0) { lit += 1 }
+  }
+
+  10 * lit < @width * @height
+}
+
 // Returns the two pictures side by side, and then their difference, which is brightened.
 pub fn comparison(before: Picture, after: Picture) -> Picture {
   require before.width == after.width, before.height == after.height

@@ -36,3 +36,12 @@ test "a black original has nothing in view, and the dimmest dot is something" {
   expect likeness(column(dot), column(dot)) is :identical
   expect likeness(column(dot), black) is :decibels(_)
 }
+
+test "exactly a tenth lit isn't mostly empty, however dimly, and less is, however brightly" {
+  var dots = List.filled(3 * 20, u8(0))
+  dots[each(0..3)] = 1
+  dots[each(57..60)] = 1
+  expect not column(dots).is_mostly_empty()
+  expect column(dots + [0, 0, 0]).is_mostly_empty()
+  expect column(List.filled(3, u8(255)) + List.filled(3 * 10, 0)).is_mostly_empty()
+}
