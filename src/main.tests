@@ -945,3 +945,18 @@ test "a view is warned of just when it has decibels and under a tenth of its ori
     expect outcome.exit_code == 0 and warnings.map(line => "{line}\n").join("") == wanted
   })
 }
+
+test "a folder that ends in /. gets its files, and its inputs are still safe" with scenarios {
+  scenarios.run(main, autostart: false, () => {
+    write_file("one.ply", plain_capture([(2.0, 0.5)]))
+    write_file("tour.json", "\{{front}}")
+    expect run_command("pack one.ply -t tour.json -b 30 -o tablet/.") == CommandResult {
+      stdout: "room.splats: 0 of 1 splat, in 30 of 30 bytes\nview-1.png: 22.3 dB\n",
+    }
+
+    expect bytes_of("tablet/room.splats").size == 30
+    write_file("tablet/room.splats", bytes_of("one.ply"))
+    expect run_command("pack tablet/room.splats -t tour.json -b 30 -o tablet/.")
+      == refusal("the output room.splats would replace an input")
+  })
+}
