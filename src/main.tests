@@ -960,3 +960,42 @@ test "a folder that ends in /. gets its files, and its inputs are still safe" wi
       == refusal("the output room.splats would replace an input")
   })
 }
+
+table Ending | text: Str {
+  slash      | "/"
+  dot        | "/."
+}
+
+table Start | text: Str {
+  relative  | "tablet"
+  here      | "."
+  full      | "/tmp/tablet"
+  hidden    | "a/.b"
+}
+
+type Ready = missing | has_old_picture | has_the_capture
+
+// Returns what `pack` prints, and every file that the disk then has.
+fn pack_by_name(start: Start, ending: Str, ready: Ready) -> (CommandResult, Map<Text, List<u8>>) {
+  var outcome = CommandResult {}, files = Map<Text, List<u8>>()
+  scenarios.run(main, autostart: false, () => {
+    capture: Text = if ready is :has_the_capture { "{start.text}/view-1.png" } else { "one.ply" }
+    write_file(capture, plain_capture([(2.0, 0.5)]))
+    write_file("tour.json", "\{{front}}")
+    if ready is :has_old_picture { write_file("{start.text}/view-2.png", "old") }
+    outcome = run_command("pack {capture} -t tour.json -b 1KB -o {start.text}{ending}")
+    files = scenarios.main_host().edit_disk(disk => disk.files)
+  })
+
+  (outcome, files)
+}
+
+test "however a folder's name ends, pack acts as it does for the plain name" (
+  start: Start,
+  endings: List<Ending>,
+  ready: Ready,
+) with scenarios {
+  plain = pack_by_name(start, "", ready)
+  expect (plain.0.exit_code == 0) == (ready is not :has_the_capture)
+  expect pack_by_name(start, endings.map(ending => ending.text).join(""), ready) == plain
+}
