@@ -266,8 +266,8 @@ fn save_packed(outputs: Outputs, file: [u8]) {
 fn pack_room(capture_file: cli.File, options: Pack, edit printer: Printer) {
   claim never uses files except [
     files.read,
-    io.make_folders,
-    io.lock,
+    io.Folder.open_or_create,
+    io.Folder.lock,
     io.remove,
     save_packed,
     save_pictures,
@@ -349,8 +349,7 @@ fn pack_room(capture_file: cli.File, options: Pack, edit printer: Printer) {
   // The pictures are drawn from the file's own bytes. The old ones go first, so that an interrupted
   // run never leaves a picture of another file.
   unpacked = scene.unpack(file) catch _ { panic("a file that was just packed can be read") }
-  io.make_folders(folder)
-  _lock = io.lock("{folder}/")
+  _lock = io.Folder.open_or_create(folder).lock()
   for name in earlier_pictures(folder) { io.remove(outputs.checked_path(name)) }
   save_packed(outputs, file)
   printer.print(
