@@ -1,15 +1,10 @@
 # Notes
 
 ## Open questions about the spec
-What should happen to a splat that's inside both a keepsake and a box to leave out? The ticket for
-`leave_out` says that a box's splats go, but SPEC.md and rule 1 say that a keepsake's never do, and
-the ticket doesn't lift that. So for now the splat stays, and `pack` warns of it. To be rid of it,
-shrink the keepsake.
-
-Was the capture in that ticket's last case, "the speck", meant to have shine? The case expects the
-warning about shine, but all of its `f_rest_` values are zero, which has never been warned of, and
-the ticket says that the warning is as before. So that capture gets no warning, and the case fails
-on that point alone. The same splat with any shine does get it, even when it's left out.
+Should rule 14 hold for a room of over a million near-identical splats? Its file is padded in steps
+of 16,384 bytes, so more splats can't fill a budget that falls between two steps, and more padding
+would be filler. For now the rule holds: `pack` stores some of the splats with shapes of their own,
+as it does a keepsake's. Those bytes are splats', but the room may look no better for them.
 
 ## Rules that must always hold
 1. Nothing inside a keepsake region is dropped or merged, even if a box to leave out covers it.
@@ -69,11 +64,10 @@ on that point alone. The same splat with any shine does get it, even when it's l
 - Within a few KB of the least budget, merged splats may tint a keepsake.
 - Sharing a shape never makes a splat look more than about twice as wide from the nearest viewpoint
   or stop.
-- `pack` aims to fill 99.5% of the budget, unless everything fits in less. Under 10KB it may leave 50
-  bytes. KB and MB are powers of 1,000, and KiB and MiB of 1,024.
+- `pack` aims to fill 99.5% of the budget, unless everything fits in less. Under 10KB it may leave
+  50 bytes. KB and MB are powers of 1,000, and KiB and MiB of 1,024.
 - If so many splats are alike that no one way of packing them all fills the budget, part of the room
-  is packed more finely than the rest. If padding is in the way, the spare bytes go to rounding its
-  splats finely, each with its own shape, even where that looks no different.
+  is packed more finely than the rest.
 - A keepsake region with no splats in it gets a warning. An unknown name in a tour is refused.
 - Once splats are left out, the scores, the warnings of seeing nothing and the bytes that a refusal
   asks for are those of a capture that never had them. But the capture is checked whole, and they
@@ -87,8 +81,8 @@ on that point alone. The same splat with any shine does get it, even when it's l
   front of it aren't drawn, and the background is black.
 - Any pixel of the original that isn't black earns a viewpoint its score, and the decibels count the
   black pixels too. So a view that's mostly empty, or mostly too near to draw, scores high. A
-  viewpoint with decibels is warned of if under a tenth of those pixels aren't black. Exactly a tenth
-  gets no warning, nor do `identical`, `nothing in view` or walks.
+  viewpoint with decibels is warned of if under a tenth of those pixels aren't black. Exactly a
+  tenth gets no warning, nor do `identical`, `nothing in view` or walks.
 - A tour needs a viewpoint or a walk, and has at most 500 stops in all. A walk needs two points or
   more, a positive `step`, and 1 to 16,384 `pixels`. A leg is refused exactly when a viewpoint from
   its start toward its end would be. A bad tour is refused before anything is printed or written.
@@ -104,6 +98,8 @@ on that point alone. The same splat with any shine does get it, even when it's l
   earlier look. A look with nothing in view is passed over silently, whatever the packed room shows
   there. An identical walk's picture is of its first look that sees anything, and that of a walk
   that sees nothing is of its very first look.
+- `--out tablet/.` is the same as `--out tablet`. If the folder itself can't be used, the message
+  names it as it was typed.
 - However early its standard output is closed, `pack` saves room.splats and every picture. If a line
   was lost it then exits with 141, or with 101 for a cause other than a closed pipe. A refusal keeps
   its own message and exit code.

@@ -104,6 +104,8 @@ a JSON file, in the capture's own coordinates:
 }
 ```
 
+A capture whose splats have exact twins needs a larger budget to look as good.
+
 A view is 70 degrees wide and 640 by 480 pixels unless you say otherwise. If it's upside down, add
 `"up": [0, -1, 0]`. Look at every part of the room that you care about, at about the tablet's
 resolution, since what no viewpoint sees is the first to go. A keepsake is a box between two corners,
@@ -142,9 +144,9 @@ five million take 15 to 25 seconds and 3 GB. In the sample room each stop adds a
 - Each comes back with its base color and opacity within 1/255, and its longest axis within 2%. A
   value that a file can't hold, such as a color over 4 times a screen's brightest, first becomes the
   nearest that it can (NOTES.md). Its two shorter axes and its rotation are only tested.
-- None is dimmed without a warning. Before anything is packed or the budget is refused, each keepsake
-  that has a splat over 4 in any channel is warned of. The count in the warning, and that no other
-  keepsake gets one, are only tested.
+- None is dimmed without a warning. Before anything is packed or the budget is refused, each
+  keepsake that has a splat over 4 in any channel is warned of. The count in the warning, and that
+  no other keepsake gets one, are only tested.
 - Along each axis, it moves by at most 1/256 of its width, or 1/65,536 of its distance from the
   middle of the capture if that's more. The middle is the median of the splats that aren't left out.
   The proof allows a little more for rounding: a millionth of that limit, a ten-millionth of the
