@@ -75,6 +75,10 @@ fn Printer.exit_code(self) -> u8 {
 }
 
 fn read_capture(file: cli.File) -> List<Splat> {
+  claim if succeeds {
+    every splat in result { splat.is_captured() }
+  }
+
   contents = io.read(file.path())
   (splats, has_shine) = (ply.decode(contents), ply.has_shine(contents)) catch e {
     fail Refusal { message: "{file}: {e}" }
@@ -337,6 +341,7 @@ fn pack_room(capture_file: cli.File, options: Pack, edit printer: Printer) {
   describe_left_out(capture, plan, edit printer)
   captured_count = capture.size
   room = leave_out.remainder(capture, plan)
+  prove every splat in room { splat.is_captured() }
 
   file = pack.pack(room, plan, budget) catch pack.TooSmall(least) {
     fail Refusal {
