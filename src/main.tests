@@ -5,6 +5,7 @@ import server/scenarios {
   CommandResult, check_concurrent, read_file, read_file_bytes, run_command, write_file,
 }
 import ./fixtures
+import ./ply_builder { Ply, Shine, ball_row, matte, rows_of }
 
 fn bytes_of(path: Str) -> List<u8> { read_file_bytes(path) else panic("{path} is missing") }
 
@@ -299,32 +300,13 @@ test "a viewpoint that faces away from the room gets a warning, and no score" wi
   })
 }
 
-// A capture as a trainer writes it, with a blue splat at each depth, and its nine f_rest_ values.
-fn trained_capture(splats: [(F32, [F32; 9])]) -> List<u8> {
-  names = "x y z f_dc_0 f_dc_1 f_dc_2 "
-    + List.filled_by(9, k => "f_rest_{k} ").join("")
-    + "opacity scale_0 scale_1 scale_2 rot_0 rot_1 rot_2 rot_3"
-  var file = concat(["ply\nformat binary_little_endian 1.0\nelement vertex {splats.size}\n"])
-  for name in names.words() { file.extend("property float {name}\n") }
-  file.extend("end_header\n")
-  for (depth, shine) in splats {
-    row: List<F32> =
-      [0.0, 0.0, depth, 0.5, 0.0, 2.0] + shine + [2.0, 0.0, 0.0, 0.0, 2.0, 0.0, 0.0, 0.0]
-    for value in row { file.put_le32(value.bits()) }
-  }
-
-  file
-}
-
-const matte: [F32; 9] = [0.0; 9]
-
 fn square_view(from: tour.Point, toward: tour.Point, side: tour.Side = 8) -> tour.Viewpoint {
   tour.Viewpoint { from, toward, width: side, height: side }
 }
 
 test "equal pictures are identical only if they show something" with scenarios {
   scenarios.run(main, autostart: false, () => {
-    write_file("one.ply", trained_capture([(2.0, matte)]))
+    write_file("one.ply", Ply([ball_row(2.0, logit: 2.0)]).with_shine([matte]).bytes())
     write_tour("tour.json", [
       square_view([0.0, 0.0, 0.0], [0.0, 1.0, 1.0], side: 1),
       square_view([0.0, 0.0, 1.97], [0.0, 0.0, 3.0]),
@@ -342,7 +324,8 @@ test "equal pictures are identical only if they show something" with scenarios {
 test "it's the original's picture that says whether anything is in view" with scenarios {
   scenarios.run(main, autostart: false, () => {
     // The last splat is just too near to draw, until it's rounded.
-    write_file("near.ply", trained_capture([(-1.0, matte), (-1.0, matte), (0.0499, matte)]))
+    rows = [F32(-1), -1.0, 0.0499].map(z => ball_row(z, logit: 2.0))
+    write_file("near.ply", Ply(rows).with_shine([matte; 3]).bytes())
     view = square_view([0.0, 0.0, 0.0], [0.0, 0.0, 1.0])
     write_tour("tour.json", [view])
     outcome = pack_into("1KB", capture: "near.ply", plan: "tour.json")
@@ -358,8 +341,9 @@ const shine_warning =
 
 test "shine gets one warning, even if the budget is then refused" with scenarios {
   scenarios.run(main, autostart: false, () => {
-    polished: [F32; 9] = [0.0, 0.0, 0.0, 0.0, 0.0, 0.0, 0.0, 0.0, 0.5]
-    write_file("shiny.ply", trained_capture([(2.0, matte), (8.0, polished)]))
+    polished: Shine = [0.0, 0.0, 0.0, 0.0, 0.0, 0.0, 0.0, 0.0, 0.5]
+    rows = [ball_row(2.0, logit: 2.0), ball_row(8.0, logit: 2.0)]
+    write_file("shiny.ply", Ply(rows).with_shine([matte, polished]).bytes())
     vase = tour.Region { name: "the vase", low: [-1.0, -1.0, 1.0], high: [1.0, 1.0, 3.0] }
     view = square_view([0.0, 0.0, 0.0], [0.0, 0.0, 1.0])
     write_file("tour.json", tour.encode(Tour { viewpoints: [view], keepsakes: [vase] }))
@@ -403,40 +387,29 @@ fn Value.bytes(self, number: Number) -> List<u8> {
 }
 
 // A property that a capture of two splats has besides the usual ones.
-type Extra { name: ExtraName, number: Number, values: [Value; 2] }
-type ExtraName = f_rest_0 | f_rest_44 | nx | f_rested
+type ExtraProperty { name: PropertyName, number: Number, values: [Value; 2] }
+type PropertyName = f_rest_0 | f_rest_44 | nx | f_rested
 
-fn Extra.is_shiny(self) -> Bool {
+fn ExtraProperty.is_shiny(self) -> Bool {
   @name is :f_rest_0 | :f_rest_44
     and not @values.all(value => value is :zero or (value is :negative_zero and @number.is_float))
 }
 
-fn capture_with(extras: [Extra]) -> List<u8> {
-  (header, some(rows)) =
-    ply.encode(fixtures.cloud(2, 0)).cut_bytes("end_header\n") else panic("a PLY has a header")
-  var file = copy header
-  for extra in extras {
-    file.extend("property {extra.number.name} {extra.name.name}\n")
-  }
-
-  file.extend("end_header\n")
-  for i in 0..2 {
-    file.extend(rows.chunks(rows.size / 2).list()[i])
-    for extra in extras { file.extend(extra.values[i].bytes(extra.number)) }
-  }
-
-  file
-}
-
-test "there's a warning exactly when an f_rest_ value isn't zero" (extras: List<Extra>)
+test "there's a warning exactly when an f_rest_ value isn't zero" (extras: List<ExtraProperty>)
     with scenarios {
   scenarios.run(main, autostart: false, () => {
     write_tour("tour.json", [square_view([0.0, 0.0, -4.0], [0.0, 0.0, 0.0])])
-    write_file("plain.ply", capture_with([]))
+    var capture = Ply(rows_of(fixtures.cloud(2, 0)))
+    write_file("plain.ply", capture.bytes())
     plain = pack_into("1KB", capture: "plain.ply", plan: "tour.json")
     file = bytes_of("tablet/room.splats")
 
-    write_file("extras.ply", capture_with(extras))
+    for extra in extras {
+      values = extra.values.flat_map(value => value.bytes(extra.number))
+      capture = capture.with_property("{extra.number.name} {extra.name.name}", values)
+    }
+
+    write_file("extras.ply", capture.bytes())
     is_shiny = extras.any(extra => extra.is_shiny())
     expect pack_into("1KB", capture: "extras.ply", plan: "tour.json")
       == CommandResult { stdout: plain.stdout, stderr: if is_shiny { shine_warning } else { "" } }
@@ -523,7 +496,7 @@ test "a tour of walks alone, whose worst look may be between two stops" with sce
 
 test "looks that tie, that see nothing, and that are identical" with scenarios {
   scenarios.run(main, autostart: false, () => {
-    write_file("one.ply", trained_capture([(2.0, matte)]))
+    write_file("one.ply", Ply([ball_row(2.0, logit: 2.0)]).with_shine([matte]).bytes())
     plan = `{"viewpoints":[],"walks":[{"path":[[0,0,0],[0,0,0.5]],"pixels":1},`
       + `{"path":[[0.5,0,-4],[0.5,0,-2]],"pixels":8},{"path":[[2.5,0,-5],[2.5,0,-4.5]],"pixels":1}]}`
     expect pack_walk("1KB", plan, capture: "one.ply") == CommandResult {
@@ -571,7 +544,7 @@ test "a bad walk is refused before anything is printed or written" with scenario
   )
 
   scenarios.run(main, autostart: false, () => {
-    write_file("shiny.ply", trained_capture([(2.0, [1.0; 9])]))
+    write_file("shiny.ply", Ply([ball_row(2.0)]).with_shine([[1.0; 9]]).bytes())
     write_file("tablet/walk-1.png", "old")
     write_file("walk.json", `{"walks":[` + walks + "]}")
     before = scenarios.main_host().edit_disk(disk => disk.files)
@@ -761,7 +734,7 @@ test "a splat that's left out is still checked, and warned of if it has shine" w
   scenarios.run(main, autostart: false, () => {
     speck = `{"name":"the speck","low":[0,0,2],"high":[0,0,2]}`
     view = `"viewpoints":[{"from":[0,0,10],"toward":[0,0,2],"width":8,"height":8}]`
-    var file = trained_capture([(2.0, shine)])
+    var file = Ply([ball_row(2.0)]).with_shine([shine]).bytes()
     write_file("one.ply", file)
     expect pack_without(speck, view, "1KB", capture: "one.ply") == CommandResult {
       stdout: "the speck: 1 splat left out\n"
@@ -776,18 +749,13 @@ test "a splat that's left out is still checked, and warned of if it has shine" w
   })
 }
 
-// Returns the capture with these lines at the end of its header, and these bytes after its splats.
-fn with_elements(capture: [u8], lines: Str, tail: [u8]) -> List<u8> {
-  capture.replace("end_header\n", "{lines}end_header\n") + tail
-}
-
 const wrong_length = "its length doesn't match the number of splats in its header"
 
 test "a capture with no faces is refused if it has stray bytes, or splats that aren't counted"
     with scenarios {
   with_room(() => {
     faces = "element face 0\nproperty list uchar int vertex_indices\n"
-    whole = with_elements(bytes_of("home/room.ply"), faces, [])
+    whole = Ply(rows_of(sample.room(600))).with_element(faces).bytes()
     middle = whole.size - 300 * 56
     write_file(
       "bad.ply",
@@ -803,17 +771,6 @@ test "a capture with no faces is refused if it has stray bytes, or splats that a
   })
 }
 
-// A capture with a large, half clear splat at each depth, and the coefficient of its red.
-fn plain_capture(splats: [(F32, F32)]) -> List<u8> {
-  var file = ply.encode([]).replace("vertex 0", "vertex {splats.size}")
-  for (depth, red) in splats {
-    row: [F32; 14] = [0.0, 0.0, depth, red, 0.0, 2.0, 0.0, 0.0, 0.0, 0.0, 2.0, 0.0, 0.0, 0.0]
-    for value in row { file.put_le32(value.bits()) }
-  }
-
-  file
-}
-
 const front = `"viewpoints":[{"from":[0,0,10],"toward":[0,0,2],"width":8,"height":8}]`
 
 test "a capture's faces and camera are ignored, but not if they're cut short" with scenarios {
@@ -821,7 +778,7 @@ test "a capture's faces and camera are ignored, but not if they're cut short" wi
     lines = "element face 2\nproperty list uchar int vertex_indices\n"
       + "element camera 1\nproperty float focal\nproperty uchar kind\n"
     tail = concat([[3], [0; 12], [4], [0; 16], [0, 0, 0, 0x41, 1]])
-    mesh = with_elements(plain_capture([(2.0, 0.5)]), lines, tail)
+    mesh = Ply([ball_row(2.0)]).with_element(lines, tail).bytes()
     write_file("mesh.ply", mesh)
     write_file("short.ply", mesh[..mesh.size - 9] + mesh[mesh.size - 5..])
     write_file("tour.json", "\{{front}}")
@@ -839,7 +796,8 @@ fn bright_warning(name: Str, count: Str) -> Text {
 test "a keepsake that's too bright gets a warning, even if the budget is then refused"
     with scenarios {
   scenarios.run(main, autostart: false, () => {
-    write_file("lamp.ply", plain_capture([(2.0, 32.0), (2.0, 0.5), (8.0, 32.0)]))
+    rows = [ball_row(2.0, red: 32.0), ball_row(2.0), ball_row(8.0, red: 32.0)]
+    write_file("lamp.ply", Ply(rows).bytes())
     lamp = `"keepsakes":[{"name":"the lamp","low":[-1,-1,1],"high":[1,1,3]}]`
     write_file("tour.json", "\{{front},{lamp}}")
     warning = bright_warning("the lamp", "1 splat")
@@ -900,7 +858,7 @@ fn empty_warning(number: Int) -> Text {
 
 test "a distant view of an empty file keeps its high score, and gets a warning" with scenarios {
   scenarios.run(main, autostart: false, () => {
-    write_file("one.ply", plain_capture([(2.0, 0.5)]))
+    write_file("one.ply", Ply([ball_row(2.0)]).bytes())
     write_tour("tour.json", [
       square_view([0.0, 0.0, 10.0], [0.0, 0.0, 2.0]),
       square_view([0.0, 0.0, 40.0], [0.0, 0.0, 2.0], side: 32),
@@ -948,7 +906,7 @@ test "a view is warned of just when it has decibels and under a tenth of its ori
 
 test "a folder that ends in /. gets its files, and its inputs are still safe" with scenarios {
   scenarios.run(main, autostart: false, () => {
-    write_file("one.ply", plain_capture([(2.0, 0.5)]))
+    write_file("one.ply", Ply([ball_row(2.0)]).bytes())
     write_file("tour.json", "\{{front}}")
     expect run_command("pack one.ply -t tour.json -b 30 -o tablet/.") == CommandResult {
       stdout: "room.splats: 0 of 1 splat, in 30 of 30 bytes\nview-1.png: 22.3 dB\n",
@@ -980,7 +938,7 @@ fn pack_by_name(start: Start, ending: Str, ready: Ready) -> (CommandResult, Map<
   var outcome = CommandResult {}, files = Map<Text, List<u8>>()
   scenarios.run(main, autostart: false, () => {
     capture: Text = if ready is :has_the_capture { "{start.text}/view-1.png" } else { "one.ply" }
-    write_file(capture, plain_capture([(2.0, 0.5)]))
+    write_file(capture, Ply([ball_row(2.0)]).bytes())
     write_file("tour.json", "\{{front}}")
     if ready is :has_old_picture { write_file("{start.text}/view-2.png", "old") }
     outcome = run_command("pack {capture} -t tour.json -b 1KB -o {start.text}{ending}")

@@ -1,5 +1,6 @@
 import ./fixtures { allowed_move, ball, cloud, distance_moved, expect_faithful, outline_error }
 import ./ply
+import ./ply_builder { Ply, Row }
 import ./tour { Region, Viewpoint }
 import ./walk { Walk }
 
@@ -176,24 +177,22 @@ test "splats of extreme place, size and color are packed" {
 }
 
 // Generated floats lean toward zeros, the extremes and the very small.
-test "any capture that can be read can be packed" (rows: List<[F32; 14]>, spare: Spare) {
+test "any capture that can be read can be packed" (rows: List<Row>, spare: Spare) {
   var capture = List<Splat>()
   for row in rows.first_items(12) {
-    var file = ply.encode(cloud(1, 0))
+    var stored: Row = [0.0; 14]
     for k, value in row {
       // A size is stored as its logarithm, so few floats would give a finite one.
-      stored = if not value.is_finite() {
+      stored[k] = if not value.is_finite() {
         1.0
       } else if 7 <= k <= 9 {
         value.abs().ln()
       } else {
         value
       }
-
-      file.store_le32(file.size - 4 * (14 - k), stored.bits())
     }
 
-    capture.append(ply.decode(file) catch :bad_splat(_) { [] })
+    capture.append(ply.decode(Ply([stored]).bytes()) catch :bad_splat(_) { [] })
   }
 
   plan = Tour { viewpoints: [ahead], keepsakes: [corner] }

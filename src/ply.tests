@@ -1,28 +1,20 @@
 import ./fixtures { cloud }
 import ./grid { Cell }
+import ./ply_builder { Ply, Row, float_bytes }
 import ./rounded { Rounded }
 import ./shape { Shape }
 
-const plain_row: [F32; 14] = [
-  1.0, 2.0, 3.0, 0.0, 1.0, -9.0, 0.0, 0.0, -1.0, 1.0, 2.0, 0.0, 0.0, 0.0,
-]
-
-fn file_with(row: [F32], first_lines: Str = "", last_lines: Str = "") -> List<u8> {
-  names = property_names.map(name => "property float {name}\n").join("")
-  start = "ply\nformat binary_little_endian 1.0\nelement vertex 1\n"
-  var file = concat([start, first_lines, names, last_lines, "end_header\n"])
-  for value in row { file.put_le32(value.bits()) }
-  file
-}
+const plain_row: Row = [1.0, 2.0, 3.0, 0.0, 1.0, -9.0, 0.0, 0.0, -1.0, 1.0, 2.0, 0.0, 0.0, 0.0]
+const plain = Ply([plain_row])
 
 fn changed(index: Int, value: F32) -> List<u8> {
   var row = plain_row
   row[index] = value
-  file_with(row)
+  Ply([row]).bytes()
 }
 
 test "a row, worked by hand" {
-  [splat] = decode(file_with(plain_row)) else panic("expected one splat")
+  [splat] = decode(plain.bytes()) else panic("expected one splat")
   expect splat.position == vec3(1.0, 2.0, 3.0) and splat.opacity == 0.5
   expect (splat.color - vec3<F32>(0.5, 0.7820948, 0.0)).length() < 1e-6
   expect (splat.size - vec3<F32>(1.0, 0.3678794, 2.7182817)).length() < 1e-6
@@ -30,22 +22,27 @@ test "a row, worked by hand" {
 }
 
 test "other properties and elements are skipped" {
-  first = "comment from a phone\r\nproperty double time\n"
-  last = "property float f_rest_0\nelement face 0\nproperty list uchar int corners\n"
-  expect decode(file_with([7.0, 7.0] + plain_row + [7.0], first, last))
-    == decode(file_with(plain_row))
+  capture = plain.with_comment("from a phone\r")
+    .with_property("double time", float_bytes([7.0, 7.0]), at: 0)
+    .with_property("float f_rest_0", float_bytes([7.0]))
+    .with_element("element face 0\nproperty list uchar int corners\n")
+  expect decode(capture.bytes()) == decode(plain.bytes())
+}
+
+fn with_f_rest(type_name: Str, words: [F32]) -> Ply {
+  plain.with_property("{type_name} f_rest_0", float_bytes(words))
 }
 
 test "a value is shine unless it's zero, and only if it's a splat's" {
-  named = "property float f_rest_0\n"
-  expect has_shine(file_with(plain_row + [each(1e-45, -1.0, F32.infinity(), F32.nan())], "", named))
-  expect has_shine(
-    file_with(plain_row + [each(1e-45, -0.0), 0.0], "", "property double f_rest_0\n")
-  )
-  expect not has_shine(file_with(plain_row + [each(0.0, -0.0)], "", named))
-  expect not has_shine(file_with(plain_row + [1.0], "", "element camera 1\n" + named))
+  expect has_shine(with_f_rest("float", [each(1e-45, -1.0, F32.infinity(), F32.nan())]).bytes())
+  expect has_shine(with_f_rest("double", [each(1e-45, -0.0), 0.0]).bytes())
+  expect not has_shine(with_f_rest("float", [each(0.0, -0.0)]).bytes())
+  camera = "element camera 1\nproperty float f_rest_0\n"
+  expect not has_shine(plain.with_element(camera, float_bytes([1.0])).bytes())
   faces = "element face 15\nproperty float area\n"
-  expect not has_shine(file_with(plain_row + [0.0] + [1.0; 15], "", named + faces))
+  expect not has_shine(
+    with_f_rest("float", [0.0]).with_element(faces, float_bytes([1.0; 15])).bytes()
+  )
 }
 
 test "what's written reads back" (count: u8, seed: Int) {
@@ -110,7 +107,7 @@ test "unusable numbers are refused" {
 }
 
 test "a wrong header or length is refused" {
-  file = file_with(plain_row)
+  file = plain.bytes()
   expect decode("hello\n") fails :not_ply
   expect decode(file.replace("binary_little_endian", "ascii")) fails :not_binary
   expect decode(file.replace("float opacity", "uchar opacity")) fails :missing_property("opacity")
@@ -120,8 +117,8 @@ test "a wrong header or length is refused" {
   expect decode(file + [0]) fails :wrong_length
 }
 
-test "damage never panics" (extras: List<Extra>, position: u16, byte: u8?) {
-  var file = file_with_extras(extras, 0)
+test "damage never panics" (elements: List<LaterElement>, position: u16, byte: u8?) {
+  var file = followed_by(elements, 0)
   at = Int(position) % file.size
   if byte is some(value) { file[at] = value } else { file.truncate(at) }
   _ = decode(file) catch _ { [] }
@@ -153,44 +150,56 @@ table Item | size: Size {
 
 // An element that follows the splats. A property with a `length` is a list, with as many items in
 // each row as `items` says.
-type Extra { rows: Few, properties: List<ExtraProperty> }
-type ExtraProperty { length: Whole?, item: Item, items: [Length; 3] }
+type LaterElement { rows: Few, properties: List<LaterProperty> }
+type LaterProperty { length: Whole?, item: Item, items: [Length; 3] }
 type Few = Int where 0 <= it <= 3
 type Length = Int where 0 <= it <= 300
 
-fn file_with_extras(extras: [Extra], filler: u8) -> List<u8> {
-  var lines = "", tail = List<u8>()
-  for extra in extras {
-    lines.add("element thing {extra.rows}\n")
-    for one in extra.properties {
-      list: Text = if one.length is some(length) { "list {length.name} " } else { "" }
-      lines.add("property {list}{one.item.name} x\n")
-    }
+fn LaterElement.lines(self) -> Text {
+  var lines = "element thing {@rows}\n"
+  for one in @properties {
+    list: Text = if one.length is some(length) { "list {length.name} " } else { "" }
+    lines.add("property {list}{one.item.name} x\n")
+  }
 
-    for row in 0..extra.rows {
-      for one in extra.properties {
-        var items = 1
-        if one.length is some(length) {
-          most = if length.size > 1 { 300 } else if length is :char | :int8 { 127 } else { 255 }
-          items = min(one.items[row], most)
-          tail.extend(u32(items).le_bytes()[..length.size])
-        }
+  lines
+}
 
-        tail.grow_by(items * one.item.size, filler)
+// All but the lists' lengths are `filler`.
+fn LaterElement.bytes(self, filler: u8) -> List<u8> {
+  var bytes = List<u8>()
+  for row in 0..@rows {
+    for one in @properties {
+      var items = 1
+      if one.length is some(length) {
+        most = if length.size > 1 { 300 } else if length is :char | :int8 { 127 } else { 255 }
+        items = min(one.items[row], most)
+        bytes.extend(u32(items).le_bytes()[..length.size])
       }
+
+      bytes.grow_by(items * one.item.size, filler)
     }
   }
 
-  file_with(plain_row, "", lines) + tail
+  bytes
+}
+
+fn followed_by(elements: [LaterElement], filler: u8) -> List<u8> {
+  var capture = plain
+  for element in elements {
+    capture = capture.with_element(element.lines(), element.bytes(filler))
+  }
+
+  capture.bytes()
 }
 
 test "whatever follows the splats, a capture is read only if it ends where its header says" (
-  extras: List<Extra>,
+  elements: List<LaterElement>,
   filler: u8,
   change: u16,
 ) {
-  file = file_with_extras(extras, filler)
-  expect decode(file) == decode(file_with(plain_row))
+  file = followed_by(elements, filler)
+  expect decode(file) == decode(plain.bytes())
 
   (_, some(body)) = file.cut_bytes("end_header\n") else panic("a PLY has a header")
   for bytes in [1, 1 + change % body.size] {
@@ -211,20 +220,20 @@ test "an element whose length the header doesn't give is refused, even with no r
     "element edge some",
   )
 
-  expect decode(
-    file_with(plain_row, "", "element face {each(0, 1)}\n{line}\n")
-  ) fails :bad_header_line(19)
+  capture = plain.with_element("element face {each(0, 1)}\n{line}\n")
+  expect decode(capture.bytes()) fails :bad_header_line(19)
 }
 
 test "a list's length can't be negative, and no count is too large to check" {
   tail = each(0, 255, 65_535)
   for (length, size) in [("char", 1), ("int16", 2), ("int", 4)] {
-    start = file_with(plain_row, "", "element face 1\nproperty list {length} uchar x\n")
-    expect decode(start + List.filled(size + tail, 0xff)) fails :wrong_length
+    faces = "element face 1\nproperty list {length} uchar x\n"
+    capture = plain.with_element(faces, List.filled(size + tail, 0xff))
+    expect decode(capture.bytes()) fails :wrong_length
   }
 
   many = "element face 70000000000000000\n"
-  expect decode(file_with(plain_row, "", many)) == decode(file_with(plain_row))
+  expect decode(plain.with_element(many).bytes()) == decode(plain.bytes())
   properties = each("property double x\n".repeat(40), "property list uchar int x\n")
-  expect decode(file_with(plain_row + [0.0], "", many + properties)) fails :wrong_length
+  expect decode(plain.with_element(many + properties, [0; 4]).bytes()) fails :wrong_length
 }
