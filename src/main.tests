@@ -1,107 +1,165 @@
-// These tests run the real main on a simulated machine.
-import file_details
+// Helpers for the tests in end_to_end/, which run the real main on a simulated machine. That folder
+// has a file for each subject.
+//
+// A test starts with `with_empty_disk` or `with_sample`, saves its inputs by `write_capture` and
+// `write_tour`, and calls `run_pack`. A tour is a value, and is typed as JSON only by a test that's
+// about its text. ply_builder.tests makes unusual captures.
 import vectors
 import server/scenarios {
   CommandResult, check_concurrent, read_file, read_file_bytes, run_command, write_file,
 }
 import ./fixtures
 import ./ply_builder { Ply, Shine, ball_row, matte, rows_of }
+import ./tour { Point, Region, Side, Viewpoint }
 
-fn bytes_of(path: Str) -> List<u8> { read_file_bytes(path) else panic("{path} is missing") }
+// Running the command
+
+pub const capture_path = "home/room.ply"
+pub const tour_path = "home/tour.json"
+
+pub fn with_empty_disk(commands: fn()) { scenarios.run(main, autostart: false, commands) }
+
+// The capture is a sample room of this many splats, and the tour is `small_tour`.
+pub fn with_sample(splats: Size, commands: fn()) {
+  with_empty_disk(() => {
+    expect run_command("sample --out home --splats {splats}") == CommandResult {}
+    write_tour(small_tour)
+    commands()
+  })
+}
+
+pub fn write_capture(file: [u8]) { write_file(capture_path, file) }
+
+pub fn write_tour(value: Tour, path: Str = tour_path) { write_file(path, tour.encode(value)) }
+
+pub fn run_pack(
+  budget: Str,
+  capture_file: Str = capture_path,
+  tour_file: Str = tour_path,
+  out: Str = "tablet",
+) -> CommandResult {
+  run_command("pack {capture_file} --tour {tour_file} --budget {budget} --out {out}")
+}
+
+// Checking what it did
+
+pub fn bytes_of(path: Str) -> List<u8> { read_file_bytes(path) else panic("{path} is missing") }
+
+pub fn all_files() -> Map<Text, List<u8>> { scenarios.main_host().edit_disk(disk => disk.files) }
+
+pub fn packed_splats() -> List<Splat> { scene.unpack(bytes_of("tablet/room.splats")) }
+
+pub fn draw_capture(view: Viewpoint) -> picture.Picture {
+  render.draw(Camera(view), ply.decode(bytes_of(capture_path)))
+}
+
+pub fn draw_packed(view: Viewpoint) -> picture.Picture {
+  render.draw(Camera(view), packed_splats())
+}
+
+// Returns the picture that compares the capture with the packed file, as they are on the disk now.
+pub fn picture_from(view: Viewpoint) -> List<u8> {
+  picture.comparison(draw_capture(view), draw_packed(view)).to_png()
+}
+
+pub fn lines_where(output: Str, is_kept: fn(Str) -> Bool) -> Text {
+  output.lines().filter(line => is_kept(line)).map(line => "{line}\n").join("")
+}
+
+pub fn refusal(message: Str) -> CommandResult {
+  CommandResult { exit_code: 2, stderr: "splatpack: {message}\n" }
+}
+
+pub fn warning(message: Str) -> Text { "splatpack: warning: {message}\n" }
+
+pub fn blind_warning(number: Int) -> Text {
+  warning("viewpoint {number} sees nothing of the capture")
+}
+
+pub const shine_warning =
+  warning("the capture's shine isn't kept, and the decibels don't count its loss")
+
+// Tours, and their parts
 
 // The sample's tour, with just two tiny pictures.
-fn small_tour() -> Tour {
-  whole = sample.room_tour()
-  Tour {
-    ..whole,
-    viewpoints: whole.viewpoints[..2].map(view => tour.Viewpoint { ..view, width: 24, height: 16 }),
-  }
+pub const small_tour = Tour {
+  ..sample.room_tour(),
+  viewpoints: sample.room_tour().viewpoints[..2]
+    .map(view => Viewpoint { ..view, width: 24, height: 16 }),
 }
 
 // The same, with a walk of two stops.
-fn walking_tour() -> Tour {
-  Tour {
-    ..small_tour(),
-    walks: [walk.Walk { path: [[0.0, 1.5, 1.0], [0.0, 1.5, 0.0]], pixels: 6 }],
+pub const walking_tour = Tour {
+  ..small_tour,
+  walks: [Walk { path: [[0.0, 1.5, 1.0], [0.0, 1.5, 0.0]], pixels: 6 }],
+}
+
+// These are for the sample room, whose attic is empty.
+pub const doorway = Viewpoint {
+  from: [0.2, 1.5, 1.8],
+  toward: [0.0, 1.0, -2.0],
+  width: 64,
+  height: 48,
+}
+
+pub const painting = Region {
+  name: "the painting",
+  low: [-0.6, 1.25, -1.95],
+  high: [0.6, 2.1, -1.85],
+}
+
+pub const attic = Region { name: "the attic", low: [0.0, 50.0, 0.0], high: [1.0, 51.0, 1.0] }
+pub const everything = Region { name: "everything", low: [-99.0; 3], high: [99.0; 3] }
+
+pub fn square_view(from: Point, toward: Point, side: Side = 8) -> Viewpoint {
+  Viewpoint { from, toward, width: side, height: side }
+}
+
+// It faces the splat of `ball_row(2.0)`.
+pub const front = square_view([0.0, 0.0, 10.0], [0.0, 0.0, 2.0])
+
+// Values to generate
+
+pub type Budget = Int where 0 <= it <= 700
+
+// A box on a grid of half units, so that boxes often overlap each other and have splats in them.
+pub type Box { low: [Step; 3], size: [Step; 3] }
+type Step = Int where 0 <= it <= 4
+
+pub fn Box.region(self, name: Str) -> Region {
+  var low: Point = [0.0; 3], high: Point = [0.0; 3]
+  for k in 0..3 {
+    low[k] = F32(@low[k]) / 2.0 - 1.5
+    high[k] = F32(@low[k] + @size[k]) / 2.0 - 1.0
   }
+
+  Region { name, low, high }
+}
+
+// This is a model, so it doesn't ask the region.
+pub fn Box.holds(self, splat: Splat) -> Bool {
+  at = [splat.position.x, splat.position.y, splat.position.z]
+  [0, 1, 2].all(k => F32(@low[k] - 3) <= 2.0 * at[k] <= F32(@low[k] + @size[k] - 2))
+}
+
+// The tests that haven't moved yet
+
+fn write_views(path: Str, viewpoints: [Viewpoint]) {
+  write_tour(Tour { viewpoints: copy viewpoints }, path)
+}
+
+fn picture_of(view: Viewpoint, capture: Str) -> List<u8> {
+  before = render.draw(Camera(view), ply.decode(bytes_of(capture)))
+  picture.comparison(before, draw_packed(view)).to_png()
 }
 
 // Runs the commands on a machine that has a small sample room in the folder `home`.
 fn with_room(commands: fn()) {
   scenarios.run(main, autostart: false, () => {
     expect run_command("sample --out home --splats 600") == CommandResult {}
-    write_file("small.json", tour.encode(small_tour()))
-    write_file("walking.json", tour.encode(walking_tour()))
+    write_file("small.json", tour.encode(small_tour))
+    write_file("walking.json", tour.encode(walking_tour))
     commands()
-  })
-}
-
-test "sample writes a room and its tour, and never replaces one" with scenarios {
-  with_room(() => {
-    expect run_command("sample --out home --splats 5").exit_code == 2
-    expect ply.decode(bytes_of("home/room.ply")).size == 600
-    expect tour.decode(bytes_of("home/tour.json")) == sample.room_tour()
-  })
-}
-
-fn refusal(message: Str) -> CommandResult {
-  CommandResult { exit_code: 2, stderr: "splatpack: {message}\n" }
-}
-
-test "a refused sample leaves no room beside my own tour" with scenarios {
-  scenarios.run(main, autostart: false, () => {
-    mine = `{"viewpoints":[{"from":[0,1.5,1.8],"toward":[0,1,-2],"width":8,"height":8}]}`
-    write_file("home/tour.json", mine)
-    expect run_command("sample --out home --splats 10")
-      == refusal("home/tour.json: it already exists")
-    expect pack_into("1MB", plan: "home/tour.json")
-      == refusal("home/room.ply: no such file or folder")
-    expect read_file("home/tour.json") == mine
-  })
-}
-
-type Obstacle = file | folder | broken_link
-
-test "whatever has one of its names, sample leaves the folder as it was" with scenarios {
-  (name, obstacle) = (each("room.ply", "tour.json"), each(Obstacle.all))
-  scenarios.run(main, autostart: false, () => {
-    write_file("home/notes.txt", "mine")
-    match obstacle {
-      :file => write_file("home/{name}", "mine")
-      :folder => write_file("home/{name}/inside", "mine")
-      :broken_link => scenarios.main_host().edit_disk(disk => {
-        with Fs, Disk, FileInfo, FileControl = edit disk {
-          file_details.make_symlink("nowhere", "home/{name}")
-        }
-      })
-    }
-
-    before = scenarios.main_host().edit_disk(disk => disk.files)
-    expect run_command("sample --out home --splats 3") == refusal("home/{name}: it already exists")
-    expect scenarios.main_host().edit_disk(disk => disk.files) == before
-  })
-}
-
-test "of two samples into one folder, one writes both files" with scenarios {
-  scenarios.run(main, autostart: false, () => {
-    check_concurrent("sample --out home --splats 1", "sample --out home --splats 2")
-  })
-}
-
-test "unpack writes a PLY file, and refuses what it can't read" with scenarios {
-  with_room(() => {
-    file = scene.Scene { origin: vectors.Vec3.zero(), keepsakes: [] }.encode()
-    write_file("empty.splats", file)
-    write_file("cut.splats", file[..file.size - 1])
-    expect run_command("unpack empty.splats -o a.ply") == CommandResult {}
-    expect ply.decode(bytes_of("a.ply")).is_empty()
-    expect run_command("unpack empty.splats -o home/room.ply")
-      == refusal("home/room.ply: it already exists")
-    expect run_command("unpack cut.splats -o b.ply")
-      == refusal("cut.splats: it's damaged or incomplete")
-    expect run_command("unpack a.ply -o b.ply") == refusal("a.ply: it isn't a packed room")
-    expect run_command("unpack none -o b.ply") == refusal("none: no such file or folder")
-    expect read_file_bytes("b.ply") is none
   })
 }
 
@@ -119,7 +177,7 @@ test "pack fits the budget, and its pictures show the file that it wrote" with s
     file = bytes_of("tablet/room.splats")
     expect outcome.exit_code == 0 and outcome.stderr == "" and 1900 <= file.size <= 2000
     expect outcome.stdout.contains("of 600 splats, in {file.size.with_commas()} of 2,000 bytes")
-    for i, view in small_tour().viewpoints {
+    for i, view in small_tour.viewpoints {
       before = render.draw(Camera(view), ply.decode(bytes_of("home/room.ply")))
       after = render.draw(Camera(view), scene.unpack(file))
       expect before != after
@@ -211,8 +269,7 @@ test "mistakes in pack's inputs are explained" with scenarios {
     expect pack_into("1KB", plan: "none.json")
       == refusal("none.json: needs at least one viewpoint or walk")
 
-    attic = tour.Region { name: "the attic", low: [0.0, 50.0, 0.0], high: [1.0, 51.0, 1.0] }
-    write_file("attic.json", tour.encode(Tour { ..small_tour(), keepsakes: [attic] }))
+    write_file("attic.json", tour.encode(Tour { ..small_tour, keepsakes: [attic] }))
     expect pack_into("1KB", plan: "attic.json").stderr
       == "splatpack: warning: no splat is inside the attic, so it protects nothing\n"
   })
@@ -228,7 +285,7 @@ test "whatever fails, no picture is of another file, and the capture is safe" wi
 
     expect bytes_of("tiny/room.ply") == capture
     unpacked = scene.unpack(bytes_of("tablet/room.splats"))
-    for i, view in small_tour().viewpoints {
+    for i, view in small_tour.viewpoints {
       shown = read_file_bytes("tablet/view-{i + 1}.png") else continue
       before = render.draw(Camera(view), ply.decode(capture))
       expect shown == picture.comparison(before, render.draw(Camera(view), unpacked)).to_png()
@@ -264,14 +321,6 @@ test "two packs into one folder don't mix their files" with scenarios {
   })
 }
 
-fn write_tour(path: Str, viewpoints: [tour.Viewpoint]) {
-  write_file(path, tour.encode(Tour { viewpoints: copy viewpoints }))
-}
-
-fn blind_warning(number: Int) -> Text {
-  "splatpack: warning: viewpoint {number} sees nothing of the capture\n"
-}
-
 test "a viewpoint that faces away from the room gets a warning, and no score" with scenarios {
   scenarios.run(main, autostart: false, () => {
     expect run_command("sample --out home --splats 2000") == CommandResult {}
@@ -283,7 +332,7 @@ test "a viewpoint that faces away from the room gets a warning, and no score" wi
     }
 
     away = tour.Viewpoint { ..inside, from: [0.0, 1.5, 50.0], toward: [0.0, 1.5, 90.0] }
-    write_tour("mixed.json", [inside, away])
+    write_views("mixed.json", [inside, away])
     expect pack_into("1MB", plan: "mixed.json") == CommandResult {
       stdout: "room.splats: 2,000 of 2,000 splats, in 27,735 of 1,000,000 bytes\n"
         + "view-1.png: 53.0 dB\nview-2.png: nothing in view\n",
@@ -293,21 +342,17 @@ test "a viewpoint that faces away from the room gets a warning, and no score" wi
     black = picture.Picture { width: 3 * 64, height: 48, bytes: List.filled(9 * 64 * 48, 0) }
     expect bytes_of("tablet/view-2.png") == black.to_png()
 
-    write_tour("away.json", [away, away])
+    write_views("away.json", [away, away])
     outcome = pack_into("1MB", plan: "away.json")
     expect outcome.exit_code == 0 and outcome.stderr == blind_warning(1) + blind_warning(2)
     expect outcome.stdout.ends_with("view-1.png: nothing in view\nview-2.png: nothing in view\n")
   })
 }
 
-fn square_view(from: tour.Point, toward: tour.Point, side: tour.Side = 8) -> tour.Viewpoint {
-  tour.Viewpoint { from, toward, width: side, height: side }
-}
-
 test "equal pictures are identical only if they show something" with scenarios {
   scenarios.run(main, autostart: false, () => {
     write_file("one.ply", Ply([ball_row(2.0, logit: 2.0)]).with_shine([matte]).bytes())
-    write_tour("tour.json", [
+    write_views("tour.json", [
       square_view([0.0, 0.0, 0.0], [0.0, 1.0, 1.0], side: 1),
       square_view([0.0, 0.0, 1.97], [0.0, 0.0, 3.0]),
       square_view([0.0, 0.0, 0.0], [0.0, 0.0, -1.0]),
@@ -327,7 +372,7 @@ test "it's the original's picture that says whether anything is in view" with sc
     rows = [F32(-1), -1.0, 0.0499].map(z => ball_row(z, logit: 2.0))
     write_file("near.ply", Ply(rows).with_shine([matte; 3]).bytes())
     view = square_view([0.0, 0.0, 0.0], [0.0, 0.0, 1.0])
-    write_tour("tour.json", [view])
+    write_views("tour.json", [view])
     outcome = pack_into("1KB", capture: "near.ply", plan: "tour.json")
     packed = render.draw(Camera(view), scene.unpack(bytes_of("tablet/room.splats")))
     expect packed.bytes.any(byte => byte > 0)
@@ -335,9 +380,6 @@ test "it's the original's picture that says whether anything is in view" with sc
     expect outcome.exit_code == 0 and outcome.stderr == blind_warning(1)
   })
 }
-
-const shine_warning =
-  "splatpack: warning: the capture's shine isn't kept, and the decibels don't count its loss\n"
 
 test "shine gets one warning, even if the budget is then refused" with scenarios {
   scenarios.run(main, autostart: false, () => {
@@ -398,7 +440,7 @@ fn ExtraProperty.is_shiny(self) -> Bool {
 test "there's a warning exactly when an f_rest_ value isn't zero" (extras: List<ExtraProperty>)
     with scenarios {
   scenarios.run(main, autostart: false, () => {
-    write_tour("tour.json", [square_view([0.0, 0.0, -4.0], [0.0, 0.0, 0.0])])
+    write_views("tour.json", [square_view([0.0, 0.0, -4.0], [0.0, 0.0, 0.0])])
     var capture = Ply(rows_of(fixtures.cloud(2, 0)))
     write_file("plain.ply", capture.bytes())
     plain = pack_into("1KB", capture: "plain.ply", plan: "tour.json")
@@ -447,13 +489,6 @@ test "a refusal is still explained when the output is closed" with scenarios {
 fn pack_walk(budget: Str, plan: Str, capture: Str = "home/room.ply") -> CommandResult {
   write_file("walk.json", plan)
   pack_into(budget, capture, plan: "walk.json")
-}
-
-// Returns the picture of the room in home/, and of the file in tablet/, from this viewpoint.
-fn picture_from(view: tour.Viewpoint, capture: Str = "home/room.ply") -> List<u8> {
-  before = render.draw(Camera(view), ply.decode(bytes_of(capture)))
-  after = render.draw(Camera(view), scene.unpack(bytes_of("tablet/room.splats")))
-  picture.comparison(before, after).to_png()
 }
 
 test "a walk's line follows the views', and its picture is of the look that it names"
@@ -510,7 +545,7 @@ test "looks that tie, that see nothing, and that are identical" with scenarios {
     away = `{"walks":[{"path":[[2.5,0,-4.5],[2.5,0,-5]],"pixels":1}]}`
     expect pack_walk("1KB", away, capture: "one.ply").stdout.ends_with("2 stops, identical\n")
     behind = fixtures.looks_north([2.5, 0.0, -4.5], 1)[2]
-    expect bytes_of("tablet/walk-1.png") == picture_from(behind, capture: "one.ply")
+    expect bytes_of("tablet/walk-1.png") == picture_of(behind, "one.ply")
   })
 }
 
@@ -553,30 +588,9 @@ test "a bad walk is refused before anything is printed or written" with scenario
   })
 }
 
-// A box on a grid of half units, so that boxes often overlap each other and have splats in them.
-type Box { low: [Step; 3], size: [Step; 3] }
-type Step = Int where 0 <= it <= 4
-
-fn Box.region(self, name: Str) -> tour.Region {
-  var low: tour.Point = [0.0; 3], high: tour.Point = [0.0; 3]
-  for k in 0..3 {
-    low[k] = F32(@low[k]) / 2.0 - 1.5
-    high[k] = F32(@low[k] + @size[k]) / 2.0 - 1.0
-  }
-
-  tour.Region { name, low, high }
-}
-
-fn Box.holds(self, splat: Splat) -> Bool {
-  at = [splat.position.x, splat.position.y, splat.position.z]
-  [0, 1, 2].all(k => F32(@low[k] - 3) <= 2.0 * at[k] <= F32(@low[k] + @size[k] - 2))
-}
-
 fn other_lines(output: Str) -> Text {
   output.lines().filter(line => not line.contains("a carton")).map(line => "{line}\n").join("")
 }
-
-type Budget = Int where 0 <= it <= 700
 
 test "files, scores and refusals are those of a capture that never had what's left out" (
   seed: Int,
@@ -620,13 +634,14 @@ test "files, scores and refusals are those of a capture that never had what's le
   })
 }
 
-const doorway = `"viewpoints":[{"from":[0.2,1.5,1.8],"toward":[0,1,-2],"width":64,"height":48}]`
+const doorway_json =
+  `"viewpoints":[{"from":[0.2,1.5,1.8],"toward":[0,1,-2],"width":64,"height":48}]`
 
-const painting =
+const painting_json =
   `"keepsakes":[{"name":"the painting","low":[-0.6,1.25,-1.95],"high":[0.6,2.1,-1.85]}]`
 
 const table_box = `{"name":"the table","low":[-0.6,0.1,-0.4],"high":[0.6,0.6,0.4]}`
-const everything = `{"name":"everything","low":[-99,-99,-99],"high":[99,99,99]}`
+const everything_json = `{"name":"everything","low":[-99,-99,-99],"high":[99,99,99]}`
 
 // Runs the commands on a machine that has a sample room of 2,000 splats in the folder `home`.
 fn with_larger_room(commands: fn()) {
@@ -649,12 +664,12 @@ fn pack_without(
 
 test "a box's line follows the keepsakes', and an empty list adds nothing" with scenarios {
   with_larger_room(() => {
-    expect pack_without(table_box, "{doorway},{painting}", "8KB") == CommandResult {
+    expect pack_without(table_box, "{doorway_json},{painting_json}", "8KB") == CommandResult {
       stdout: "the painting: 44 splats protected\nthe table: 26 splats left out\n"
         + "room.splats: 1,121 of 2,000 splats, in 7,975 of 8,000 bytes\nview-1.png: 39.8 dB\n",
     }
 
-    expect pack_without("", "{doorway},{painting}", "8KB") == CommandResult {
+    expect pack_without("", "{doorway_json},{painting_json}", "8KB") == CommandResult {
       stdout: "the painting: 44 splats protected\n"
         + "room.splats: 1,120 of 2,000 splats, in 7,983 of 8,000 bytes\nview-1.png: 39.7 dB\n",
     }
@@ -680,20 +695,20 @@ test "a box gets its line even if the budget is refused, and the budget that's n
     with scenarios {
   with_larger_room(() => {
     bookcase = `{"name":"the bookcase","low":[2,0.05,-1.3],"high":[2.45,2,0.5]}`
-    expect pack_without(bookcase, "{doorway},{painting}", "100") == CommandResult {
+    expect pack_without(bookcase, "{doorway_json},{painting_json}", "100") == CommandResult {
       exit_code: 1,
       stdout: "the painting: 44 splats protected\nthe bookcase: 247 splats left out\n",
       stderr: "splatpack: the protected regions alone need 700 bytes, for 44 splats, "
         + "but the budget is 100\n",
     }
 
-    expect pack_without(bookcase, "{doorway},{painting}", "700").exit_code == 0
+    expect pack_without(bookcase, "{doorway_json},{painting_json}", "700").exit_code == 0
   })
 }
 
 test "leaving out the whole room gives a file with no splats" with scenarios {
   with_larger_room(() => {
-    expect pack_without(everything, doorway, "1KB") == CommandResult {
+    expect pack_without(everything_json, doorway_json, "1KB") == CommandResult {
       stdout: "everything: 2,000 splats left out\n"
         + "room.splats: 0 of 2,000 splats, in 30 of 1,000 bytes\nview-1.png: nothing in view\n",
       stderr: blind_warning(1),
@@ -707,7 +722,7 @@ test "a keepsake's splats are never left out, and a box that covers them is warn
     with scenarios {
   with_larger_room(() => {
     canvas = `{"name":"the canvas","low":[-0.6,1.25,-1.95],"high":[0.6,2.1,-1.85]}`
-    outcome = pack_without("{everything},{canvas}", "{doorway},{painting}", "8KB")
+    outcome = pack_without("{everything_json},{canvas}", "{doorway_json},{painting_json}", "8KB")
     expect outcome.exit_code == 0 and scene.unpack(bytes_of("tablet/room.splats")).size == 44
     expect outcome.stdout.starts_with(
       "the painting: 44 splats protected\neverything: 1,956 splats left out\n"
@@ -723,14 +738,14 @@ test "a keepsake's splats are never left out, and a box that covers them is warn
 test "a bad box is refused before anything is printed or written" with scenarios {
   with_larger_room(() => {
     upside_down = `{"name":"the table","low":[-0.6,0.7,-0.4],"high":[0.6,0.6,0.4]}`
-    expect pack_without(upside_down, "{doorway},{painting}", "8KB")
+    expect pack_without(upside_down, "{doorway_json},{painting_json}", "8KB")
       == refusal(`out.json: "leave_out[0]": low is above high`)
     expect read_file_bytes("tablet/room.splats") is none
   })
 }
 
 test "a splat that's left out is still checked, and warned of if it has shine" with scenarios {
-  (shine, warning) = each(([F32(1); 9], "{shine_warning}"), (matte, ""))
+  (shine, warned) = each(([F32(1); 9], "{shine_warning}"), (matte, ""))
   scenarios.run(main, autostart: false, () => {
     speck = `{"name":"the speck","low":[0,0,2],"high":[0,0,2]}`
     view = `"viewpoints":[{"from":[0,0,10],"toward":[0,0,2],"width":8,"height":8}]`
@@ -739,7 +754,7 @@ test "a splat that's left out is still checked, and warned of if it has shine" w
     expect pack_without(speck, view, "1KB", capture: "one.ply") == CommandResult {
       stdout: "the speck: 1 splat left out\n"
         + "room.splats: 0 of 1 splat, in 30 of 1,000 bytes\nview-1.png: nothing in view\n",
-      stderr: warning + blind_warning(1),
+      stderr: warned + blind_warning(1),
     }
 
     file.store_le32(file.size - 4, F32.nan().bits())
@@ -771,7 +786,7 @@ test "a capture with no faces is refused if it has stray bytes, or splats that a
   })
 }
 
-const front = `"viewpoints":[{"from":[0,0,10],"toward":[0,0,2],"width":8,"height":8}]`
+const front_json = `"viewpoints":[{"from":[0,0,10],"toward":[0,0,2],"width":8,"height":8}]`
 
 test "a capture's faces and camera are ignored, but not if they're cut short" with scenarios {
   scenarios.run(main, autostart: false, () => {
@@ -781,7 +796,7 @@ test "a capture's faces and camera are ignored, but not if they're cut short" wi
     mesh = Ply([ball_row(2.0)]).with_element(lines, tail).bytes()
     write_file("mesh.ply", mesh)
     write_file("short.ply", mesh[..mesh.size - 9] + mesh[mesh.size - 5..])
-    write_file("tour.json", "\{{front}}")
+    write_file("tour.json", "\{{front_json}}")
     expect pack_into("30", "short.ply", "tour.json") == refusal("short.ply: {wrong_length}")
     expect pack_into("30", "mesh.ply", "tour.json") == CommandResult {
       stdout: "room.splats: 0 of 1 splat, in 30 of 30 bytes\nview-1.png: 22.3 dB\n",
@@ -799,14 +814,14 @@ test "a keepsake that's too bright gets a warning, even if the budget is then re
     rows = [ball_row(2.0, red: 32.0), ball_row(2.0), ball_row(8.0, red: 32.0)]
     write_file("lamp.ply", Ply(rows).bytes())
     lamp = `"keepsakes":[{"name":"the lamp","low":[-1,-1,1],"high":[1,1,3]}]`
-    write_file("tour.json", "\{{front},{lamp}}")
-    warning = bright_warning("the lamp", "1 splat")
+    write_file("tour.json", "\{{front_json},{lamp}}")
+    warned = bright_warning("the lamp", "1 splat")
     packed = pack_into("1KB", "lamp.ply", "tour.json")
-    expect packed.exit_code == 0 and packed.stderr == warning
+    expect packed.exit_code == 0 and packed.stderr == warned
 
     refused = pack_into("0", "lamp.ply", "tour.json")
     expect refused.exit_code == 1 and refused.stdout == "the lamp: 2 splats protected\n"
-    expect refused.stderr.starts_with(warning + "splatpack: the protected regions alone need")
+    expect refused.stderr.starts_with(warned + "splatpack: the protected regions alone need")
   })
 }
 
@@ -859,7 +874,7 @@ fn empty_warning(number: Int) -> Text {
 test "a distant view of an empty file keeps its high score, and gets a warning" with scenarios {
   scenarios.run(main, autostart: false, () => {
     write_file("one.ply", Ply([ball_row(2.0)]).bytes())
-    write_tour("tour.json", [
+    write_views("tour.json", [
       square_view([0.0, 0.0, 10.0], [0.0, 0.0, 2.0]),
       square_view([0.0, 0.0, 40.0], [0.0, 0.0, 2.0], side: 32),
     ])
@@ -907,7 +922,7 @@ test "a view is warned of just when it has decibels and under a tenth of its ori
 test "a folder that ends in /. gets its files, and its inputs are still safe" with scenarios {
   scenarios.run(main, autostart: false, () => {
     write_file("one.ply", Ply([ball_row(2.0)]).bytes())
-    write_file("tour.json", "\{{front}}")
+    write_file("tour.json", "\{{front_json}}")
     expect run_command("pack one.ply -t tour.json -b 30 -o tablet/.") == CommandResult {
       stdout: "room.splats: 0 of 1 splat, in 30 of 30 bytes\nview-1.png: 22.3 dB\n",
     }
@@ -939,7 +954,7 @@ fn pack_by_name(start: Start, ending: Str, ready: Ready) -> (CommandResult, Map<
   scenarios.run(main, autostart: false, () => {
     capture: Text = if ready is :has_the_capture { "{start.text}/view-1.png" } else { "one.ply" }
     write_file(capture, Ply([ball_row(2.0)]).bytes())
-    write_file("tour.json", "\{{front}}")
+    write_file("tour.json", "\{{front_json}}")
     if ready is :has_old_picture { write_file("{start.text}/view-2.png", "old") }
     outcome = run_command("pack {capture} -t tour.json -b 1KB -o {start.text}{ending}")
     files = scenarios.main_host().edit_disk(disk => disk.files)

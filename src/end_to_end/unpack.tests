@@ -1,0 +1,25 @@
+// `unpack` writes a PLY file, refuses a damaged room, and never replaces a file.
+import vectors { Vec3 }
+import server/scenarios { CommandResult, read_file_bytes, run_command, write_file }
+import ../main { bytes_of, refusal, with_sample }
+import ../ply
+import ../scene { Scene }
+
+with scenarios
+
+test "unpack writes a PLY file, and refuses what it can't read" {
+  with_sample(600, () => {
+    file = Scene { origin: Vec3.zero(), keepsakes: [] }.encode()
+    write_file("empty.splats", file)
+    write_file("cut.splats", file[..file.size - 1])
+    expect run_command("unpack empty.splats -o a.ply") == CommandResult {}
+    expect ply.decode(bytes_of("a.ply")).is_empty()
+    expect run_command("unpack empty.splats -o home/room.ply")
+      == refusal("home/room.ply: it already exists")
+    expect run_command("unpack cut.splats -o b.ply")
+      == refusal("cut.splats: it's damaged or incomplete")
+    expect run_command("unpack a.ply -o b.ply") == refusal("a.ply: it isn't a packed room")
+    expect run_command("unpack none -o b.ply") == refusal("none: no such file or folder")
+    expect read_file_bytes("b.ply") is none
+  })
+}
