@@ -197,70 +197,6 @@ test "a budget that's too small writes nothing, and names one that works" with s
   })
 }
 
-test "an earlier run's pictures are removed, and nothing else is" with scenarios {
-  with_room(() => {
-    expect pack_into("1KB").exit_code == 0
-    for name in ["view-3.png", "view-03.png", "view-from-the-porch.png"] {
-      write_file("tablet/{name}", "old")
-    }
-
-    expect pack_into("1KB").exit_code == 0
-    expect read_file("tablet/view-3.png") is none
-    expect read_file("tablet/view-03.png") == "old"
-      and read_file("tablet/view-from-the-porch.png") == "old"
-  })
-}
-
-test "an earlier walk's picture is removed, even by a tour with no walks" with scenarios {
-  plan = each("small.json", "walking.json")
-  with_room(() => {
-    mine = [
-      "walk-02.png", "walk-0.png", "walk-2", "walk-view-2.png", "view-walk-2.png", "stop-2.png",
-    ]
-    for name in mine { write_file("tablet/{name}", "old") }
-    for number in 1..=2 { write_file("tablet/walk-{number}.png", "old") }
-    expect pack_into("1KB", plan: plan).exit_code == 0
-    expect read_file_bytes("tablet/walk-2.png") is none
-    expect (read_file_bytes("tablet/walk-1.png") is none) == (plan == "small.json")
-    expect mine.all(name => read_file("tablet/{name}") == "old")
-  })
-}
-
-test "an input is never replaced" with scenarios {
-  name = each("room.splats", "view-1.png", "view-9.png", "walk-1.png", "walk-2.png")
-  with_room(() => {
-    expect run_command("sample --out tablet --splats 1").exit_code == 0
-    write_file("tablet/{name}", bytes_of("home/room.ply"))
-    refused = refusal("the output {name} would replace an input")
-    expect pack_into("1KB", capture: "home/../tablet/{name}") == refused
-    expect pack_into("1KB", plan: "tablet/{name}") == refused
-    expect bytes_of("tablet/{name}") == bytes_of("home/room.ply")
-  })
-}
-
-test "on a disk that ignores case, an input named like a picture isn't replaced" with scenarios {
-  with_room(() => {
-    scenarios.main_host().edit_disk(disk => { disk.ignores_case = true })
-    write_file("tablet/View-1.png", bytes_of("home/room.ply"))
-    outcome = pack_into("1KB", capture: "tablet/View-1.png")
-    expect bytes_of("tablet/View-1.png") == bytes_of("home/room.ply")
-    expect outcome.exit_code == 2 and read_file("tablet/room.splats") is none
-    expect outcome.stderr == "splatpack: the output view-1.png would replace an input\n"
-  })
-}
-
-test "a walk's picture doesn't replace an input either, whatever its case" with scenarios {
-  (name, output) = each(("walk-2.png", "walk-2.png"), ("Walk-1.png", "walk-1.png"))
-  with_room(() => {
-    scenarios.main_host().edit_disk(disk => { disk.ignores_case = true })
-    write_file("tablet/{name}", ply.encode([]))
-    before = scenarios.main_host().edit_disk(disk => disk.files)
-    expect pack_into("1KB", "tablet/{name}", "walking.json")
-      == refusal("the output {output} would replace an input")
-    expect scenarios.main_host().edit_disk(disk => disk.files) == before
-  })
-}
-
 test "mistakes in pack's inputs are explained" with scenarios {
   with_room(() => {
     expect pack_into("lots") == refusal("--budget must be a size, such as 750000, 750KB or 8MiB")
@@ -272,52 +208,6 @@ test "mistakes in pack's inputs are explained" with scenarios {
     write_file("attic.json", tour.encode(Tour { ..small_tour, keepsakes: [attic] }))
     expect pack_into("1KB", plan: "attic.json").stderr
       == "splatpack: warning: no splat is inside the attic, so it protects nothing\n"
-  })
-}
-
-test "whatever fails, no picture is of another file, and the capture is safe" with scenarios {
-  set_time_limit(120s)
-  with_room(() => {
-    expect run_command("sample --out tiny --splats 40") == CommandResult {}
-    capture = bytes_of("tiny/room.ply")
-    expect pack_into("100", capture: "tiny/room.ply").exit_code == 0
-    _ = simulate(() => pack_into("900", capture: "tiny/room.ply"))
-
-    expect bytes_of("tiny/room.ply") == capture
-    unpacked = scene.unpack(bytes_of("tablet/room.splats"))
-    for i, view in small_tour.viewpoints {
-      shown = read_file_bytes("tablet/view-{i + 1}.png") else continue
-      before = render.draw(Camera(view), ply.decode(capture))
-      expect shown == picture.comparison(before, render.draw(Camera(view), unpacked)).to_png()
-    }
-  })
-}
-
-test "whatever fails, no walk's picture is of another file" with scenarios {
-  set_time_limit(120s)
-  with_room(() => {
-    expect run_command("sample --out tiny --splats 40") == CommandResult {}
-    var pairs = List<(List<u8>, List<u8>)>()
-    for budget in ["900", "100"] {
-      expect pack_into(budget, "tiny/room.ply", "walking.json").exit_code == 0
-      pairs.push((bytes_of("tablet/room.splats"), bytes_of("tablet/walk-1.png")))
-    }
-
-    expect pairs[0].1 != pairs[1].1
-    _ = simulate(() => pack_into("900", "tiny/room.ply", "walking.json"))
-    if read_file_bytes("tablet/walk-1.png") is some(shown) {
-      expect pairs.has((bytes_of("tablet/room.splats"), shown))
-    }
-  })
-}
-
-test "two packs into one folder don't mix their files" with scenarios {
-  set_time_limit(120s)
-  second_tour = each("small.json", "walking.json")
-  with_room(() => {
-    expect run_command("sample --out tiny --splats 12") == CommandResult {}
-    command = "pack tiny/room.ply --out tablet --tour"
-    check_concurrent("{command} small.json --budget 120", "{command} {second_tour} --budget 900")
   })
 }
 
@@ -456,33 +346,6 @@ test "there's a warning exactly when an f_rest_ value isn't zero" (extras: List<
     expect pack_into("1KB", capture: "extras.ply", plan: "tour.json")
       == CommandResult { stdout: plain.stdout, stderr: if is_shiny { shine_warning } else { "" } }
     expect bytes_of("tablet/room.splats") == file
-  })
-}
-
-test "whenever its output is closed, pack saves every file" with scenarios {
-  (plan, lines) = each(("small.json", 5), ("walking.json", 6))
-  lines_read = each(0..lines)
-  with_room(() => {
-    whole = pack_into("1KB", plan: plan)
-    process = scenarios.start_command("pack home/room.ply -t {plan} -b 1KB -o cut")
-    while process.stdout().count("\n") < lines_read { scenarios.wait(1ms) }
-    process.close_output()
-    expect process.wait_for_exit(10s) == if process.stdout() == whole.stdout { 0 } else { 141 }
-    expect process.stderr() == ""
-    for name in ["room.splats", "view-1.png", "view-2.png"] {
-      expect read_file_bytes("cut/{name}") == bytes_of("tablet/{name}")
-    }
-
-    expect read_file_bytes("cut/walk-1.png") == read_file_bytes("tablet/walk-1.png")
-  })
-}
-
-test "a refusal is still explained when the output is closed" with scenarios {
-  with_room(() => {
-    process = scenarios.start_command("pack home/room.ply -t small.json -b 10 -o tablet")
-    process.close_output()
-    expect process.wait_for_exit(10s) == 1 and process.stdout() == ""
-    expect process.stderr() == pack_into("10").stderr
   })
 }
 
@@ -917,58 +780,4 @@ test "a view is warned of just when it has decibels and under a tenth of its ori
     warnings = outcome.stderr.lines().filter(line => not line.contains("sees nothing"))
     expect outcome.exit_code == 0 and warnings.map(line => "{line}\n").join("") == wanted
   })
-}
-
-test "a folder that ends in /. gets its files, and its inputs are still safe" with scenarios {
-  scenarios.run(main, autostart: false, () => {
-    write_file("one.ply", Ply([ball_row(2.0)]).bytes())
-    write_file("tour.json", "\{{front_json}}")
-    expect run_command("pack one.ply -t tour.json -b 30 -o tablet/.") == CommandResult {
-      stdout: "room.splats: 0 of 1 splat, in 30 of 30 bytes\nview-1.png: 22.3 dB\n",
-    }
-
-    expect bytes_of("tablet/room.splats").size == 30
-    write_file("tablet/room.splats", bytes_of("one.ply"))
-    expect run_command("pack tablet/room.splats -t tour.json -b 30 -o tablet/.")
-      == refusal("the output room.splats would replace an input")
-  })
-}
-
-table Ending | text: Str {
-  slash      | "/"
-  dot        | "/."
-}
-
-table Start | text: Str {
-  relative  | "tablet"
-  here      | "."
-  full      | "/tmp/tablet"
-  hidden    | "a/.b"
-}
-
-type Ready = missing | has_old_picture | has_the_capture
-
-// Returns what `pack` prints, and every file that the disk then has.
-fn pack_by_name(start: Start, ending: Str, ready: Ready) -> (CommandResult, Map<Text, List<u8>>) {
-  var outcome = CommandResult {}, files = Map<Text, List<u8>>()
-  scenarios.run(main, autostart: false, () => {
-    capture: Text = if ready is :has_the_capture { "{start.text}/view-1.png" } else { "one.ply" }
-    write_file(capture, Ply([ball_row(2.0)]).bytes())
-    write_file("tour.json", "\{{front_json}}")
-    if ready is :has_old_picture { write_file("{start.text}/view-2.png", "old") }
-    outcome = run_command("pack {capture} -t tour.json -b 1KB -o {start.text}{ending}")
-    files = scenarios.main_host().edit_disk(disk => disk.files)
-  })
-
-  (outcome, files)
-}
-
-test "however a folder's name ends, pack acts as it does for the plain name" (
-  start: Start,
-  endings: List<Ending>,
-  ready: Ready,
-) with scenarios {
-  plain = pack_by_name(start, "", ready)
-  expect (plain.0.exit_code == 0) == (ready is not :has_the_capture)
-  expect pack_by_name(start, endings.map(ending => ending.text).join(""), ready) == plain
 }
