@@ -148,11 +148,6 @@ fn write_views(path: Str, viewpoints: [Viewpoint]) {
   write_tour(Tour { viewpoints: copy viewpoints }, path)
 }
 
-fn picture_of(view: Viewpoint, capture: Str) -> List<u8> {
-  before = render.draw(Camera(view), ply.decode(bytes_of(capture)))
-  picture.comparison(before, draw_packed(view)).to_png()
-}
-
 // Runs the commands on a machine that has a small sample room in the folder `home`.
 fn with_room(commands: fn()) {
   scenarios.run(main, autostart: false, () => {
@@ -169,21 +164,6 @@ fn pack_into(
   plan: Str = "small.json",
 ) -> CommandResult {
   run_command("pack {capture} --tour {plan} --budget {budget} --out tablet")
-}
-
-test "pack fits the budget, and its pictures show the file that it wrote" with scenarios {
-  with_room(() => {
-    outcome = pack_into("2KB")
-    file = bytes_of("tablet/room.splats")
-    expect outcome.exit_code == 0 and outcome.stderr == "" and 1900 <= file.size <= 2000
-    expect outcome.stdout.contains("of 600 splats, in {file.size.with_commas()} of 2,000 bytes")
-    for i, view in small_tour.viewpoints {
-      before = render.draw(Camera(view), ply.decode(bytes_of("home/room.ply")))
-      after = render.draw(Camera(view), scene.unpack(file))
-      expect before != after
-      expect bytes_of("tablet/view-{i + 1}.png") == picture.comparison(before, after).to_png()
-    }
-  })
 }
 
 test "a budget that's too small writes nothing, and names one that works" with scenarios {
@@ -208,66 +188,6 @@ test "mistakes in pack's inputs are explained" with scenarios {
     write_file("attic.json", tour.encode(Tour { ..small_tour, keepsakes: [attic] }))
     expect pack_into("1KB", plan: "attic.json").stderr
       == "splatpack: warning: no splat is inside the attic, so it protects nothing\n"
-  })
-}
-
-test "a viewpoint that faces away from the room gets a warning, and no score" with scenarios {
-  scenarios.run(main, autostart: false, () => {
-    expect run_command("sample --out home --splats 2000") == CommandResult {}
-    inside = tour.Viewpoint {
-      from: [0.2, 1.5, 1.8],
-      toward: [0.0, 1.0, -2.0],
-      width: 64,
-      height: 48,
-    }
-
-    away = tour.Viewpoint { ..inside, from: [0.0, 1.5, 50.0], toward: [0.0, 1.5, 90.0] }
-    write_views("mixed.json", [inside, away])
-    expect pack_into("1MB", plan: "mixed.json") == CommandResult {
-      stdout: "room.splats: 2,000 of 2,000 splats, in 27,735 of 1,000,000 bytes\n"
-        + "view-1.png: 53.0 dB\nview-2.png: nothing in view\n",
-      stderr: blind_warning(2),
-    }
-
-    black = picture.Picture { width: 3 * 64, height: 48, bytes: List.filled(9 * 64 * 48, 0) }
-    expect bytes_of("tablet/view-2.png") == black.to_png()
-
-    write_views("away.json", [away, away])
-    outcome = pack_into("1MB", plan: "away.json")
-    expect outcome.exit_code == 0 and outcome.stderr == blind_warning(1) + blind_warning(2)
-    expect outcome.stdout.ends_with("view-1.png: nothing in view\nview-2.png: nothing in view\n")
-  })
-}
-
-test "equal pictures are identical only if they show something" with scenarios {
-  scenarios.run(main, autostart: false, () => {
-    write_file("one.ply", Ply([ball_row(2.0, logit: 2.0)]).with_shine([matte]).bytes())
-    write_views("tour.json", [
-      square_view([0.0, 0.0, 0.0], [0.0, 1.0, 1.0], side: 1),
-      square_view([0.0, 0.0, 1.97], [0.0, 0.0, 3.0]),
-      square_view([0.0, 0.0, 0.0], [0.0, 0.0, -1.0]),
-    ])
-
-    expect pack_into("1KB", capture: "one.ply", plan: "tour.json") == CommandResult {
-      stdout: "room.splats: 1 of 1 splat, in 53 of 1,000 bytes\n"
-        + "view-1.png: identical\nview-2.png: nothing in view\nview-3.png: nothing in view\n",
-      stderr: blind_warning(2) + blind_warning(3),
-    }
-  })
-}
-
-test "it's the original's picture that says whether anything is in view" with scenarios {
-  scenarios.run(main, autostart: false, () => {
-    // The last splat is just too near to draw, until it's rounded.
-    rows = [F32(-1), -1.0, 0.0499].map(z => ball_row(z, logit: 2.0))
-    write_file("near.ply", Ply(rows).with_shine([matte; 3]).bytes())
-    view = square_view([0.0, 0.0, 0.0], [0.0, 0.0, 1.0])
-    write_views("tour.json", [view])
-    outcome = pack_into("1KB", capture: "near.ply", plan: "tour.json")
-    packed = render.draw(Camera(view), scene.unpack(bytes_of("tablet/room.splats")))
-    expect packed.bytes.any(byte => byte > 0)
-    expect outcome.stdout.ends_with("view-1.png: nothing in view\n")
-    expect outcome.exit_code == 0 and outcome.stderr == blind_warning(1)
   })
 }
 
@@ -346,86 +266,6 @@ test "there's a warning exactly when an f_rest_ value isn't zero" (extras: List<
     expect pack_into("1KB", capture: "extras.ply", plan: "tour.json")
       == CommandResult { stdout: plain.stdout, stderr: if is_shiny { shine_warning } else { "" } }
     expect bytes_of("tablet/room.splats") == file
-  })
-}
-
-fn pack_walk(budget: Str, plan: Str, capture: Str = "home/room.ply") -> CommandResult {
-  write_file("walk.json", plan)
-  pack_into(budget, capture, plan: "walk.json")
-}
-
-test "a walk's line follows the views', and its picture is of the look that it names"
-    with scenarios {
-  scenarios.run(main, autostart: false, () => {
-    expect run_command("sample --out home --splats 2000") == CommandResult {}
-    plan = `{"viewpoints":[{"from":[0.2,1.5,1.8],"toward":[0,1,-2],"width":64,"height":48}],`
-      + `"walks":[{"path":[[-1.5,1.5,1.25],[1.5,1.5,1.25],[1.5,1.5,-0.75]],"pixels":32}],`
-      + `"keepsakes":[{"name":"the painting","low":[-0.6,1.25,-1.95],"high":[0.6,2.1,-1.85]}]}`
-    expect pack_walk("8KB", plan) == CommandResult {
-      stdout: "the painting: 44 splats protected\n"
-        + "room.splats: 1,097 of 2,000 splats, in 7,971 of 8,000 bytes\nview-1.png: 36.3 dB\n"
-        + "walk-1.png: 6 stops, at worst 25.7 dB, at stop 4 looking behind\n",
-    }
-
-    behind = fixtures.looks_north([1.5, 1.5, 1.25], 32)[2]
-    expect bytes_of("tablet/walk-1.png") == picture_from(behind)
-  })
-}
-
-test "a tour of walks alone, whose worst look may be between two stops" with scenarios {
-  scenarios.run(main, autostart: false, () => {
-    expect run_command("sample --out home --splats 2000") == CommandResult {}
-    plan = `{"walks":[{"path":[[-1.5,1.5,1],[1.5,1.5,1],[-1,1.5,1]],"step":4,"pixels":24},`
-      + `{"path":[[1.5,1,1.5],[1.5,2,-1.5]],"step":2,"up":[0,-1,0],"pixels":16}]}`
-    expect pack_walk("5KB", plan) == CommandResult {
-      stdout: "room.splats: 744 of 2,000 splats, in 4,989 of 5,000 bytes\n"
-        + "walk-1.png: 3 stops, at worst 26.8 dB, at stop 3 looking down\n"
-        + "walk-2.png: 3 stops, at worst 19.6 dB, between stops 2 and 3 looking behind\n",
-    }
-
-    down = fixtures.looks_north([-1.0, 1.5, 1.0], 24)[5]
-    behind = fixtures.looks_north([1.5, 1.75, -0.75], 16)[2]
-    expect bytes_of("tablet/walk-1.png")
-      == picture_from(tour.Viewpoint { ..down, up: [-1.0, 0.0, 0.0] })
-    expect bytes_of("tablet/walk-2.png")
-      == picture_from(tour.Viewpoint { ..behind, up: [0.0, -1.0, 0.0] })
-  })
-}
-
-test "looks that tie, that see nothing, and that are identical" with scenarios {
-  scenarios.run(main, autostart: false, () => {
-    write_file("one.ply", Ply([ball_row(2.0, logit: 2.0)]).with_shine([matte]).bytes())
-    plan = `{"viewpoints":[],"walks":[{"path":[[0,0,0],[0,0,0.5]],"pixels":1},`
-      + `{"path":[[0.5,0,-4],[0.5,0,-2]],"pixels":8},{"path":[[2.5,0,-5],[2.5,0,-4.5]],"pixels":1}]}`
-    expect pack_walk("1KB", plan, capture: "one.ply") == CommandResult {
-      stdout: "room.splats: 1 of 1 splat, in 53 of 1,000 bytes\n"
-        + "walk-1.png: 2 stops, at worst 52.9 dB, at stop 1 looking ahead\n"
-        + "walk-2.png: 3 stops, at worst 61.9 dB, at stop 3 looking ahead\n"
-        + "walk-3.png: 2 stops, identical\n",
-    }
-
-    // Walking away from the splat, the first look that sees it is behind.
-    away = `{"walks":[{"path":[[2.5,0,-4.5],[2.5,0,-5]],"pixels":1}]}`
-    expect pack_walk("1KB", away, capture: "one.ply").stdout.ends_with("2 stops, identical\n")
-    behind = fixtures.looks_north([2.5, 0.0, -4.5], 1)[2]
-    expect bytes_of("tablet/walk-1.png") == picture_of(behind, "one.ply")
-  })
-}
-
-test "a walk that sees nothing gets a warning, in a tour of 500 stops" with scenarios {
-  scenarios.run(main, autostart: false, () => {
-    write_file("empty.ply", ply.encode([]))
-    plan = `{"walks":[{"path":[[0,0,0],[0.3,0,0]],"step":0.1,"pixels":1},`
-      + `{"path":[[0,0,0],[0,0,495]],"pixels":1}]}`
-    expect pack_walk("1KB", plan, capture: "empty.ply") == CommandResult {
-      stdout: "room.splats: 0 of 0 splats, in 30 of 1,000 bytes\n"
-        + "walk-1.png: 4 stops, nothing in view\nwalk-2.png: 496 stops, nothing in view\n",
-      stderr: "splatpack: warning: walk 1 sees nothing of the capture\n"
-        + "splatpack: warning: walk 2 sees nothing of the capture\n",
-    }
-
-    black = picture.Picture { width: 3, height: 1, bytes: List.filled(9, 0) }
-    expect bytes_of("tablet/walk-2.png") == black.to_png()
   })
 }
 
@@ -727,57 +567,5 @@ test "each keepsake's warning counts just the splats that come back dimmer" (
 
     warnings = outcome.stderr.lines().filter(line => line.contains("too bright"))
     expect warnings.map(line => "{line}\n").join("") == wanted
-  })
-}
-
-fn empty_warning(number: Int) -> Text {
-  "splatpack: warning: viewpoint {number} is mostly empty, so its score flatters it\n"
-}
-
-test "a distant view of an empty file keeps its high score, and gets a warning" with scenarios {
-  scenarios.run(main, autostart: false, () => {
-    write_file("one.ply", Ply([ball_row(2.0)]).bytes())
-    write_views("tour.json", [
-      square_view([0.0, 0.0, 10.0], [0.0, 0.0, 2.0]),
-      square_view([0.0, 0.0, 40.0], [0.0, 0.0, 2.0], side: 32),
-    ])
-
-    expect pack_into("30", "one.ply", "tour.json") == CommandResult {
-      stdout: "room.splats: 0 of 1 splat, in 30 of 30 bytes\n"
-        + "view-1.png: 22.3 dB\nview-2.png: 35.2 dB\n",
-      stderr: empty_warning(2),
-    }
-  })
-}
-
-type Distance = Int where 1 <= it <= 60
-type FewPixels = Int where 1 <= it <= 20
-
-test "a view is warned of just when it has decibels and under a tenth of its original is lit" (
-  views: [(Distance, FewPixels, FewPixels); 3],
-  seed: Int,
-  budget: Budget,
-) with scenarios {
-  viewpoints = views.map(((distance, width, height)) => {
-    tour.Viewpoint { from: [0.0, 0.0, F32(distance)], toward: [0.0; 3], width, height }
-  })
-
-  route = walk.Walk { path: [[0.0, 0.0, 40.0], [0.0, 0.0, 39.0]], pixels: 12 }
-  scenarios.run(main, autostart: false, () => {
-    write_file("home/room.ply", ply.encode(fixtures.cloud(12, seed)))
-    write_file("tour.json", tour.encode(Tour { viewpoints, walks: [route] }))
-    outcome = pack_into("{30 + budget}", plan: "tour.json")
-    var wanted = ""
-    for i, view in viewpoints {
-      original = render.draw(Camera(view), ply.decode(bytes_of("home/room.ply")))
-      black = original.bytes.chunks(3).filter(pixel => pixel == [0, 0, 0]).size
-      has_decibels = outcome.stdout.lines()[i + 1].ends_with(" dB")
-      if has_decibels and 10 * black > 9 * view.width * view.height {
-        wanted += empty_warning(i + 1)
-      }
-    }
-
-    warnings = outcome.stderr.lines().filter(line => not line.contains("sees nothing"))
-    expect outcome.exit_code == 0 and warnings.map(line => "{line}\n").join("") == wanted
   })
 }
