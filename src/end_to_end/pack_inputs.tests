@@ -53,6 +53,27 @@ test "a bad walk or box is refused before anything is printed or written" {
   })
 }
 
+test "a bad capture is refused with its line or its splat, and nothing is written" {
+  var unturned = ball_row(2.0)
+  unturned[10] = 0.0  // Its rotation is now all zeros.
+  (capture, message) = each(
+    (
+      Ply([ball_row(2.0)]).with_element("element face 0\nproperty half area\n"),
+      "line 19 of the header isn't that of a splat capture",
+    ),
+    (Ply([ball_row(2.0), unturned]), "splat 2 has a value that isn't a usable number"),
+  )
+
+  with_empty_disk(() => {
+    write_capture(capture.bytes())
+    write_tour(Tour { viewpoints: [front] })
+    write_file("tablet/view-1.png", "old")
+    before = all_files()
+    expect run_pack("1KB") == refusal("home/room.ply: {message}")
+    expect all_files() == before
+  })
+}
+
 // A capture ends where its header says
 
 const wrong_length =

@@ -1,7 +1,7 @@
 // `unpack` writes a PLY file, refuses a damaged room, and never replaces a file.
 import vectors { Vec3 }
 import server/scenarios { CommandResult, read_file_bytes, run_command, write_file }
-import ../main { bytes_of, refusal, with_sample }
+import ../main { all_files, bytes_of, refusal, with_empty_disk, with_sample }
 import ../ply
 import ../scene { Scene }
 
@@ -21,5 +21,15 @@ test "unpack writes a PLY file, and refuses what it can't read" {
     expect run_command("unpack a.ply -o b.ply") == refusal("a.ply: it isn't a packed room")
     expect run_command("unpack none -o b.ply") == refusal("none: no such file or folder")
     expect read_file_bytes("b.ply") is none
+  })
+}
+
+test "a file that's only zeros after its version is refused, and nothing is written" {
+  with_empty_disk(() => {
+    write_file("cut.splats", concat(["SPLT", [1], [0; 20]]))
+    before = all_files()
+    expect run_command("unpack cut.splats --out back.ply")
+      == refusal("cut.splats: it's damaged or incomplete")
+    expect all_files() == before
   })
 }
