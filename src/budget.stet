@@ -1,30 +1,76 @@
-// Searches for the finest file that fits a budget.
+// When a file uses enough of a budget, and three ways to search for one that does. They know
+// nothing of splats. filling.stet runs them in turn, and says why it takes three.
 
-// Prices are handled as base 2 logarithms. At the lowest nothing is given up, and at the highest
-// everything is.
-pub const lowest = -60.0
-const highest = 60.0
-const first_guess = -10.0
+// The base 2 logarithm of a price (see candidate.stet). A lower price tends to give a larger file.
+pub type LogPrice = F64
+
+pub const lowest: LogPrice = -60.0  // Nothing is given up.
+const highest: LogPrice = 60.0      // Everything is.
+const first_guess: LogPrice = -10.0
 const most_trials = 24
 const most_halvings = 24
-const full_enough = 0.995
 
-// `excess` is the logarithm of the file's size over the size that's aimed for.
-type Trial { log_price: F64, excess: F64 }
+// The file at one end fits, and the one at the other, which is lower, doesn't.
+pub data Gap { fits: LogPrice, too_large: LogPrice }
 
-// A price whose file fits, and a lower one whose file doesn't.
-pub data Gap { fits: F64, too_large: F64 }
-
-// It has a gap if the size jumps there, from too little of the budget to too much.
+// It has a gap if the file isn't enough, and the search tried one that's too large.
 pub data Found { file: List<u8>, gap: Gap? = none }
+
+// When to stop
+//
+// There are two marks, and both are 99.5%. The first search aims for that share of the *spare*
+// bytes, which are those that the keepsakes leave. Keepsakes can take nearly all of a budget, and
+// 0.5% of the whole might then be all that the rest of the room gets. The later searches may make
+// dozens more files, so they only run if the first misses an easier mark, which is that share of
+// the *whole* budget. That's the one that a user sees.
+
+const full_thousandths = 995
+const full_share = F64(full_thousandths) / 1000.0
+
+// A smaller budget may leave as much as this one, which is 50 bytes, or only a few splats.
+const small_budget = 10_000
+
+// Returns the share of the spare bytes that a file of this size takes, if the keepsakes need
+// `least`. One of their bytes counts as spare, so that the share is never zero.
+fn share_used(size: Size, least: Size, budget: Size) -> F64 {
+  fixed = F64(least) - 1.0
+  (F64(size) - fixed) / (F64(budget) - fixed)
+}
+
+// The first mark, as claims state it.
+pub spec fn is_full(size: Size, least: Size, budget: Size) -> Bool {
+  share_used(size, least, budget) >= 0.995
+}
+
+// The easier mark.
+pub fn is_enough(size: Size, budget: Size) -> Bool {
+  claim if result and budget >= 10_000 { 1000 * size >= 995 * budget }
+  claim if 1000 * size >= 995 * budget { result }
+
+  may_go_unused = max(budget, small_budget) * (1000 - full_thousandths) / 1000
+  budget - size <= may_go_unused
+}
+
+fn Found.new(take file: List<u8>, take gap: Gap, budget: Size) -> Found {
+  if is_enough(file.size, budget) { Found { file } } else { Found { file, gap } }
+}
+
+// Following the slope
+
+// Any share from `full_share` to 1 ends the search. Guesses are made in logarithms, where the
+// square root is halfway between those, so a guess that's a little off either way still lands.
+const aimed_share = full_share.sqrt()
+
+// `excess` is the logarithm of the file's share over the share that's aimed for.
+type Trial { log_price: LogPrice, excess: F64 }
 
 // Halving the price tends to make a file about a third larger. `boldness` grows with each trial, to
 // get across a stretch where the size hardly changes.
-fn extrapolate(trial: Trial, boldness: F64) -> F64 {
+fn extrapolate(trial: Trial, boldness: F64) -> LogPrice {
   (trial.log_price + boldness * trial.excess / 0.4).clamp(lowest, highest)
 }
 
-fn next_price(over: Trial?, under: Trial?, trials: Int) -> F64 {
+fn next_price(over: Trial?, under: Trial?, trials: Int) -> LogPrice {
   claim if trials == most_trials - 1 and over is none { identical(result, lowest) }
   claim if trials == most_trials - 1 and over is not none and under is none {
     identical(result, highest)
@@ -45,65 +91,27 @@ fn next_price(over: Trial?, under: Trial?, trials: Int) -> F64 {
   }
 }
 
-// Returns how much of the room that's left by the `least` bytes a file of this size takes.
-fn share_used(size: Size, least: Size, budget: Size) -> F64 {
-  fixed = F64(least) - 1.0
-  (F64(size) - fixed) / (F64(budget) - fixed)
-}
-
-// It takes 99.5% of that room.
-pub spec fn is_full(size: Size, least: Size, budget: Size) -> Bool {
-  share_used(size, least, budget) >= 0.995
-}
-
-// It takes 99.5% of the whole budget. Under 10KB it may leave the same 50 bytes as it could there,
-// which are only a few splats.
-pub fn is_enough(size: Size, budget: Size) -> Bool {
-  claim if result and budget >= 10_000 { 1000 * size >= 995 * budget }
-  claim if 1000 * size >= 995 * budget { result }
-
-  budget - size <= max(budget, 10_000) / 200
-}
-
-// Where many splats are alike, the size is level and then very steep, and guessing from its slope
-// only creeps toward the budget. Halving doesn't depend on the slope.
-fn halve(budget: Size, take first: List<u8>, wide: Gap, make: fn(F64) -> List<u8>) -> Found {
-  proved require first.size <= budget
-  claim result.file.size <= budget
-  claim result.file == old first or any price: F64 { result.file == make(price) }
-  claim if is_enough((old first).size, budget) { result.file == old first }
-  claim (result.gap is none) == is_enough(result.file.size, budget)
-
-  var best = first, gap = wide
-  for _ in 0..most_halvings {
-    if is_enough(best.size, budget) { break }
-    log_price = (gap.fits + gap.too_large) / 2.0
-    file = make(log_price)
-    if file.size > budget {
-      gap.too_large = log_price
-    } else {
-      (best, gap.fits) = (file, log_price)
-    }
-  }
-
-  if is_enough(best.size, budget) { Found { file: best } } else { Found { file: best, gap } }
-}
-
-// Returns the best file from `make` that fits, or `fallback` if none does. `make` is given the
-// logarithm of a price.
-pub fn fill(budget: Size, take fallback: List<u8>, make: fn(F64) -> List<u8>) -> Found {
+// Guesses each price from the sizes so far. Returns the last file from `make` that fits, or
+// `fallback`, which has only the keepsakes, if none does.
+pub fn follow_slope(
+  budget: Size,
+  take fallback: List<u8>,
+  make: fn(LogPrice) -> List<u8>,
+) -> Found {
   proved require fallback.size <= budget
   claim result.file.size <= budget
 
   // It falls back only if even the file at the highest price doesn't fit.
   claim (result.file == fallback and make(highest).size > budget)
-    or any price: F64 { result.file == make(price) }
+    or any log_price: LogPrice { result.file == make(log_price) }
 
   // If every file fits, it returns the finest, or one that all but fills the budget.
-  claim if every price: F64 { make(price).size <= budget } {
+  claim if every log_price: LogPrice { make(log_price).size <= budget } {
     result.gap is none
       and (result.file == make(lowest) or is_full(result.file.size, fallback.size, budget))
   }
+
+  claim if result.gap is not none { not is_enough(result.file.size, budget) }
 
   least = fallback.size
   spec last_resort = fallback
@@ -112,7 +120,7 @@ pub fn fill(budget: Size, take fallback: List<u8>, make: fn(F64) -> List<u8>) ->
     invariant if under is none {
       best == last_resort
     } else {
-      any tried: F64 { best == make(tried) }
+      any tried: LogPrice { best == make(tried) }
     }
 
     invariant trials == 0 or over is not none or under is not none
@@ -124,22 +132,55 @@ pub fn fill(budget: Size, take fallback: List<u8>, make: fn(F64) -> List<u8>) ->
     log_price = next_price(over, under, trials)
     file = make(log_price)
     used = share_used(file.size, least, budget)
-    trial = Trial { log_price, excess: (used / full_enough.sqrt()).log2() }
+    trial = Trial { log_price, excess: (used / aimed_share).log2() }
     if file.size > budget {
       over = trial
     } else {
       (best, under) = (file, trial)
-      if used >= full_enough or log_price == lowest { break }
+      if used >= full_share or log_price == lowest { break }
     }
   }
 
   (some(a), some(b)) = (over, under) else return Found { file: best }
-  halve(budget, best, Gap { fits: b.log_price, too_large: a.log_price }, make)
+  Found(best, Gap { fits: b.log_price, too_large: a.log_price }, budget)
 }
+
+// Halving the gap
+
+// Tries the middle of the gap again and again, until a file is enough. If a gap is still left, the
+// size jumps there, from too little of the budget to too much.
+pub fn halve_gap(budget: Size, take first: Found, make: fn(LogPrice) -> List<u8>) -> Found {
+  proved require first.file.size <= budget
+  claim result.file.size <= budget
+  claim result.file == (old first).file
+    or any log_price: LogPrice { result.file == make(log_price) }
+  claim if (old first).gap is none or is_enough((old first).file.size, budget) {
+    result.file == (old first).file
+  }
+
+  claim (result.gap is none) == ((old first).gap is none or is_enough(result.file.size, budget))
+
+  wide = first.gap else return first
+  var best = take first.file, gap = wide
+  for _ in 0..most_halvings {
+    if is_enough(best.size, budget) { break }
+    log_price = (gap.fits + gap.too_large) / 2.0
+    file = make(log_price)
+    if file.size > budget {
+      gap.too_large = log_price
+    } else {
+      (best, gap.fits) = (file, log_price)
+    }
+  }
+
+  Found(best, gap, budget)
+}
+
+// Halving a range of small steps
 
 // Returns a file that fits, and is no smaller than `first`. `make` is given a step from 1 to
 // `steps`, and makes a file that's at most a little larger than the one before, or than `first`.
-pub fn fill_by_steps(
+pub fn halve_steps(
   budget: Size,
   take first: List<u8>,
   steps: Size,

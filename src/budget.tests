@@ -1,9 +1,14 @@
 fn bytes(count: Int) -> List<u8> { List.filled(count, 0) }
 
+// The two searches for a price, as filling.stet runs them.
+fn search(budget: Size, fallback: List<u8>, make: fn(LogPrice) -> List<u8>) -> Found {
+  halve_gap(budget, follow_slope(budget, fallback, make), make)
+}
+
 test "a smooth curve is followed in a few trials" {
   budget = each(2000, 30_000, 900_000)
   var trials = 0
-  found = fill(budget, bytes(100), log_price => {
+  found = search(budget, bytes(100), log_price => {
     trials += 1
     bytes(100 + (500.0 * log_price.exp2().pow(-0.5)).to_int_clamped(0, 2_000_000))
   })
@@ -13,7 +18,7 @@ test "a smooth curve is followed in a few trials" {
 
 test "with room to spare, it ends at the lowest price" {
   var last_price = 1.0
-  _ = fill(each(5100, 1 << 40), bytes(100), log_price => {
+  _ = search(each(5100, 1 << 40), bytes(100), log_price => {
     last_price = log_price.exp2()
     bytes(5000)
   })
@@ -22,29 +27,29 @@ test "with room to spare, it ends at the lowest price" {
 }
 
 test "if nothing fits, the fallback is returned" {
-  expect fill(3, [1, 2, 3], _ => bytes(4)) == Found { file: [1, 2, 3] }
+  expect search(3, [1, 2, 3], _ => bytes(4)) == Found { file: [1, 2, 3] }
 }
 
 test "a size that jumps over the budget gives the smaller file, and where it jumps" {
-  found = fill(900, bytes(10), log_price => bytes(if log_price < 5.2 { 5000 } else { 200 }))
+  found = search(900, bytes(10), log_price => bytes(if log_price < 5.2 { 5000 } else { 200 }))
   expect found.file.size == 200
   expect found.gap is some(gap) and 5.19999 < gap.too_large < 5.2 <= gap.fits < 5.20001
 }
 
 // It's level, and then rises to a megabyte as the logarithm of the price falls by `width`.
-fn ramp(log_price: F64, width: F64, least: Int) -> List<u8> {
+fn ramp(log_price: LogPrice, width: F64, least: Int) -> List<u8> {
   bytes(least + (1e6 * (-7.3 - log_price) / width).to_int_clamped(0, 1_000_000))
 }
 
 test "a size that's level and then steep still fills the budget" {
   (budget, width) = (each(10_000, 500_000, 900_000), each(1.0, 0.01))
-  size = fill(budget, bytes(30), log_price => ramp(log_price, width, 100)).file.size
+  size = search(budget, bytes(30), log_price => ramp(log_price, width, 100)).file.size
   expect 995 * budget / 1000 <= size <= budget
 }
 
 test "a file that takes 99.5% of the budget stays, even if that's nearly all keepsakes" {
   least = each(994_999, 995_000)
-  size = fill(1_000_000, bytes(least), log_price => ramp(log_price, 1e-3, least)).file.size
+  size = search(1_000_000, bytes(least), log_price => ramp(log_price, 1e-3, least)).file.size
   expect (size == least) == (least == 995_000)
 }
 
@@ -58,6 +63,6 @@ test "steps of at most 50 bytes fill a budget, however the size falls between th
   for growth in growths { sizes.push(max(sizes[sizes.size - 1] + growth, 0)) }
   last = sizes[growths.size]
   budget = max(last * percent / 200, 100)
-  size = fill_by_steps(budget, bytes(100), growths.size, step => bytes(sizes[step])).size
+  size = halve_steps(budget, bytes(100), growths.size, step => bytes(sizes[step])).size
   expect max(min(last, budget - 50), 100) <= size <= budget
 }

@@ -4,7 +4,7 @@ import vectors { Vec3, vec3 }
 import ./budget
 import ./camera { Camera }
 import ./candidate { Candidate }
-import ./draft { Draft }
+import ./filling { file_at, has_keepsakes_of, is_base }
 import ./grid
 import ./keepsakes
 import ./merging { Forest }
@@ -91,84 +91,6 @@ fn keepsakes_alone(capture: [Splat], plan: Tour) -> Scene {
   Scene { origin, keepsakes: keepsakes.set_aside(capture, plan.keepsakes, origin) }
 }
 
-// The file is that of a scene with the same keepsakes as `base`, and with all of its shapes.
-spec fn has_keepsakes_of(file: [u8], base: Scene) -> Bool {
-  opaque
-
-  any whole: Scene {
-    scene.is_file_of(file, whole)
-      and whole.has_shapes()
-      and identical(whole.origin, base.origin)
-      and whole.keepsakes == base.keepsakes
-  }
-}
-
-// Its origin can be stored, and its keepsakes need no codebook.
-spec fn is_base(base: Scene) -> Bool {
-  base.origin.is_finite() and every splat in base.keepsakes { splat.source is :own(_) }
-}
-
-fn file_of(take others: Draft, base: Scene) -> List<u8> {
-  claim if is_base(base) { has_keepsakes_of(result, base) }
-
-  others.into_scene(base).encode()
-}
-
-fn file_at(log_price: F64, forest: Forest, base: Scene) -> List<u8> {
-  claim if is_base(base) { has_keepsakes_of(result, base) }
-
-  price = log_price.exp2()
-  file_of(Draft(forest.cut(price), price, base.origin), base)
-}
-
-// Where the size jumps over the budget, part of the room is packed more finely than the rest.
-fn fill_gap(
-  most_bytes: Size,
-  take first: List<u8>,
-  gap: budget.Gap,
-  forest: Forest,
-  base: Scene,
-) -> List<u8> {
-  proved require first.size <= most_bytes
-  claim result.size <= most_bytes
-  claim if is_base(base) and has_keepsakes_of(old first, base) { has_keepsakes_of(result, base) }
-
-  (high, low) = (gap.fits.exp2(), gap.too_large.exp2())
-  coarse = Draft(forest.cut(high), high, base.origin)
-
-  // That part is packed at the lower price. But in a file that's dense enough to be padded, one
-  // more splat can take thousands of bytes. Then it's rounded at no price, where each splat has its
-  // own shape and so isn't dense: first with no more splats, and with more only if those run out.
-  var file = first
-  for (cut_price, rounding_price) in [(low, low), (high, 0.0), (low, 0.0)] {
-    invariant if is_base(base) and has_keepsakes_of(old first, base) {
-      has_keepsakes_of(file, base)
-    }
-
-    if budget.is_enough(file.size, most_bytes) { break }
-    fine = Draft(forest.cut(cut_price), rounding_price, base.origin)
-    file = budget.fill_by_steps(most_bytes, file, forest.size, seam => {
-      file_of(draft.splice(fine, coarse, seam), base)
-    })
-  }
-
-  file
-}
-
-fn fill_budget(most_bytes: Size, take smallest: List<u8>, forest: Forest, base: Scene) -> List<u8> {
-  proved require smallest.size <= most_bytes
-  claim result.size <= most_bytes
-  claim if is_base(base) and has_keepsakes_of(old smallest, base) { has_keepsakes_of(result, base) }
-  claim if every log_price: F64 { file_at(log_price, forest, base).size <= most_bytes } {
-    result == file_at(budget.lowest, forest, base)
-      or budget.is_full(result.size, (old smallest).size, most_bytes)
-  }
-
-  found = budget.fill(most_bytes, smallest, log_price => file_at(log_price, forest, base))
-  gap = found.gap else return found.file
-  fill_gap(most_bytes, found.file, gap, forest, base)
-}
-
 pub fn pack(capture: [Splat], plan: Tour, most_bytes: Size) -> List<u8> {
   proved require every splat in capture { splat.is_captured() }
   claim if succeeds { result.size <= most_bytes }
@@ -195,8 +117,9 @@ pub fn pack(capture: [Splat], plan: Tour, most_bytes: Size) -> List<u8> {
   // If the room fits however finely it's packed, it isn't packed coarsely while bytes go unused.
   spec alone = keepsakes_alone(capture, plan)
   spec others = forest_of_others(capture, plan, alone.origin)
-  claim if succeeds
-      and every log_price: F64 { file_at(log_price, others, alone).size <= most_bytes } {
+  claim if succeeds and every log_price: budget.LogPrice {
+    file_at(log_price, others, alone).size <= most_bytes
+  } {
     result == file_at(budget.lowest, others, alone)
       or budget.is_full(result.size, alone.encode().size, most_bytes)
   }
@@ -217,7 +140,7 @@ pub fn pack(capture: [Splat], plan: Tour, most_bytes: Size) -> List<u8> {
 
   forest = forest_of_others(capture, plan, base.origin)
   prove is_base(base) and has_keepsakes_of(smallest, base)
-  file = fill_budget(most_bytes, smallest, forest, base)
+  file = filling.fill(most_bytes, smallest, forest, base)
   prove has_keepsakes_of(file, base)
   file
 }

@@ -104,7 +104,13 @@ fn expect_to_fill(seed: Int, percent: Percent) {
   base = keepsakes_alone(capture, plan)
   forest = forest_of_others(capture, plan, base.origin)
   var fits = F64.infinity(), too_large = -F64.infinity()
-  found = budget.fill(needed + spare, base.encode(), log_price => {
+  guessed = budget.follow_slope(needed + spare, base.encode(), log_price => {
+    tried = file_at(log_price, forest, base)
+    if tried.size <= needed + spare { fits = log_price } else { too_large = log_price }
+    tried
+  })
+
+  found = budget.halve_gap(needed + spare, guessed, log_price => {
     tried = file_at(log_price, forest, base)
     if tried.size <= needed + spare { fits = log_price } else { too_large = log_price }
     tried
