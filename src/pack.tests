@@ -92,43 +92,75 @@ test "a large budget keeps everything" {
 
 type Percent = Int where 5 <= it <= 95
 
-// A file's size can jump as the price falls, since one more splat may change the whole codebook.
-fn expect_to_fill(seed: Int, percent: Percent) {
-  capture = cloud(150, seed)
-  plan = Tour { viewpoints: [ahead], keepsakes: [Region { ..corner, low: [0.5, 0.5, -1.0] }] }
-  needed = needed_for(capture, plan)
-  spare = (pack(capture, plan, 1 << 20).size - needed) * percent / 100
-  file = pack(capture, plan, needed + spare)
-  if file.size - needed >= spare * 99 / 100 { return }
-
-  base = keepsakes_alone(capture, plan)
-  forest = forest_of_others(capture, plan, base.origin)
-  var fits = F64.infinity(), too_large = -F64.infinity()
-  guessed = budget.follow_slope(needed + spare, base.encode(), log_price => {
-    tried = file_at(log_price, forest, base)
-    if tried.size <= needed + spare { fits = log_price } else { too_large = log_price }
-    tried
-  })
-
-  found = budget.halve_gap(needed + spare, guessed, log_price => {
-    tried = file_at(log_price, forest, base)
-    if tried.size <= needed + spare { fits = log_price } else { too_large = log_price }
-    tried
-  })
-
-  expect 0.0 <= fits - too_large < 0.1
-  expect file == found.file or file.size >= max(found.file.size, needed + spare - 50)
+// Returns a budget that's this much of the way from the least file's size to the finest's.
+fn tight_budget(room: [Splat], tour: Tour, percent: Percent) -> Size {
+  needed = needed_for(room, tour)
+  needed + (pack(room, tour, 1 << 20).size - needed) * percent / 100
 }
 
-test "a tight budget is used, unless a slightly finer file is too large" (
-  seed: Int,
-  percent: Percent,
-) {
+const small_keepsake = Tour {
+  viewpoints: [ahead],
+  keepsakes: [Region { ..corner, low: [0.5, 0.5, -1.0] }],
+}
+
+fn expect_to_fill(seed: Int, percent: Percent) {
+  room = cloud(150, seed)
+  most_bytes = tight_budget(room, small_keepsake, percent)
+  expect most_bytes - 50 <= pack(room, small_keepsake, most_bytes).size <= most_bytes
+}
+
+test "a tight budget is filled to within 50 bytes" (seed: Int, percent: Percent) {
   set_time_limit(120s)
   expect_to_fill(seed, percent)
 }
 
-test "a budget that falls in a jump of 60 bytes" { expect_to_fill(-110_596_802_055, 52) }
+// Makes the files for a search, and notes the last prices that did and didn't fit.
+type Watcher {
+  most_bytes: Size,
+  forest: Forest,
+  base: Scene,
+  fits: budget.LogPrice = F64.infinity(),
+  too_large: budget.LogPrice = -F64.infinity(),
+}
+
+fn Watcher.make(edit self, log_price: budget.LogPrice) -> List<u8> {
+  file = file_at(log_price, @forest, @base)
+  if file.size <= @most_bytes { @fits = log_price } else { @too_large = log_price }
+  file
+}
+
+// A file's size can jump as the price falls, since one more splat may change the whole codebook.
+fn expect_short_only_at_a_jump(seed: Int, percent: Percent) {
+  room = cloud(150, seed)
+  most_bytes = tight_budget(room, small_keepsake, percent)
+  base = keepsakes_alone(room, small_keepsake)
+  var watcher = Watcher {
+    most_bytes,
+    forest: forest_of_others(room, small_keepsake, base.origin),
+    base,
+  }
+
+  guessed = budget.follow_slope(most_bytes, base.encode(), log_price => watcher.make(log_price))
+  size = budget.halve_gap(most_bytes, guessed, log_price => watcher.make(log_price)).file.size
+
+  least = base.encode().size
+  is_short = size - least < (most_bytes - least) * 99 / 100
+  if is_short { expect 0.0 <= watcher.fits - watcher.too_large < 0.1 }
+}
+
+test "the search for a price leaves over 1% of the spare bytes only where the size jumps" (
+  seed: Int,
+  percent: Percent,
+) {
+  set_time_limit(120s)
+  expect_short_only_at_a_jump(seed, percent)
+}
+
+test "a budget that falls in a jump of 60 bytes" {
+  (seed, percent) = (-110_596_802_055, 52)
+  expect_to_fill(seed, percent)
+  expect_short_only_at_a_jump(seed, percent)
+}
 
 test "a keepsake isn't among the other splats too" {
   capture = cloud(100, 8)
@@ -305,8 +337,7 @@ test "splats, and nothing else, fill all but 50 bytes of a budget that the room 
   capture = room.splats()
   marked: List<Region> = if has_keepsake { [Region { ..corner, low: [0.5; 3] }] } else { [] }
   plan = Tour { viewpoints: [if is_seen { ahead } else { away }], keepsakes: marked }
-  needed = needed_for(capture, plan)
-  most_bytes = needed + (pack(capture, plan, 1 << 20).size - needed) * percent / 100
+  most_bytes = tight_budget(capture, plan, percent)
   file = pack(capture, plan, most_bytes)
   expect most_bytes - 50 <= file.size <= most_bytes
 
