@@ -10,6 +10,7 @@ import ./pack
 import ./picture
 import ./ply
 import ./render
+import ./report { Printer, Refusal, splats_text }
 import ./rounded
 import ./sample
 import ./scene
@@ -55,25 +56,6 @@ Pack is cli.Cli {
 Unpack is cli.Cli { out as "-o --out FILE" }
 Sample is cli.Cli { out as "-o --out FOLDER" }
 
-type Refusal { exit_code: u8 = 2, message: Text }
-
-// Prints lines until one is lost, as after `| head`, and then lets the work go on without them.
-type Printer { lost: io.Error? = none }
-
-fn Printer.print(edit self, line: Str) {
-  claim succeeds
-
-  if @lost is not none { return }
-  io.write_stdout("{line}\n") catch e { @lost = e }
-}
-
-// Lost output ends the command as it would have with Console.print, but once the work is done.
-fn Printer.exit_code(self) -> u8 {
-  lost = @lost else return 0
-  if lost.reason is :closed { return 141 }
-  io.report(101, "The program couldn't write its standard output.")
-}
-
 fn read_capture(file: cli.File) -> List<Splat> {
   claim if succeeds {
     every splat in result { splat.is_captured() }
@@ -85,9 +67,7 @@ fn read_capture(file: cli.File) -> List<Splat> {
   }
 
   if has_shine {
-    Log.line(
-      "splatpack: warning: the capture's shine isn't kept, and the decibels don't count its loss"
-    )
+    report.warn("the capture's shine isn't kept, and the decibels don't count its loss")
   }
 
   splats
@@ -129,56 +109,7 @@ fn Outputs.checked_path(self, name: Str) -> Path {
   path
 }
 
-fn warn_of_dimming(keepsake: Str, count: Int) {
-  claim Log.line called
-
-  (name, splats) = (system.unquoted_line(keepsake), system.unquoted_line(splat_count(count)))
-  Log.line("splatpack: warning: {name} has {splats} too bright to store exactly")
-}
-
-// A region with nothing in it was probably marked in the wrong place.
-fn describe_keepsake(capture: [Splat], region: tour.Region, edit printer: Printer) {
-  claim if any splat in capture {
-    region.contains(splat.position) and rounded.is_too_bright(splat.color)
-  } {
-    warn_of_dimming(region.name, _) called
-  }
-
-  inside = capture.filter(splat => region.contains(splat.position))
-  name = system.unquoted_line(region.name)
-  if inside.is_empty() {
-    Log.line("splatpack: warning: no splat is inside {name}, so it protects nothing")
-    return
-  }
-
-  printer.print("{name}: {splat_count(inside.size)} protected")
-  too_bright = inside.count(splat => rounded.is_too_bright(splat.color))
-  if too_bright > 0 { warn_of_dimming(region.name, too_bright) }
-}
-
-fn describe_left_out(capture: [Splat], plan: Tour, edit printer: Printer) {
-  for region in plan.leave_out {
-    inside = capture.filter(splat => region.contains(splat.position))
-    name = system.unquoted_line(region.name)
-    if inside.is_empty() {
-      Log.line("splatpack: warning: no splat is inside {name}, so it leaves nothing out")
-      continue
-    }
-
-    gone = inside.count(splat => leave_out.is_left_out(splat, plan))
-    printer.print("{name}: {splat_count(gone)} left out")
-    if gone < inside.size {
-      spared = system.unquoted_line(splat_count(inside.size - gone))
-      Log.line("splatpack: warning: keepsakes protect {spared} inside {name} from being left out")
-    }
-  }
-}
-
-fn splat_count(count: Int) -> Text {
-  "{count.with_commas()} {if count == 1 { "splat" } else { "splats" }}"
-}
-
-fn describe_look(look: Look) -> Text {
+fn look_text(look: Look) -> Text {
   match look.place {
     :at_stop(number) => "at stop {number} looking {look.way.name}"
     :halfway_after(number) => "between stops {number} and {number + 1} looking {look.way.name}"
@@ -195,7 +126,7 @@ fn save_walk(
 ) {
   // The picture shows the worst look, and that's the one that the line names.
   spec found = score.worst_look(route, capture, unpacked).look
-  claim before describe_look(look) { identical(look, found) }
+  claim before look_text(look) { identical(look, found) }
   claim before io.save(_, contents, _) {
     contents
       == picture.comparison(render.draw(found.camera, capture), render.draw(found.camera, unpacked))
@@ -209,11 +140,11 @@ fn save_walk(
   io.save(outputs.checked_path(name), picture.comparison(before, after).to_png())
   verdict: Text = match worst.likeness {
     :nothing_in_view => {
-      Log.line("splatpack: warning: walk {number} sees nothing of the capture")
+      report.warn("walk {number} sees nothing of the capture")
       "nothing in view"
     }
     :identical => "identical"
-    :decibels(ratio) => "at worst {ratio.to_fixed(1)} dB, {describe_look(worst.look)}"
+    :decibels(ratio) => "at worst {ratio.to_fixed(1)} dB, {look_text(worst.look)}"
   }
 
   printer.print("{name}: {route.stops().size} stops, {verdict}")
@@ -235,15 +166,13 @@ fn save_pictures(
     io.save(outputs.checked_path(name), picture.comparison(before, after).to_png())
     verdict: Text = match picture.likeness(before, after) {
       :nothing_in_view => {
-        Log.line("splatpack: warning: viewpoint {i + 1} sees nothing of the capture")
+        report.warn("viewpoint {i + 1} sees nothing of the capture")
         "nothing in view"
       }
       :identical => "identical"
       :decibels(ratio) => {
         if before.is_mostly_empty() {
-          Log.line(
-            "splatpack: warning: viewpoint {i + 1} is mostly empty, so its score flatters it"
-          )
+          report.warn("viewpoint {i + 1} is mostly empty, so its score flatters it")
         }
 
         "{ratio.to_fixed(1)} dB"
@@ -293,7 +222,7 @@ fn pack_room(capture_file: cli.File, options: Pack, edit printer: Printer) {
       if any splat in given {
         region.contains(splat.position) and rounded.is_too_bright(splat.color)
       } {
-        warn_of_dimming(region.name, _) called
+        report.warn_of_dimming(region.name, _) called
       }
     }
   }
@@ -337,8 +266,7 @@ fn pack_room(capture_file: cli.File, options: Pack, edit printer: Printer) {
   for number in 1..=plan.viewpoints.size { _ = outputs.checked_path(picture_name(:view, number)) }
   for number in 1..=plan.walks.size { _ = outputs.checked_path(picture_name(:walk, number)) }
   capture = read_capture(capture_file)
-  for region in plan.keepsakes { describe_keepsake(capture, region, edit printer) }
-  describe_left_out(capture, plan, edit printer)
+  report.print_boxes(capture, plan, edit printer)
   captured_count = capture.size
   room = leave_out.remainder(capture, plan)
   prove every splat in room { splat.is_captured() }
@@ -346,7 +274,7 @@ fn pack_room(capture_file: cli.File, options: Pack, edit printer: Printer) {
   file = pack.pack(room, plan, budget) catch pack.TooSmall(least) {
     fail Refusal {
       exit_code: 1,
-      message: "the protected regions alone need {least.needed} bytes, for {splat_count(least.splats)}, "
+      message: "the protected regions alone need {least.needed} bytes, for {splats_text(least.splats)}, "
         + "but the budget is {budget}",
     }
   }
@@ -358,7 +286,7 @@ fn pack_room(capture_file: cli.File, options: Pack, edit printer: Printer) {
   for name in earlier_pictures(folder) { io.remove(outputs.checked_path(name)) }
   save_packed(outputs, file)
   printer.print(
-    "{packed_name}: {unpacked.size.with_commas()} of {splat_count(captured_count)}, "
+    "{packed_name}: {unpacked.size.with_commas()} of {splats_text(captured_count)}, "
       + "in {file.size.with_commas()} of {budget.with_commas()} bytes"
   )
 
@@ -411,7 +339,7 @@ fn run(command: Command, edit printer: Printer) {
 
 fn main() -> u8 {
   command = cli.read<Command>("splatpack") catch e { return cli.report(e) }
-  var printer = Printer {}
+  var printer = Printer()
   run(command, edit printer) catch e {
     return match e {
       Refusal(refusal) =>

@@ -61,7 +61,7 @@ pub fn lines_where(output: Str, is_kept: fn(Str) -> Bool) -> Text {
   output.lines().filter(line => is_kept(line)).map(line => "{line}\n").join("")
 }
 
-pub fn splats_text(count: Int) -> Text {
+pub fn count_of_splats(count: Int) -> Text {
   if count == 1 { "1 splat" } else { "{count} splats" }
 }
 

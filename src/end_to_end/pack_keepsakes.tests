@@ -4,7 +4,7 @@ import vectors { vec3 }
 import server/scenarios { read_file_bytes }
 import ../fixtures
 import ../main {
-  Box, attic, bytes_of, front, lines_where, packed_splats, run_pack, small_tour, splats_text,
+  Box, attic, bytes_of, front, lines_where, packed_splats, run_pack, small_tour, count_of_splats,
   square_view, warning, with_empty_disk, with_sample, write_capture, write_tour,
 }
 import ../ply
@@ -34,7 +34,7 @@ test "a keepsake with no splats in it gets a warning" {
 // No keepsake is dimmed without a warning
 
 fn bright_warning(name: Str, count: Int) -> Text {
-  warning("{name} has {splats_text(count)} too bright to store exactly")
+  warning("{name} has {count_of_splats(count)} too bright to store exactly")
 }
 
 test "a keepsake that's too bright gets a warning, even if the budget is then refused" {

@@ -3,8 +3,8 @@ import server/scenarios { CommandResult, read_file_bytes, write_file }
 import ../fixtures
 import ../main {
   Box, Budget, blind_warning, doorway, everything, front, lines_where, packed_splats, painting,
-  refusal, run_pack, shine_warning, splats_text, square_view, tour_path, warning, with_empty_disk,
-  with_sample, write_capture, write_tour,
+  refusal, run_pack, shine_warning, count_of_splats, square_view, tour_path, warning,
+  with_empty_disk, with_sample, write_capture, write_tour,
 }
 import ../ply
 import ../ply_builder { Ply, ball_row, matte }
@@ -46,11 +46,11 @@ test "files, scores and refusals are those of a capture that never had what's le
     expect got.exit_code == expected.exit_code
     expect without_cartons(got.stderr) == expected.stderr
     expect without_cartons(got.stdout)
-      == expected.stdout.replace(" of {splats_text(room.size)}, ", " of 40 splats, ")
+      == expected.stdout.replace(" of {count_of_splats(room.size)}, ", " of 40 splats, ")
 
     box_lines = boxes.filter(box => capture.any(splat => box.holds(splat))).map(box => {
       gone = capture.count(splat => box.holds(splat) and not keepsake.holds(splat))
-      "a carton: {splats_text(gone)} left out\n"
+      "a carton: {count_of_splats(gone)} left out\n"
     })
 
     expect lines_where(got.stdout, line => line.starts_with("a carton")) == box_lines.join("")
