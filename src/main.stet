@@ -3,23 +3,18 @@ import cli
 import io
 import settings
 import system
-import ./camera { Camera }
+import ./comparisons
 import ./keepsakes
 import ./leave_out
+import ./outputs { Outputs, packed_name }
 import ./pack
-import ./picture
 import ./ply
-import ./render
 import ./report { Printer, Refusal, splats_text }
 import ./rounded
 import ./sample
 import ./scene
-import ./score
 import ./splat { Splat }
 import ./tour { Tour }
-import ./walk { Look, Walk }
-
-const packed_name = "room.splats"
 
 // Only pack replaces or removes a file.
 claim never uses files except [files.read, io.make_folders, io.save_new, pack_room]
@@ -78,132 +73,14 @@ fn read_tour(file: cli.File) -> Tour {
   tour.decode(contents) catch e { fail Refusal { message: "{file}: {e}" } }
 }
 
-type Subject = view | walk
-
-fn picture_name(subject: Subject, number: Int) -> Text { "{subject.name}-{number}.png" }
-
-fn is_picture_name(name: Str) -> Bool {
-  (_, some(rest)) = name.cut('-') else return false
-  number = rest.trim_suffix(".png").parse_digits(10) else return false
-  number > 0 and Subject.all.any(subject => name == picture_name(subject, number))
-}
-
-// Returns the pictures that an earlier run left in the folder.
-fn earlier_pictures(folder: Path) -> List<Text> {
-  names = io.list_names(folder) catch io.Error { reason: :missing, .. } { return [] }
-  names.filter(name => is_picture_name(name)).map(name => "{name}")
-}
-
-// The folder that pack writes in, and the files that it has to leave alone.
-type Outputs { folder: Path, capture: Path, tour: Path }
-
-// Refuses a name that's an input's. Only the disk can tell, since it may have links or ignore case.
-fn Outputs.checked_path(self, name: Str) -> Path {
-  claim if succeeds { io.is_same_file(@capture, result) returned false }
-
-  path: Path = "{@folder}/{name}"
-  if io.is_same_file(@capture, path) or io.is_same_file(@tour, path) {
-    fail Refusal { message: "the output {name} would replace an input" }
-  }
-
-  path
-}
-
-fn look_text(look: Look) -> Text {
-  match look.place {
-    :at_stop(number) => "at stop {number} looking {look.way.name}"
-    :halfway_after(number) => "between stops {number} and {number + 1} looking {look.way.name}"
-  }
-}
-
-fn save_walk(
-  outputs: Outputs,
-  number: Int,
-  route: Walk,
-  capture: [Splat],
-  unpacked: [Splat],
-  edit printer: Printer,
-) {
-  // The picture shows the worst look, and that's the one that the line names.
-  spec found = score.worst_look(route, capture, unpacked).look
-  claim before look_text(look) { identical(look, found) }
-  claim before io.save(_, contents, _) {
-    contents
-      == picture.comparison(render.draw(found.camera, capture), render.draw(found.camera, unpacked))
-        .to_png()
-  }
-
-  worst = score.worst_look(route, capture, unpacked)
-  (before, after) =
-    (render.draw(worst.look.camera, capture), render.draw(worst.look.camera, unpacked))
-  name = picture_name(:walk, number)
-  io.save(outputs.checked_path(name), picture.comparison(before, after).to_png())
-  verdict: Text = match worst.likeness {
-    :nothing_in_view => {
-      report.warn("walk {number} sees nothing of the capture")
-      "nothing in view"
-    }
-    :identical => "identical"
-    :decibels(ratio) => "at worst {ratio.to_fixed(1)} dB, {look_text(worst.look)}"
-  }
-
-  printer.print("{name}: {route.stops().size} stops, {verdict}")
-}
-
-fn save_pictures(
-  outputs: Outputs,
-  plan: Tour,
-  capture: [Splat],
-  unpacked: [Splat],
-  edit printer: Printer,
-) {
-  claim never uses files except [files.read, io.save]
-  claim before io.save(path, _, _) { io.is_same_file(outputs.capture, path) returned false }
-
-  for i, view in plan.viewpoints {
-    (before, after) = (render.draw(Camera(view), capture), render.draw(Camera(view), unpacked))
-    name = picture_name(:view, i + 1)
-    io.save(outputs.checked_path(name), picture.comparison(before, after).to_png())
-    verdict: Text = match picture.likeness(before, after) {
-      :nothing_in_view => {
-        report.warn("viewpoint {i + 1} sees nothing of the capture")
-        "nothing in view"
-      }
-      :identical => "identical"
-      :decibels(ratio) => {
-        if before.is_mostly_empty() {
-          report.warn("viewpoint {i + 1} is mostly empty, so its score flatters it")
-        }
-
-        "{ratio.to_fixed(1)} dB"
-      }
-    }
-
-    printer.print("{name}: {verdict}")
-  }
-
-  for i, route in plan.walks {
-    save_walk(outputs, i + 1, route, capture, unpacked, edit printer)
-  }
-}
-
-fn save_packed(outputs: Outputs, file: [u8]) {
-  claim if succeeds { io.save returned _ }
-  claim before io.save(_, contents, _) { contents == file }
-  claim never uses files except [files.read, io.save]
-  claim before io.save(path, _, _) { io.is_same_file(outputs.capture, path) returned false }
-
-  io.save(outputs.checked_path(packed_name), file)
-}
-
 fn pack_room(capture_file: cli.File, options: Pack, edit printer: Printer) {
   claim never uses files except [
     files.read,
     io.Folder.open_or_create,
     io.Folder.lock,
-    io.remove,
-    save_packed,
-    save_pictures,
+    Outputs.remove_earlier_pictures,
+    Outputs.save_packed,
+    comparisons.save_all,
   ]
 
   // What's packed is the capture, less what's left out, with the tour and the budget that the
@@ -228,14 +105,14 @@ fn pack_room(capture_file: cli.File, options: Pack, edit printer: Printer) {
   }
 
   // What's saved is what packing returned, and that fits the budget that it was given.
-  claim before save_packed(_, file) {
+  claim before Outputs.save_packed(_, file) {
     last pack.pack(_, _, most_bytes) returned packed and file == packed and file.size <= most_bytes
   }
 
-  claim if succeeds { save_packed returned _ }
+  claim if succeeds { Outputs.save_packed returned _ }
 
   // Whatever is left out, the saved file has every splat of the capture that's in a keepsake.
-  claim before save_packed(_, file) {
+  claim before Outputs.save_packed(_, file) {
     (last read_capture(capture_file) returned given
       and last pack.pack(room, marked, _) returned _
       and every splat in given {
@@ -246,9 +123,9 @@ fn pack_room(capture_file: cli.File, options: Pack, edit printer: Printer) {
   }
 
   // The pictures are of the splats that were packed, and of the file that was saved.
-  claim before save_pictures(_, _, original, shown, _) {
+  claim before comparisons.save_all(_, _, original, shown, _) {
     (last pack.pack(packed, _, _) returned _ and identical(original, packed))
-      and (last save_packed(_, file) returned _ and identical(shown, scene.unpack(file)))
+      and (last Outputs.save_packed(_, file) returned _ and identical(shown, scene.unpack(file)))
   }
 
   // No file is removed or replaced until the disk has said that it isn't the capture.
@@ -258,13 +135,10 @@ fn pack_room(capture_file: cli.File, options: Pack, edit printer: Printer) {
   budget = Size.of(settings.SizeBase.decimal.parse_size(options.budget) else -1)
     else fail Refusal { message: "--budget must be a size, such as 750000, 750KB or 8MiB" }
   folder = options.out.path()
-  outputs = Outputs { folder, capture: capture_file.path(), tour: options.tour.path() }
-
-  // Each save and removal checks too, but a refusal here leaves the folder as it was.
-  for name in earlier_pictures(folder) + [packed_name] { _ = outputs.checked_path(name) }
+  outputs = Outputs { folder, capture_path: capture_file.path(), tour_path: options.tour.path() }
+  outputs.check_earlier_files()
   plan = read_tour(options.tour)
-  for number in 1..=plan.viewpoints.size { _ = outputs.checked_path(picture_name(:view, number)) }
-  for number in 1..=plan.walks.size { _ = outputs.checked_path(picture_name(:walk, number)) }
+  outputs.check_pictures_of(plan)
   capture = read_capture(capture_file)
   report.print_boxes(capture, plan, edit printer)
   captured_count = capture.size
@@ -283,14 +157,14 @@ fn pack_room(capture_file: cli.File, options: Pack, edit printer: Printer) {
   // run never leaves a picture of another file.
   unpacked = scene.unpack(file) catch _ { panic("a file that was just packed can be read") }
   _lock = io.Folder.open_or_create(folder).lock()
-  for name in earlier_pictures(folder) { io.remove(outputs.checked_path(name)) }
-  save_packed(outputs, file)
+  outputs.remove_earlier_pictures()
+  outputs.save_packed(file)
   printer.print(
     "{packed_name}: {unpacked.size.with_commas()} of {splats_text(captured_count)}, "
       + "in {file.size.with_commas()} of {budget.with_commas()} bytes"
   )
 
-  save_pictures(outputs, plan, room, unpacked, edit printer)
+  comparisons.save_all(outputs, plan, room, unpacked, edit printer)
 }
 
 // It never replaces a file, which might be the original capture.

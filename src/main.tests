@@ -5,7 +5,11 @@
 // `write_tour`, and calls `run_pack`. A tour is a value, and is typed as JSON only by a test that's
 // about its text. ply_builder.tests makes unusual captures.
 import server/scenarios { CommandResult, read_file_bytes, run_command, write_file }
+import ./camera { Camera }
+import ./picture
+import ./render
 import ./tour { Point, Region, Side, Viewpoint }
+import ./walk { Walk }
 
 // Running the command
 
