@@ -1,20 +1,21 @@
-// The command line and the files. The other modules use no ports.
+// The command line, and the three commands. Only this module, inputs, outputs, comparisons and
+// report use ports.
 import cli
 import io
 import settings
 import system
 import ./comparisons
+import ./inputs { read_budget, read_capture, read_tour }
 import ./keepsakes
 import ./leave_out
-import ./outputs { Outputs, packed_name }
+import ./outputs { Outputs }
 import ./pack
 import ./ply
-import ./report { Printer, Refusal, splats_text }
+import ./report { Printer, Refusal }
 import ./rounded
 import ./sample
 import ./scene
-import ./splat { Splat }
-import ./tour { Tour }
+import ./tour
 
 // Only pack replaces or removes a file.
 claim never uses files except [files.read, io.make_folders, io.save_new, pack_room]
@@ -50,28 +51,6 @@ Pack is cli.Cli {
 
 Unpack is cli.Cli { out as "-o --out FILE" }
 Sample is cli.Cli { out as "-o --out FOLDER" }
-
-fn read_capture(file: cli.File) -> List<Splat> {
-  claim if succeeds {
-    every splat in result { splat.is_captured() }
-  }
-
-  contents = io.read(file.path())
-  (splats, has_shine) = (ply.decode(contents), ply.has_shine(contents)) catch e {
-    fail Refusal { message: "{file}: {e}" }
-  }
-
-  if has_shine {
-    report.warn("the capture's shine isn't kept, and the decibels don't count its loss")
-  }
-
-  splats
-}
-
-fn read_tour(file: cli.File) -> Tour {
-  contents = io.read(file.path())
-  tour.decode(contents) catch e { fail Refusal { message: "{file}: {e}" } }
-}
 
 fn pack_room(capture_file: cli.File, options: Pack, edit printer: Printer) {
   claim never uses files except [
@@ -132,8 +111,7 @@ fn pack_room(capture_file: cli.File, options: Pack, edit printer: Printer) {
   claim before io.remove(path, _) { io.is_same_file(capture_file.path(), path) returned false }
   claim before io.save(path, _, _) { io.is_same_file(capture_file.path(), path) returned false }
 
-  budget = Size.of(settings.SizeBase.decimal.parse_size(options.budget) else -1)
-    else fail Refusal { message: "--budget must be a size, such as 750000, 750KB or 8MiB" }
+  budget = read_budget(options.budget)
   folder = options.out.path()
   outputs = Outputs { folder, capture_path: capture_file.path(), tour_path: options.tour.path() }
   outputs.check_earlier_files()
@@ -141,16 +119,12 @@ fn pack_room(capture_file: cli.File, options: Pack, edit printer: Printer) {
   outputs.check_pictures_of(plan)
   capture = read_capture(capture_file)
   report.print_boxes(capture, plan, edit printer)
+
   captured_count = capture.size
   room = leave_out.remainder(capture, plan)
   prove every splat in room { splat.is_captured() }
-
   file = pack.pack(room, plan, budget) catch pack.TooSmall(least) {
-    fail Refusal {
-      exit_code: 1,
-      message: "the protected regions alone need {least.needed} bytes, for {splats_text(least.splats)}, "
-        + "but the budget is {budget}",
-    }
+    fail report.too_small(least, budget)
   }
 
   // The pictures are drawn from the file's own bytes. The old ones go first, so that an interrupted
@@ -159,11 +133,7 @@ fn pack_room(capture_file: cli.File, options: Pack, edit printer: Printer) {
   _lock = io.Folder.open_or_create(folder).lock()
   outputs.remove_earlier_pictures()
   outputs.save_packed(file)
-  printer.print(
-    "{packed_name}: {unpacked.size.with_commas()} of {splats_text(captured_count)}, "
-      + "in {file.size.with_commas()} of {budget.with_commas()} bytes"
-  )
-
+  report.print_packed(unpacked.size, captured_count, file.size, budget, edit printer)
   comparisons.save_all(outputs, plan, room, unpacked, edit printer)
 }
 

@@ -8,7 +8,8 @@ import server/scenarios { CommandResult, read_file_bytes, run_command, write_fil
 import ./camera { Camera }
 import ./picture
 import ./render
-import ./tour { Point, Region, Side, Viewpoint }
+import ./splat { Splat }
+import ./tour { Point, Region, Side, Tour, Viewpoint }
 import ./walk { Walk }
 
 // Running the command

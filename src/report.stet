@@ -3,6 +3,8 @@
 import io
 import system { unquoted_line }
 import ./leave_out
+import ./outputs { packed_name }
+import ./pack { TooSmall }
 import ./rounded
 import ./splat { Splat }
 import ./tour { Region, Tour }
@@ -35,8 +37,23 @@ pub fn warn(message: LogLine) {
   Log.line("splatpack: warning: {message}")
 }
 
-pub fn splats_text(count: Int) -> Text {
+fn splats_text(count: Int) -> Text {
   "{count.with_commas()} {if count == 1 { "splat" } else { "splats" }}"
+}
+
+pub fn too_small(least: TooSmall, budget: Size) -> Refusal {
+  need = "{least.needed} bytes, for {splats_text(least.splats)}"
+  Refusal {
+    exit_code: 1,
+    message: "the protected regions alone need {need}, but the budget is {budget}",
+  }
+}
+
+pub fn print_packed(kept: Size, captured: Size, bytes: Size, budget: Size, edit printer: Printer) {
+  printer.print(
+    "{packed_name}: {kept.with_commas()} of {splats_text(captured)}, "
+      + "in {bytes.with_commas()} of {budget.with_commas()} bytes"
+  )
 }
 
 // Gives each of the tour's boxes its line and its warnings.
