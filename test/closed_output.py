@@ -1,37 +1,28 @@
 #!/usr/bin/env python3
-"""Packs with the built program, $PROGRAM, into real pipes that close early, and checks that it
-saves the same files as when its output is read. It runs in an empty folder."""
-import json
-import os
-import pathlib
+"""Packs with the built program into real pipes that close early, and checks that it saves the same
+files as when its output is read."""
 import subprocess
 
-PROGRAM = os.environ["PROGRAM"]
+from helpers import PROGRAM, files_in, pack_arguments, sample
+
+# The empty region puts a warning between the first lines.
+tour = sample("home", 50_000)
+tour["keepsakes"].insert(1, {"name": "the attic", "low": [0, 50, 0], "high": [1, 51, 1]})
 
 
-def pack(folder, budget="200KB"):
-    return [PROGRAM, "pack", "home/room.ply", "-t", "attic.json", "-b", budget, "-o", folder]
+def command(folder, budget="200KB"):
+    return [PROGRAM, *pack_arguments("home/room.ply", tour, budget, folder)]
 
 
-def files_in(folder):
-    return {path.name: path.read_bytes() for path in pathlib.Path(folder).glob("*")}
-
-
-def both_streams(command):
-    done = subprocess.run(command, stdout=subprocess.PIPE, stderr=subprocess.STDOUT, text=True)
+def both_streams(arguments):
+    done = subprocess.run(arguments, stdout=subprocess.PIPE, stderr=subprocess.STDOUT, text=True)
     return done.returncode, [line.split(":")[0] for line in done.stdout.splitlines()]
 
 
-# The empty region puts a warning between the first lines.
-subprocess.run([PROGRAM, "sample", "-o", "home", "--splats", "50000"], check=True)
-tour = json.loads(pathlib.Path("home/tour.json").read_text())
-tour["keepsakes"].insert(1, {"name": "the attic", "low": [0, 50, 0], "high": [1, 51, 1]})
-pathlib.Path("attic.json").write_text(json.dumps(tour))
-
 first_lines = ["the painting", "splatpack", "the clock"]
 names = ["room.splats", "view-1.png", "view-2.png", "view-3.png", "view-4.png"]
-assert both_streams(pack("whole")) == (0, first_lines + names)
-assert both_streams(pack("refused", budget="0")) == (1, first_lines + ["splatpack"])
+assert both_streams(command("whole")) == (0, first_lines + names)
+assert both_streams(command("refused", budget="0")) == (1, first_lines + ["splatpack"])
 whole = files_in("whole")
 assert sorted(whole) == names
 
@@ -39,7 +30,7 @@ assert sorted(whole) == names
 for errors in (subprocess.DEVNULL, subprocess.STDOUT):
     for count in range(7):
         folder = f"head{errors}-{count}"
-        with subprocess.Popen(pack(folder), stdout=subprocess.PIPE, stderr=errors) as process:
+        with subprocess.Popen(command(folder), stdout=subprocess.PIPE, stderr=errors) as process:
             for _ in range(count):
                 process.stdout.readline()
             process.stdout.close()
@@ -47,6 +38,6 @@ for errors in (subprocess.DEVNULL, subprocess.STDOUT):
 
 # Output that's lost to a full disk isn't a success.
 with open("/dev/full", "wb") as full:
-    done = subprocess.run(pack("full"), stdout=full, stderr=subprocess.PIPE, text=True)
+    done = subprocess.run(command("full"), stdout=full, stderr=subprocess.PIPE, text=True)
 assert done.returncode == 101 and "couldn't write its standard output" in done.stderr, done
 assert files_in("full") == whole

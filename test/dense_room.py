@@ -1,26 +1,14 @@
 #!/usr/bin/env python3
-"""Identical splats take almost no bytes. This checks that the built program, $PROGRAM, reads back
-its own file of them, fills a smaller budget without padding, and refuses a forged file that would
-fill memory. It runs in an empty folder."""
-import json
+"""Identical splats take almost no bytes. This checks that the built program reads back its own file
+of them, fills a smaller budget without padding, and refuses a forged file that would fill
+memory."""
 import os
 import struct
-import subprocess
 import zlib
 
+from helpers import pack, read, run, write, write_ply
+
 COUNT = 70 * 16_384  # six streams more than a file of any size may have
-NAMES = "x y z f_dc_0 f_dc_1 f_dc_2 opacity scale_0 scale_1 scale_2 rot_0 rot_1 rot_2 rot_3"
-
-
-def run(*arguments, code=0):
-    done = subprocess.run([os.environ["PROGRAM"], *arguments], capture_output=True, text=True)
-    assert done.returncode == code, (arguments, done.returncode, done.stderr)
-    return done
-
-
-def write(path, contents):
-    with open(path, "wb") as file:
-        file.write(contents)
 
 
 def varint(n):
@@ -35,25 +23,21 @@ def field_end(file, at):
     return at + 1 + size + (file[at] << shift)
 
 
-header = ["ply", "format binary_little_endian 1.0", f"element vertex {COUNT}",
-          *(f"property float {name}" for name in NAMES.split()), "end_header\n"]
-row = struct.pack("<14f", 0, 0, 0, 0, 0, 0, 0, -4, -4, -4, 1, 0, 0, 0)
-write("room.ply", "\n".join(header).encode() + row * COUNT)
-view = {"from": [0, 0, 2], "toward": [0, 0, 3], "width": 16, "height": 16}
-write("tour.json", json.dumps({"viewpoints": [view]}).encode())
+write_ply("room.ply", [(0, 0, 0, 0, 0, 0, 0, -4, -4, -4, 1, 0, 0, 0)] * COUNT)
 
-report = run("pack", "room.ply", "-t", "tour.json", "-b", "100MB", "-o", "out").stdout
+# It faces away from the splats, which saves drawing them, and so gets a warning.
+tour = {"viewpoints": [{"from": [0, 0, 2], "toward": [0, 0, 3], "width": 16, "height": 16}]}
+
+report = pack("room.ply", tour, "100MB", "out", may_warn=True).stdout
 assert f"{COUNT:,} of {COUNT:,} splats" in report, report
-with open("out/room.splats", "rb") as packed:
-    file = packed.read()
+file = read("out/room.splats")
 assert len(file) == 6 * 16_384 + 4, len(file)
 run("unpack", "out/room.splats", "-o", "back.ply")
 assert os.path.getsize("back.ply") == os.path.getsize("room.ply")
 
 # Padding grows by 16,384 bytes at a time, so it's the splats that have to fill this budget.
-run("pack", "room.ply", "-t", "tour.json", "-b", "60KB", "-o", "tight")
-with open("tight/room.splats", "rb") as packed:
-    tight = packed.read()
+pack("room.ply", tour, "60KB", "tight", may_warn=True)
+tight = read("tight/room.splats")
 at = field_end(tight, 17) + 2
 assert tight[at - 2] == 0  # There are no keepsakes, and the next byte counts the other streams.
 for _ in range(tight[at - 1]):

@@ -1,10 +1,11 @@
 #!/usr/bin/env python3
-"""Packs the sample room with the built program, $PROGRAM, into budgets from very tight to ample,
-and checks that each is used and that no picture has got worse. It runs in an empty folder.
-whole_room.py checks the decibels that the program reports against its pictures."""
+"""Packs the sample room with the built program into budgets from very tight to ample, and checks
+that each is used and that no picture has got worse. whole_room.py checks the decibels that the
+program reports against its pictures."""
 import os
 import re
-import subprocess
+
+from helpers import pack, sample
 
 # The decibels of each view, as they were measured. The keepsakes alone need 40,323 bytes, and the
 # whole room 1,310,923. If a change makes the pictures better, raise these.
@@ -19,16 +20,9 @@ MEASURED = {
 MOST_LOST_IN_ONE_VIEW = 0.5
 MOST_LOST_ON_AVERAGE = 0.2
 
-
-def run(*arguments):
-    done = subprocess.run([os.environ["PROGRAM"], *arguments], capture_output=True, text=True)
-    assert done.returncode == 0, (arguments, done.returncode, done.stderr)
-    return done.stdout
-
-
-run("sample", "-o", "home", "--splats", "100000")
+tour = sample("home", 100_000)
 for budget, measured in MEASURED.items():
-    report = run("pack", "home/room.ply", "-t", "home/tour.json", "-b", str(budget), "-o", "tablet")
+    report = pack("home/room.ply", tour, budget, "tablet").stdout
     assert 0.995 * budget <= os.path.getsize("tablet/room.splats") <= budget, report
     decibels = [float(number) for number in re.findall(r"([\d.]+) dB", report)]
     assert len(decibels) == len(measured), report

@@ -1,15 +1,9 @@
 #!/usr/bin/env python3
-"""Packs walks with the built program, $PROGRAM, and checks them against the same looks typed as
-viewpoints. It runs in an empty folder."""
-import hashlib
-import json
-import math
+"""Packs walks with the built program, and checks them against their looks typed as viewpoints."""
 import os
-import pathlib
 import re
-import struct
-import subprocess
-import zlib
+
+from helpers import decibels_of, digest, pack, read, run, sample
 
 WAYS = ["ahead", "right", "behind", "left", "up", "down"]
 PATH = [[-1.5, 1.5, 1.25], [1.5, 1.5, 1.25], [1.5, 1.5, -0.75]]
@@ -20,21 +14,6 @@ STOPS = [(-1.5, 1.25, EAST), (-0.5, 1.25, EAST), (0.5, 1.25, EAST),
          (1.5, 1.25, NORTH), (1.5, 0.25, NORTH), (1.5, -0.75, NORTH)]
 
 
-def run(*arguments):
-    done = subprocess.run([os.environ["PROGRAM"], *arguments], capture_output=True, text=True)
-    assert done.returncode == 0 and done.stderr == "", (arguments, done.returncode, done.stderr)
-    return done.stdout
-
-
-def pack(room, budget, folder, **tour):
-    pathlib.Path("tour.json").write_text(json.dumps(tour))
-    return run("pack", f"{room}/room.ply", "-t", "tour.json", "-b", budget, "-o", folder)
-
-
-def read(path):
-    return pathlib.Path(path).read_bytes()
-
-
 def typed_looks(x, z, ahead, pixels):
     behind, right, up = (-ahead[0], 0, -ahead[2]), (-ahead[2], 0, ahead[0]), (0, 1, 0)
     left, down = (-right[0], 0, -right[2]), (0, -1, 0)
@@ -43,28 +22,22 @@ def typed_looks(x, z, ahead, pixels):
              "degrees": 90, "width": pixels, "height": pixels} for (dx, dy, dz), top in aims]
 
 
-def squared_error(path, pixels):
-    """Compares the first two panes of a picture that's small enough to have one IDAT chunk."""
-    file = read(path)
-    (size,) = struct.unpack_from(">I", file, 33)
-    rows, pane = zlib.decompress(file[41:41 + size]), 3 * pixels
-    return sum((rows[at + k] - rows[at + pane + k]) ** 2
-               for at in range(1, len(rows), 1 + 3 * pane) for k in range(pane))
+# This digest guards every byte of the sample's tour.json, and of the packed file and pictures that
+# it gives. That tour has no walks, so a change that's only meant for walks must leave it as it is.
+WITHOUT_WALKS = "fbdffa2d3a1c02a3d142e065122a4791d450adf2bade5e44586ee6827e4583dd"
 
-
-# A tour with no walks gives the bytes that it gave before there were walks.
-run("sample", "-o", "small", "--splats", "2000")
+sample("small", 2000)
 run("pack", "small/room.ply", "-t", "small/tour.json", "-b", "8KB", "-o", "small")
 names = ["tour.json", "room.splats", "view-1.png", "view-2.png", "view-3.png", "view-4.png"]
-digest = hashlib.sha256(b"".join(read(f"small/{name}") for name in names)).hexdigest()
-assert digest == "fbdffa2d3a1c02a3d142e065122a4791d450adf2bade5e44586ee6827e4583dd", digest
+found = digest(*(read(f"small/{name}") for name in names))
+assert found == WITHOUT_WALKS, found
 
 # A walk packs as its stops' looks do, so the looks halfway have no say.
-run("sample", "-o", "home", "--splats", "30000")
-own = json.loads(read("home/tour.json"))["viewpoints"][:1]
-pack("home", "60KB", "walked", viewpoints=own, walks=[{"path": PATH, "pixels": 128}])
-pack("home", "60KB", "typed",
-     viewpoints=own + [look for stop in STOPS for look in typed_looks(*stop, 128)])
+own = sample("home", 30_000)["viewpoints"][:1]
+walked = {"viewpoints": own, "walks": [{"path": PATH, "pixels": 128}]}
+typed = {"viewpoints": own + [look for stop in STOPS for look in typed_looks(*stop, 128)]}
+pack("home/room.ply", walked, "60KB", "walked")
+pack("home/room.ply", typed, "60KB", "typed")
 assert read("walked/room.splats") == read("typed/room.splats")
 
 # The line and the picture are those of the worst look, when every one is typed too. The whole room
@@ -77,16 +50,16 @@ for i, (x, z, ahead) in enumerate(STOPS):
         places.append((f"between stops {i + 1} and {i + 2}", halfway))
 everything = [{"name": "all", "low": [-99] * 3, "high": [99] * 3}]
 looks = [look for _, place in places for look in typed_looks(*place, 48)]
-report = pack("home", "9MB", "all", viewpoints=looks, walks=[{"path": PATH, "pixels": 48}],
-              keepsakes=everything)
-errors = [squared_error(f"all/view-{i + 1}.png", 48) for i in range(len(looks))]
-worst = errors.index(max(errors))
-decibels = 10 * math.log10(255 ** 2 * 3 * 48 * 48 / errors[worst])
-assert report.endswith(f"walk-1.png: 6 stops, at worst {decibels:.1f} dB, "
+tour = {"viewpoints": looks, "walks": [{"path": PATH, "pixels": 48}], "keepsakes": everything}
+report = pack("home/room.ply", tour, "9MB", "all").stdout
+scores = [decibels_of(f"all/view-{i + 1}.png") for i in range(len(looks))]
+worst = scores.index(min(scores))
+assert report.endswith(f"walk-1.png: 6 stops, at worst {scores[worst]:.1f} dB, "
                        f"{places[worst // 6][0]} looking {WAYS[worst % 6]}\n"), (worst, report)
 assert read("all/walk-1.png") == read(f"all/view-{worst + 1}.png")
 
 # This is the most stops that a tour can have.
-report = pack("small", "8KB", "long", walks=[{"path": PATH[:2], "step": 3 / 499, "pixels": 16}])
+tour = {"walks": [{"path": PATH[:2], "step": 3 / 499, "pixels": 16}]}
+report = pack("small/room.ply", tour, "8KB", "long").stdout
 assert re.search(r"walk-1.png: 500 stops, at worst [\d.]+ dB", report), report
 assert sorted(os.listdir("long")) == ["room.splats", "walk-1.png"]
