@@ -22,7 +22,7 @@ pub fn with_empty_disk(commands: fn()) { scenarios.run(main, autostart: false, c
 // The capture is a sample room of this many splats, and the tour is `small_tour`.
 pub fn with_sample(splats: Size, commands: fn()) {
   with_empty_disk(() => {
-    expect run_command("sample --out home --splats {splats}") == CommandResult {}
+    write_capture(ply.encode(sample.room(splats)))
     write_tour(small_tour)
     commands()
   })
