@@ -117,6 +117,27 @@ test "a wrong header or length is refused" {
   expect decode(file + [0]) fails :wrong_length
 }
 
+test "a header's lines have to be in order, and a splat can't have a list" {
+  file = plain.bytes()
+  for early in ["property float x", "element face 0"] {
+    expect decode(file.replace("element vertex", "{early}\nelement vertex")) fails :bad_header_line(
+      3
+    )
+  }
+
+  expect decode(plain.with_property("list uchar float x", [0]).bytes()) fails :bad_header_line(18)
+  expect decode("ply\nformat binary_little_endian 1.0\nend_header\n") fails :missing_property("x")
+  expect decode(file.replace("end_header", "comment")) fails :not_ply
+}
+
+test "a value is read from the last float that has its name, in the first list of vertices" {
+  capture = plain
+    .with_property("float32 x", float_bytes([9.0]))
+    .with_property("int x", [1, 0, 0, 0])
+    .with_element("element vertex 1\nproperty float x\n", float_bytes([5.0]))
+  expect decode(capture.bytes()).map(splat => splat.position.x) == [9.0]
+}
+
 test "damage never panics" (elements: List<LaterElement>, position: u16, byte: u8?) {
   var file = followed_by(elements, 0)
   at = Int(position) % file.size
