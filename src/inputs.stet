@@ -24,13 +24,10 @@ pub fn read_capture(file: cli.File) -> List<Splat> {
   }
 
   contents = io.read(file.path())
-  (splats, has_shine) = (ply.decode(contents), ply.has_shine(contents)) catch e {
-    fail Refusal { message: "{file}: {e}" }
-  }
-
-  if has_shine {
+  decoded = ply.decode(contents) catch e { fail Refusal { message: "{file}: {e}" } }
+  if decoded.has_shine {
     report.warn("the capture's shine isn't kept, and the decibels don't count its loss")
   }
 
-  splats
+  decoded.splats
 }

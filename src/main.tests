@@ -50,7 +50,7 @@ pub fn all_files() -> Map<Text, List<u8>> { scenarios.main_host().edit_disk(disk
 pub fn packed_splats() -> List<Splat> { scene.unpack(bytes_of("tablet/room.splats")) }
 
 pub fn draw_capture(view: Viewpoint) -> picture.Picture {
-  render.draw(Camera(view), ply.decode(bytes_of(capture_path)))
+  render.draw(Camera(view), ply.decode(bytes_of(capture_path)).splats)
 }
 
 pub fn draw_packed(view: Viewpoint) -> picture.Picture {

@@ -17,7 +17,7 @@ fn needed_for(capture: [Splat], plan: Tour) -> Size {
 // Expects each of the `marked` splats to have one of its own, in the PLY that the user ends up
 // with.
 fn expect_keepsakes(file: [u8], marked: [Splat], middle: Vec3<F32>) {
-  var unpacked = ply.decode(ply.encode(scene.unpack(file)))
+  var unpacked = ply.decode(ply.encode(scene.unpack(file))).splats
   for splat in marked {
     found = unpacked.find_where(one => {
       distance_moved(splat, one) <= allowed_move(splat, middle)
@@ -230,14 +230,14 @@ test "any capture that can be read can be packed" (rows: List<Row>, spare: Spare
       }
     }
 
-    capture.append(ply.decode(Ply([stored]).bytes()) catch :bad_splat(_) { [] })
+    capture.append(ply.decode(Ply([stored]).bytes()).splats catch :bad_splat(_) { [] })
   }
 
   plan = Tour { viewpoints: [ahead], keepsakes: [corner] }
   most_bytes = needed_for(capture, plan) + spare
   file = pack(capture, plan, most_bytes)
   expect file.size <= most_bytes
-  expect ply.decode(ply.encode(scene.unpack(file))).size <= capture.size
+  expect ply.decode(ply.encode(scene.unpack(file))).splats.size <= capture.size
 }
 
 test "a room can be packed and drawn from any viewpoint that a tour can have" (

@@ -38,41 +38,39 @@ pub Invalid is Shown {
   }
 }
 
-// Where the rows are, and where each of `property_names` is in a row.
-type Layout {
-  start: Size,
-  count: Size,
-  row_size: Size,
-  offsets: List<Size>,
-  shine_mask: List<u8>,  // the bits of a row that are all clear if its f_rest_ values are zero
-  other_elements: List<Element>,
-}
+// What a header says. The splats' rows start at `size`, and the later elements' rows follow them.
+type Header { size: Size, splats: Element, later_elements: List<Element> }
 
-// An element that follows the splats, such as a mesh's faces. Only its length matters.
+// Rows that all have the same properties, such as the splats or a mesh's faces.
 type Element { rows: Size, properties: List<Property> = [] }
 
-// It's one number, unless it's a list, which starts with its length.
-type Property { length: LengthType? = none, number_size: Size }
-type LengthType { size: Size, is_signed: Bool }
+// It's one number, unless it's a list of them, which starts with its length.
+type Property { name: Text, number: NumberType, length: NumberType? = none }
 
-table number_size(type_name: Str) -> Size? {
-  "char" or "uchar" or "int8" or "uint8"     => 1
-  "short" or "ushort" or "int16" or "uint16" => 2
-  "int" or "uint" or "int32" or "uint32" or "float" or "float32" => 4
-  "double" or "float64"                      => 8
-  else                                       => none
+type NumberType { size: NumberSize, kind: NumberKind }
+type NumberSize = Int where 1 <= it <= 8
+type NumberKind = signed | unsigned | float
+
+table number_type(name: Str) -> NumberType? {
+  "char" or "int8"      => NumberType { size: 1, kind: :signed }
+  "uchar" or "uint8"    => NumberType { size: 1, kind: :unsigned }
+  "short" or "int16"    => NumberType { size: 2, kind: :signed }
+  "ushort" or "uint16"  => NumberType { size: 2, kind: :unsigned }
+  "int" or "int32"      => NumberType { size: 4, kind: :signed }
+  "uint" or "uint32"    => NumberType { size: 4, kind: :unsigned }
+  "float" or "float32"  => NumberType { size: 4, kind: :float }
+  "double" or "float64" => NumberType { size: 8, kind: :float }
+  else                  => none
 }
-
-fn is_float(type_name: Str) -> Bool { type_name is "float" | "float32" | "double" | "float64" }
 
 // `words` are those that follow "property". Returns none if they don't say how long it is.
 fn read_property(words: [Str]) -> Property? {
   match words {
-    [type_name, _] => Property { number_size: try number_size(type_name) }
-    ["list", length_type, type_name, _] if not is_float(length_type) => {
-      size = try number_size(length_type)
-      length = LengthType { size, is_signed: not length_type.starts_with("u") }
-      Property { length, number_size: try number_size(type_name) }
+    [type_name, name] => Property { name, number: try number_type(type_name) }
+    ["list", length_type, type_name, name] => {
+      length = try number_type(length_type)
+      if length.kind is :float { return none }
+      Property { name, number: try number_type(type_name), length }
     }
     else => none
   }
@@ -80,29 +78,12 @@ fn read_property(words: [Str]) -> Property? {
 
 fn read_count(digits: Str) -> Size? { Size.of(try digits.parse_digits(10)) }
 
-// Returns the bits that make a number of this type other than zero. A float's sign isn't one.
-fn nonzero_bits(type_name: Str, size: Size) -> List<u8> {
-  List.filled_by(size, i => if is_float(type_name) and i == size - 1 { 0x7f } else { 0xff })
-}
-
-fn read_header(file: [u8]) -> Layout {
-  claim if succeeds {
-    result.start <= file.size
-      and result.offsets.size == property_count
-      and result.shine_mask.size == result.row_size
-  }
-
-  claim if succeeds {
-    every offset in result.offsets { offset + 4 <= result.row_size }
-  }
+fn read_header(file: [u8]) -> Header {
+  claim if succeeds { result.size <= file.size }
 
   if not file.starts_with("ply") { fail Invalid.not_ply }
-  var at: Size = 0, line_number: Size = 0, row_size: Size = 0, count: Size? = none
-  var floats = Map<Text, Size>(), shine_mask = List<u8>()
-  var is_binary = false, other_elements = List<Element>()
+  var at: Size = 0, line_number: Size = 0, is_binary = false, elements = List<Element>()
   loop {
-    invariant every _, offset in floats { offset + 4 <= row_size }
-
     length = file[at..].find('\n') else fail Invalid.not_ply
     line = file[at..at + length].utf8_lossy()
     at += length + 1
@@ -113,36 +94,55 @@ fn read_header(file: [u8]) -> Layout {
       ["end_header"] => break
       [] | ["ply"] | ["comment", ..] | ["obj_info", ..] => {}
       ["format", name, _] => is_binary = name == "binary_little_endian"
-      ["element", "vertex", digits] if count is none =>
-        count = read_count(digits) else fail bad_line
-      ["element", _, digits] if count is not none => {
-        other_elements.push(Element { rows: read_count(digits) else fail bad_line })
-      }
-      ["property", ..] if not other_elements.is_empty() => {
+
+      // The first element has to be the splats, which have no lists.
+      ["element", name, digits] if name == "vertex" or not elements.is_empty() =>
+        elements.push(Element { rows: read_count(digits) else fail bad_line })
+      ["property", ..] if not elements.is_empty() => {
         property = read_property(words[1..]) else fail bad_line
-        other_elements[other_elements.size - 1].properties.push(property)
-      }
-      ["property", type_name, name] if count is not none => {
-        if type_name is "float" | "float32" { floats[name] = row_size }
-        size = number_size(type_name) else fail bad_line
-        if name.starts_with("f_rest_") { shine_mask.extend(nonzero_bits(type_name, size)) }
-        row_size += size
-        shine_mask.grow_to(row_size, 0)
+        if elements.size == 1 and property.length is not none { fail bad_line }
+        elements[elements.size - 1].properties.push(property)
       }
       else => fail bad_line
     }
   }
 
   if not is_binary { fail Invalid.not_binary }
-  offsets = property_names.map(name => floats.get(name) else fail Invalid.missing_property(name))
-  Layout {
-    start: at,
-    count: count else fail Invalid.not_ply,
-    row_size,
-    offsets,
-    shine_mask,
-    other_elements,
+
+  // A header with no splats lacks all of their properties, and the first is the one that's named.
+  if elements.is_empty() { fail Invalid.missing_property(property_names[0]) }
+  splats = elements.remove(0)
+  Header { size: at, splats, later_elements: elements }
+}
+
+// Returns how many bytes a row of these properties takes, if none is a list.
+fn row_size_of(properties: [Property]) -> Int { properties.sum(property => property.number.size) }
+
+// Returns where in a row the last 32-bit float with this name is.
+fn offset_of(name: Str, properties: [Property]) -> Int {
+  claim if succeeds { 0 <= result <= row_size_of(properties) - 4 }
+
+  at = properties.find_last_where(property => {
+    property.name == name and property.number == NumberType { size: 4, kind: :float }
+  }) else fail Invalid.missing_property(name)
+
+  row_size_of(properties[..at])
+}
+
+// Returns the bits of a row that are all clear if its f_rest_ values are zero.
+fn shine_mask(properties: [Property]) -> List<u8> {
+  claim result.size == row_size_of(properties)
+
+  var mask = List<u8>()
+  for property in properties {
+    is_shine = property.name.starts_with("f_rest_")
+    mask.grow_by(property.number.size, if is_shine { 0xff } else { 0 })
+
+    // A float's last bit is its sign, and negative zero is zero.
+    if property.number.kind is :float { mask[mask.size - 1] &= 0x7f }
   }
+
+  mask
 }
 
 // Returns none for a NaN, an infinite position, size or color, or a rotation that's all zeros.
@@ -211,9 +211,9 @@ fn read_run(edit input: cursor.Cursor, count: Int, size: Size) -> [u8] {
   input.bytes(length) catch _ { fail Invalid.wrong_length }
 }
 
-fn LengthType.read(self, edit input: cursor.Cursor) -> u32 {
+fn NumberType.read_length(self, edit input: cursor.Cursor) -> u32 {
   bytes = read_run(edit input, 1, @size)
-  if @is_signed and bytes.last() is some(0x80..=0xff) { fail Invalid.wrong_length }
+  if @kind is :signed and bytes.last() is some(0x80..=0xff) { fail Invalid.wrong_length }
   var length = u32(0)
   for byte in reverse bytes { length = (length <<% 8) | byte }
   length
@@ -223,60 +223,63 @@ fn Element.skip(self, edit input: cursor.Cursor) {
   // Only rows with a list are taken one by one. Each has a byte or more, so a false count just runs
   // into the end of the file.
   if @properties.all(property => property.length is none) {
-    for property in @properties { _ = read_run(edit input, @rows, property.number_size) }
+    for property in @properties { _ = read_run(edit input, @rows, property.number.size) }
     return
   }
 
   for _ in 0..@rows {
     for property in @properties {
-      count = if property.length is some(length) { length.read(edit input) } else { 1 }
-      _ = read_run(edit input, count, property.number_size)
+      count = if property.length is some(length) { length.read_length(edit input) } else { 1 }
+      _ = read_run(edit input, count, property.number.size)
     }
   }
 }
 
-// Returns the splats' rows, if the other elements take exactly the rest of the file.
-fn Layout.rows_in(self, file: [u8]) -> [u8] {
-  require @start <= file.size
-  claim if succeeds { result.size == @count * @row_size }
+// Returns the splats' rows, if the later elements take exactly the rest of the file.
+fn Header.splat_rows(self, file: [u8], row_size: Size) -> [u8] {
+  require @size <= file.size
+  claim if succeeds { result.size == @splats.rows * row_size }
 
-  var input = cursor.new(file[@start..])
-  rows = read_run(edit input, @count, @row_size)
-  for element in @other_elements { element.skip(edit input) }
+  var input = cursor.new(file[@size..])
+  rows = read_run(edit input, @splats.rows, row_size)
+  for element in @later_elements { element.skip(edit input) }
   if not input.is_at_end() { fail Invalid.wrong_length }
   rows
 }
 
-// Whether any splat's color changes with the angle, which `decode` leaves out.
-pub fn has_shine(file: [u8]) -> Bool {
-  claim never panics
-
-  layout = read_header(file)
-  rows = layout.rows_in(file)
-  if layout.shine_mask.all(bits => bits == 0) { return false }
-  rows.chunks(layout.row_size).any(row => {
+fn has_shine(rows: [u8], mask: [u8]) -> Bool {
+  if mask.all(bits => bits == 0) { return false }
+  rows.chunks(mask.size).any(row => {
     var found = u8(0)
-    for k, byte in row { found |= byte & layout.shine_mask[k] }
+    for k, byte in row { found |= byte & mask[k] }
     found != 0
   })
 }
 
-pub fn decode(file: [u8]) -> List<Splat> {
+// `has_shine` says whether any splat's color changes with the angle, which `splats` leaves out.
+pub data Decoded { splats: List<Splat>, has_shine: Bool }
+
+pub fn decode(file: [u8]) -> Decoded {
   claim never panics
   claim if succeeds {
-    every splat in result { splat.is_captured() }
+    every splat in result.splats { splat.is_captured() }
   }
 
-  layout = read_header(file)
-  rows = layout.rows_in(file)
-  parallel.filled_by(layout.count, i => {
+  header = read_header(file)
+  properties = header.splats.properties
+  offsets = property_names.map(name => offset_of(name, properties))
+  row_size = row_size_of(properties)
+  rows = header.splat_rows(file, row_size)
+  splats = parallel.filled_by(header.splats.rows, i => {
     var values = [F32(0); property_count]
     for k in 0..property_count {
-      values[k] = F32.from_bits(rows.load_le32(i * layout.row_size + layout.offsets[k]))
+      values[k] = F32.from_bits(rows.load_le32(i * row_size + offsets[k]))
     }
 
     from_values(values) else fail Invalid.bad_splat(i + 1)
   })
+
+  Decoded { splats, has_shine: has_shine(rows, shine_mask(properties)) }
 }
 
 inline fn write_row(edit row: [u8], splat: Splat) {

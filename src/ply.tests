@@ -14,7 +14,7 @@ fn changed(index: Int, value: F32) -> List<u8> {
 }
 
 test "a row, worked by hand" {
-  [splat] = decode(plain.bytes()) else panic("expected one splat")
+  [splat] = decode(plain.bytes()).splats else panic("expected one splat")
   expect splat.position == vec3(1.0, 2.0, 3.0) and splat.opacity == 0.5
   expect (splat.color - vec3<F32>(0.5, 0.7820948, 0.0)).length() < 1e-6
   expect (splat.size - vec3<F32>(1.0, 0.3678794, 2.7182817)).length() < 1e-6
@@ -26,7 +26,7 @@ test "other properties and elements are skipped" {
     .with_property("double time", float_bytes([7.0, 7.0]), at: 0)
     .with_property("float f_rest_0", float_bytes([7.0]))
     .with_element("element face 0\nproperty list uchar int corners\n")
-  expect decode(capture.bytes()) == decode(plain.bytes())
+  expect decode(capture.bytes()).splats == decode(plain.bytes()).splats
 }
 
 fn with_f_rest(type_name: Str, words: [F32]) -> Ply {
@@ -34,20 +34,22 @@ fn with_f_rest(type_name: Str, words: [F32]) -> Ply {
 }
 
 test "a value is shine unless it's zero, and only if it's a splat's" {
-  expect has_shine(with_f_rest("float", [each(1e-45, -1.0, F32.infinity(), F32.nan())]).bytes())
-  expect has_shine(with_f_rest("double", [each(1e-45, -0.0), 0.0]).bytes())
-  expect not has_shine(with_f_rest("float", [each(0.0, -0.0)]).bytes())
+  expect decode(
+    with_f_rest("float", [each(1e-45, -1.0, F32.infinity(), F32.nan())]).bytes()
+  ).has_shine
+  expect decode(with_f_rest("double", [each(1e-45, -0.0), 0.0]).bytes()).has_shine
+  expect not decode(with_f_rest("float", [each(0.0, -0.0)]).bytes()).has_shine
   camera = "element camera 1\nproperty float f_rest_0\n"
-  expect not has_shine(plain.with_element(camera, float_bytes([1.0])).bytes())
+  expect not decode(plain.with_element(camera, float_bytes([1.0])).bytes()).has_shine
   faces = "element face 15\nproperty float area\n"
-  expect not has_shine(
+  expect not decode(
     with_f_rest("float", [0.0]).with_element(faces, float_bytes([1.0; 15])).bytes()
-  )
+  ).has_shine
 }
 
 test "what's written reads back" (count: u8, seed: Int) {
   splats = cloud(count, seed)
-  read_back = decode(encode(splats))
+  read_back = decode(encode(splats)).splats
   expect read_back.size == splats.size
   for i, splat in read_back {
     expect splat.position == splats[i].position
@@ -69,7 +71,7 @@ fn stored(length: shape.Length, opacity: rounded.Amount) -> Splat {
 
 test "every opacity that a packed file can hold is valid, and the same, in a PLY" {
   splats = List.filled_by(2049, opacity => stored(shape.unit_length, opacity))
-  for i, splat in decode(encode(splats)) {
+  for i, splat in decode(encode(splats)).splats {
     expect 0.0 < splat.opacity < 1.0 and splat.opacity.is_near(splats[i].opacity, 1e-6)
   }
 }
@@ -91,12 +93,12 @@ test "every size that a packed file can hold is valid, and the same, in a PLY" {
 }
 
 test "a fully solid splat and a perfectly flat one are accepted" {
-  expect decode(changed(6, F32.infinity()))[0].opacity == 1.0
-  expect decode(changed(7, -F32.infinity()))[0].size.x == 0.0
+  expect decode(changed(6, F32.infinity())).splats[0].opacity == 1.0
+  expect decode(changed(7, -F32.infinity())).splats[0].size.x == 0.0
 }
 
 test "a rotation of any length is made a unit one" {
-  expect decode(changed(10, each(4.1890704e-23, 1e-44, 3e38)))[0].rotation.parts
+  expect decode(changed(10, each(4.1890704e-23, 1e-44, 3e38))).splats[0].rotation.parts
     == [0.0, 0.0, 0.0, 1.0]
 }
 
@@ -135,14 +137,14 @@ test "a value is read from the last float that has its name, in the first list o
     .with_property("float32 x", float_bytes([9.0]))
     .with_property("int x", [1, 0, 0, 0])
     .with_element("element vertex 1\nproperty float x\n", float_bytes([5.0]))
-  expect decode(capture.bytes()).map(splat => splat.position.x) == [9.0]
+  expect decode(capture.bytes()).splats.map(splat => splat.position.x) == [9.0]
 }
 
 test "damage never panics" (elements: List<LaterElement>, position: u16, byte: u8?) {
   var file = followed_by(elements, 0)
   at = Int(position) % file.size
   if byte is some(value) { file[at] = value } else { file.truncate(at) }
-  _ = decode(file) catch _ { [] }
+  _ = decode(file).splats catch _ { [] }
 }
 
 table Whole | size: Size {
@@ -220,7 +222,7 @@ test "whatever follows the splats, a capture is read only if it ends where its h
   change: u16,
 ) {
   file = followed_by(elements, filler)
-  expect decode(file) == decode(plain.bytes())
+  expect decode(file).splats == decode(plain.bytes()).splats
 
   (_, some(body)) = file.cut_bytes("end_header\n") else panic("a PLY has a header")
   for bytes in [1, 1 + change % body.size] {
@@ -254,7 +256,7 @@ test "a list's length can't be negative, and no count is too large to check" {
   }
 
   many = "element face 70000000000000000\n"
-  expect decode(plain.with_element(many).bytes()) == decode(plain.bytes())
+  expect decode(plain.with_element(many).bytes()).splats == decode(plain.bytes()).splats
   properties = each("property double x\n".repeat(40), "property list uchar int x\n")
   expect decode(plain.with_element(many + properties, [0; 4]).bytes()) fails :wrong_length
 }

@@ -12,7 +12,7 @@ test "sample writes a room and its tour, and never replaces one" {
   with_empty_disk(() => {
     expect run_command("sample --out home --splats 600") == CommandResult {}
     expect run_command("sample --out home --splats 5").exit_code == 2
-    expect ply.decode(bytes_of("home/room.ply")).size == 600
+    expect ply.decode(bytes_of("home/room.ply")).splats.size == 600
     expect bytes_of("home/room.ply") == ply.encode(sample.room(600))
     expect tour.decode(bytes_of("home/tour.json")) == sample.room_tour()
   })

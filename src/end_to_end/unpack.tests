@@ -13,7 +13,7 @@ test "unpack writes a PLY file, and refuses what it can't read" {
     write_file("empty.splats", file)
     write_file("cut.splats", file[..file.size - 1])
     expect run_command("unpack empty.splats -o a.ply") == CommandResult {}
-    expect ply.decode(bytes_of("a.ply")).is_empty()
+    expect ply.decode(bytes_of("a.ply")).splats.is_empty()
     expect run_command("unpack empty.splats -o home/room.ply")
       == refusal("home/room.ply: it already exists")
     expect run_command("unpack cut.splats -o b.ply")
