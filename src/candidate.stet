@@ -25,9 +25,8 @@ const widest_step = 1.5  // in the splat's own widths
 pub data Candidate {
   splat: Splat,
   weight: F64,  // how many pixels' worth of it is seen, which is what an error in its color costs
-  detail: F64,  // what an error in its place or its outline costs
-  blur: F64,  // the variance that the nearest viewpoint's pixels add to its size
-  place: Size = 0,  // in spatial order, of the last captured splat that it stands for
+  detail: F64,  // what an error in its position or its outline costs
+  blur: F64,    // the variance that the nearest viewpoint's pixels add to its size
 }
 
 // A splat that nobody sees still gets a little weight, so that spare bytes go to the rest of the

@@ -1,37 +1,37 @@
 // The splats outside the keepsakes, rounded at a price but not yet put in a file's order.
 import parallel
 import vectors { Vec3 }
-import ./candidate { Candidate }
 import ./codebook
+import ./merging { Cut }
 import ./rounded { Rounded }
 import ./scene { Scene }
 import ./shape { Shape }
 
-// It may have shapes that no splat uses. `places` has each splat's place, as a Candidate does.
-pub type Draft { shapes: List<Shape>, splats: List<Rounded>, places: List<Size> }
+// It may have shapes that no splat uses. `last_leaves` has a number for each splat, as in a Cut.
+pub type Draft { shapes: List<Shape>, splats: List<Rounded>, last_leaves: List<Size> }
 
-pub fn Draft.new(chosen: [Candidate], price: F64, origin: Vec3<F32>) -> Draft {
-  book = codebook.train(chosen)
-  splats = parallel.map(chosen, one => {
+pub fn Draft.new(take cut: Cut, price: F64, origin: Vec3<F32>) -> Draft {
+  book = codebook.train(cut.candidates)
+  splats = parallel.map(cut.candidates, one => {
     (source, size) = book.choose(one, price)
     one.round(origin, price, size, source)
   })
 
-  Draft { shapes: book.shapes(), splats, places: chosen.map(one => one.place) }
+  Draft { shapes: book.shapes(), splats, last_leaves: take cut.last_leaves }
 }
 
-// Returns the room as `fine` has it before the place `seam`, and as `coarse` has it from there on.
-// So moving the seam by one place adds at most one splat. A merged splat's place is its last
-// member's, so it stays until all that replace it are in, and leaves no hole.
+// Returns the room as `fine` has it before the leaf `seam`, and as `coarse` has it from there on.
+// So moving the seam by one leaf adds at most one splat. A merged splat goes by its last leaf, so
+// it stays until all that replace it are in, and leaves no hole.
 pub fn splice(fine: Draft, coarse: Draft, seam: Size) -> Draft {
-  var both = Draft { shapes: fine.shapes + coarse.shapes, splats: [], places: [] }
-  for i, place in fine.places {
-    if place < seam { both.add(fine.splats[i], place, first_shape: 0) }
+  var both = Draft { shapes: fine.shapes + coarse.shapes, splats: [], last_leaves: [] }
+  for i, last_leaf in fine.last_leaves {
+    if last_leaf < seam { both.add(fine.splats[i], last_leaf, first_shape: 0) }
   }
 
-  for i, place in coarse.places {
-    if place >= seam {
-      both.add(coarse.splats[i], place, first_shape: fine.shapes.size)
+  for i, last_leaf in coarse.last_leaves {
+    if last_leaf >= seam {
+      both.add(coarse.splats[i], last_leaf, first_shape: fine.shapes.size)
     }
   }
 
@@ -39,10 +39,10 @@ pub fn splice(fine: Draft, coarse: Draft, seam: Size) -> Draft {
 }
 
 // `first_shape` is where the shapes of the splat's own draft start in this one.
-fn Draft.add(edit self, take splat: Rounded, place: Size, first_shape: Size) {
+fn Draft.add(edit self, take splat: Rounded, last_leaf: Size, first_shape: Size) {
   if splat.source is :shared(index) { splat.source = :shared(first_shape + index) }
   @splats.push(splat)
-  @places.push(place)
+  @last_leaves.push(last_leaf)
 }
 
 // Returns the scene that has these splats beside the keepsakes of `base`.

@@ -1,3 +1,4 @@
+import ./candidate { Candidate }
 import ./fixtures { cloud }
 import ./splat { Splat }
 
@@ -6,11 +7,10 @@ const bare = Scene { origin: Vec3.zero(), keepsakes: [] }
 // Has every `stride`th splat of a cloud.
 fn draft_of(stride: Size, price: F64) -> Draft {
   splats = cloud(120, 1)
-  chosen = List.filled_by(120 / stride, i => {
-    Candidate { splat: splats[i * stride], weight: 1.0, detail: 1.0, blur: 0.0, place: i * stride }
-  })
-
-  Draft(chosen, price, Vec3.zero())
+  last_leaves: List<Size> = List.filled_by(120 / stride, i => i * stride)
+  candidates =
+    last_leaves.map(i => Candidate { splat: splats[i], weight: 1.0, detail: 1.0, blur: 0.0 })
+  Draft(Cut { candidates, last_leaves }, price, Vec3.zero())
 }
 
 fn restored(take whole: Draft) -> List<Splat> { whole.into_scene(bare).splats() }

@@ -97,7 +97,7 @@ fn splice_gap(most_bytes: Size, take found: Found, forest: Forest, base: Scene) 
 
     if budget.is_enough(file.size, most_bytes) { break }
     fine = refinement.draft(gap, forest, base)
-    file = budget.halve_steps(most_bytes, file, forest.size, seam => {
+    file = budget.halve_steps(most_bytes, file, forest.leaf_count, seam => {
       file_of(draft.splice(fine, coarse, seam), base)
     })
   }

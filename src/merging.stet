@@ -12,14 +12,21 @@ const window = 12        // how far apart in spatial order two clusters can be j
 const most_rounds = 80
 const bits_per_splat = 36.0
 
-// `error` is what it costs to show this one splat in place of all those below it.
-type Node { candidate: Candidate, error: F64 = 0.0, halves: (u32, u32)? = none }
+// The splats that a forest is grown from are its *leaves*, and are numbered in spatial order.
+type Node {
+  candidate: Candidate,
+  last_leaf: Size,   // the highest number of those that it stands for
+  error: F64 = 0.0,  // what it costs to show this one splat in place of them all
+  halves: (u32, u32)? = none,
+}
 
 // The trees of one run of splats. A node comes after its halves.
 type Grove { nodes: List<Node>, roots: List<u32> }
 
-// Its candidates' places are less than `size`.
-pub type Forest { groves: List<Grove>, pub readonly size: Size }
+pub type Forest { groves: List<Grove>, pub readonly leaf_count: Size }
+
+// The splats that are kept at some price, and the number of each one's last leaf.
+pub data Cut { candidates: List<Candidate> = [], last_leaves: List<Size> = [] }
 
 type Partner { position: Size, error: F64 }
 
@@ -40,10 +47,11 @@ fn best_partners(clusters: [Cluster]) -> List<Partner> {
 }
 
 // In each round, clusters that are each other's best partner are joined.
-fn Grove.new(take leaves: List<Candidate>) -> Grove {
+fn Grove.new(first_leaf: Size, leaves: [Candidate]) -> Grove {
   var clusters = leaves.map(leaf => Cluster.of(leaf))
   var roots = List.filled_by(leaves.size, i => u32(i))
-  var nodes = leaves.map(leaf => Node { candidate: leaf })
+  var nodes =
+    List.filled_by(leaves.size, i => Node { candidate: leaves[i], last_leaf: first_leaf + i })
   for _ in 0..most_rounds {
     var count: Size = 0
     partners = best_partners(clusters)
@@ -54,9 +62,9 @@ fn Grove.new(take leaves: List<Candidate>) -> Grove {
       if is_mutual {
         clusters[i] = cluster.join(clusters[i], clusters[j])
         error = nodes[roots[i]].error + nodes[roots[j]].error + partner.error
-        place = max(nodes[roots[i]].candidate.place, nodes[roots[j]].candidate.place)
-        merged = Candidate { ..clusters[i].merged(), place }
-        nodes.push(Node { candidate: merged, error, halves: (roots[i], roots[j]) })
+        last_leaf = max(nodes[roots[i]].last_leaf, nodes[roots[j]].last_leaf)
+        candidate = clusters[i].merged()
+        nodes.push(Node { candidate, last_leaf, error, halves: (roots[i], roots[j]) })
         roots[i] = u32(nodes.size - 1)
       }
 
@@ -76,17 +84,15 @@ pub fn grow(count: Size, leaf: pure fn(Size) -> Candidate) -> Forest {
   Forest {
     groves: parallel.filled_by(count.ceil_div(grove_size), number => {
       first = number * grove_size
-      Grove(List.filled_by(min(grove_size, count - first), i => {
-        Candidate { ..leaf(first + i), place: first + i }
-      }))
+      Grove(first, List.filled_by(min(grove_size, count - first), i => leaf(first + i)))
     }),
-    size: count,
+    leaf_count: count,
   }
 }
 
 type Choice = dropped | kept | halved(u32, u32)
 
-fn Grove.cut(self, price: F64) -> List<Candidate> {
+fn Grove.cut(self, price: F64) -> Cut {
   var costs = List<F64>(), choices = List<Choice>()
   for node in @nodes {
     var cost = node.candidate.error_if_dropped(), choice = Choice.dropped
@@ -100,11 +106,14 @@ fn Grove.cut(self, price: F64) -> List<Candidate> {
     choices.push(choice)
   }
 
-  var chosen = List<Candidate>(), pending = copy @roots
+  var chosen = Cut {}, pending = copy @roots
   while pending.pop() is some(at) {
     match choices[at] {
       :dropped => {}
-      :kept => chosen.push(@nodes[at].candidate)
+      :kept => {
+        chosen.candidates.push(@nodes[at].candidate)
+        chosen.last_leaves.push(@nodes[at].last_leaf)
+      }
       :halved(a, b) => pending.extend([a, b])
     }
   }
@@ -113,6 +122,16 @@ fn Grove.cut(self, price: F64) -> List<Candidate> {
 }
 
 // Returns the splats for which the error, plus the price of their bits, is least.
-pub fn Forest.cut(self, price: F64) -> List<Candidate> {
-  parallel.map(@groves, grove => grove.cut(price)).flatten()
+pub fn Forest.cut(self, price: F64) -> Cut {
+  parts = parallel.map(@groves, grove => grove.cut(price))
+  var whole = Cut {}
+  count = parts.sum(part => part.candidates.size)
+  whole.candidates.reserve(count)
+  whole.last_leaves.reserve(count)
+  for part in take parts {
+    whole.candidates.extend(part.candidates)
+    whole.last_leaves.extend(part.last_leaves)
+  }
+
+  whole
 }
