@@ -29,7 +29,7 @@ pub fn cloud(count: Size, seed: Int) -> List<Splat> {
   })
 }
 
-// Expects all that NOTES.md promises of a keepsake, in a capture with this middle.
+// Expects all that README.md promises of a keepsake, in a room with this middle.
 pub fn expect_faithful(original: Splat, kept: Splat, middle: Vec3<F32>) {
   expect distance_moved(original, kept) <= allowed_move(original, middle)
   expect (kept.color - original.color.map(part => min(part, 4.0))).max_abs_component() < 1.0 / 255.0

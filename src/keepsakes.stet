@@ -18,29 +18,29 @@ pub fn is_protected(splat: Splat, regions: [Region]) -> Bool {
 fn kept_as(splat: Splat, origin: Vec3<F32>) -> Rounded? { rounded.round_finely(splat, origin) }
 
 // Returns one finely rounded splat for each that's in a region, in spatial order.
-pub fn set_aside(capture: [Splat], regions: [Region], origin: Vec3<F32>) -> List<Rounded> {
+pub fn set_aside(room: [Splat], regions: [Region], origin: Vec3<F32>) -> List<Rounded> {
   // Nothing is dropped, and nothing is merged, not even two splats that are the same.
-  claim result.size == capture.count(splat => is_protected(splat, regions))
-  claim every splat in capture {
+  claim result.size == room.count(splat => is_protected(splat, regions))
+  claim every splat in room {
     if is_protected(splat, regions) { result.has(rounded.round_finely(splat, origin)) }
   }
 
-  // Each is there just as often as it's in the capture, so A, A and B can't become A, B and B.
+  // Each is there just as often as it's in the room, so A, A and B can't become A, B and B.
   claim is_permutation(
     result.map(splat => some(splat)),
-    capture.filter(splat => is_protected(splat, regions)).map(splat => kept_as(splat, origin)),
+    room.filter(splat => is_protected(splat, regions)).map(splat => kept_as(splat, origin)),
   )
 
   claim every splat in result { splat.source is :own(_) }
 
   // Each has a splat that's close to it.
-  claim every splat in capture {
+  claim every splat in room {
     if is_protected(splat, regions) and splat.is_captured() and origin.is_finite() {
       any kept in result { kept.stands_for(splat, origin) }
     }
   }
 
-  inside = capture.filter(splat => is_protected(splat, regions))
+  inside = room.filter(splat => is_protected(splat, regions))
   var kept = inside.map(splat => rounded.round_finely(splat, origin))
   spec unsorted = kept
   prove unsorted.map(splat => some(splat)) == inside.map(splat => kept_as(splat, origin))

@@ -11,9 +11,9 @@ fn span(low: F32, high: F32) -> Region {
   Region { name: "box", low: [low, 0.0, 0.0], high: [high, 1.0, 1.0] }
 }
 
-fn what_stays(places: [F32], boxes: [Region], marked: [Region] = []) -> List<F32> {
-  plan = Tour { viewpoints: [ahead], keepsakes: copy marked, leave_out: copy boxes }
-  remainder(places.map(x => bead(x)), plan).map(splat => splat.position.x)
+fn what_stays(places: [F32], boxes: [Region], protected: [Region] = []) -> List<F32> {
+  tour = Tour { viewpoints: [ahead], keepsakes: copy protected, leave_out: copy boxes }
+  remainder(places.map(x => bead(x)), tour).map(splat => splat.position.x)
 }
 
 test "a splat goes if its center is in any box or on its boundary, and the rest keep their order" {

@@ -52,6 +52,8 @@ Pack is cli.Cli {
 Unpack is cli.Cli { out as "-o --out FILE" }
 Sample is cli.Cli { out as "-o --out FOLDER" }
 
+// Here and in the other modules, the *capture* is all of the splats that were read, and the *room*
+// is those of them that aren't left out.
 fn pack_room(capture_file: cli.File, options: Pack, edit printer: Printer) {
   claim never uses files except [
     files.read,
@@ -64,18 +66,18 @@ fn pack_room(capture_file: cli.File, options: Pack, edit printer: Printer) {
 
   // What's packed is the capture, less what's left out, with the tour and the budget that the
   // command line gave.
-  claim before pack.pack(splats, marked, most_bytes) {
-    (last read_capture(capture_file) returned given
-        and identical(splats, leave_out.remainder(given, marked)))
-      and (last read_tour(options.tour) returned wanted and identical(marked, wanted))
+  claim before pack.pack(room, tour, most_bytes) {
+    (last read_capture(capture_file) returned capture
+        and identical(room, leave_out.remainder(capture, tour)))
+      and (last read_tour(options.tour) returned tour_read and identical(tour, tour_read))
       and settings.SizeBase.decimal.parse_size(options.budget) == most_bytes
   }
 
   // Before that, and so before any refusal of the budget, each keepsake that would be dimmed is
   // named.
-  claim before pack.pack(_, marked, _) {
-    last read_capture(capture_file) returned given and every region in marked.keepsakes {
-      if any splat in given {
+  claim before pack.pack(_, tour, _) {
+    last read_capture(capture_file) returned capture and every region in tour.keepsakes {
+      if any splat in capture {
         region.contains(splat.position) and rounded.is_too_bright(splat.color)
       } {
         report.warn_of_dimming(region.name, _) called
@@ -92,10 +94,10 @@ fn pack_room(capture_file: cli.File, options: Pack, edit printer: Printer) {
 
   // Whatever is left out, the saved file has every splat of the capture that's in a keepsake.
   claim before Outputs.save_packed(_, file) {
-    (last read_capture(capture_file) returned given
-      and last pack.pack(room, marked, _) returned _
-      and every splat in given {
-        if keepsakes.is_protected(splat, marked.keepsakes) {
+    (last read_capture(capture_file) returned capture
+      and last pack.pack(room, packed_tour, _) returned _
+      and every splat in capture {
+        if keepsakes.is_protected(splat, packed_tour.keepsakes) {
           any kept in scene.unpack(file) { rounded.is_faithful(kept, splat, pack.middle_of(room)) }
         }
       })
@@ -103,7 +105,7 @@ fn pack_room(capture_file: cli.File, options: Pack, edit printer: Printer) {
 
   // The pictures are of the splats that were packed, and of the file that was saved.
   claim before comparisons.save_all(_, _, original, shown, _) {
-    (last pack.pack(packed, _, _) returned _ and identical(original, packed))
+    (last pack.pack(room, _, _) returned _ and identical(original, room))
       and (last Outputs.save_packed(_, file) returned _ and identical(shown, scene.unpack(file)))
   }
 
@@ -115,15 +117,15 @@ fn pack_room(capture_file: cli.File, options: Pack, edit printer: Printer) {
   folder = options.out.path()
   outputs = Outputs { folder, capture_path: capture_file.path(), tour_path: options.tour.path() }
   outputs.check_earlier_files()
-  plan = read_tour(options.tour)
-  outputs.check_pictures_of(plan)
+  tour = read_tour(options.tour)
+  outputs.check_pictures_of(tour)
   capture = read_capture(capture_file)
-  report.print_boxes(capture, plan, edit printer)
+  report.print_boxes(capture, tour, edit printer)
 
   captured_count = capture.size
-  room = leave_out.remainder(capture, plan)
+  room = leave_out.remainder(capture, tour)
   prove every splat in room { splat.is_captured() }
-  file = pack.pack(room, plan, budget) catch pack.TooSmall(least) {
+  file = pack.pack(room, tour, budget) catch pack.TooSmall(least) {
     fail report.too_small(least, budget)
   }
 
@@ -134,7 +136,7 @@ fn pack_room(capture_file: cli.File, options: Pack, edit printer: Printer) {
   outputs.remove_earlier_pictures()
   outputs.save_packed(file)
   report.print_packed(unpacked.size, captured_count, file.size, budget, edit printer)
-  comparisons.save_all(outputs, plan, room, unpacked, edit printer)
+  comparisons.save_all(outputs, tour, room, unpacked, edit printer)
 }
 
 // It never replaces a file, which might be the original capture.
@@ -175,7 +177,7 @@ fn run(command: Command, edit printer: Printer) {
   claim never uses io.write_stdout except [Printer.print]
 
   match command {
-    :pack(capture, options) => pack_room(capture, options, edit printer)
+    :pack(capture_file, options) => pack_room(capture_file, options, edit printer)
     :unpack(packed, options) => unpack(packed, options)
     :sample(options) => write_sample(options)
   }

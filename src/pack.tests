@@ -9,16 +9,16 @@ const away = Viewpoint { ..ahead, toward: [0.0, 0.0, 9.0] }
 const corner = Region { name: "corner", low: [0.0, 0.0, -1.0], high: [1.0, 1.0, 1.0] }
 const gray: Vec3<F32> = vec3(0.5, 0.5, 0.5)
 
-fn needed_for(capture: [Splat], plan: Tour) -> Size {
-  _ = pack(capture, plan, 0) catch TooSmall(refusal) { return refusal.needed }
+fn needed_for(room: [Splat], tour: Tour) -> Size {
+  _ = pack(room, tour, 0) catch TooSmall(refusal) { return refusal.needed }
   panic("no file is empty")
 }
 
-// Expects each of the `marked` splats to have one of its own, in the PLY that the user ends up
+// Expects each of the `protected` splats to have one of its own, in the PLY that the user ends up
 // with.
-fn expect_keepsakes(file: [u8], marked: [Splat], middle: Vec3<F32>) {
+fn expect_keepsakes(file: [u8], protected: [Splat], middle: Vec3<F32>) {
   var unpacked = ply.decode(ply.encode(scene.unpack(file))).splats
-  for splat in marked {
+  for splat in protected {
     found = unpacked.find_where(one => {
       distance_moved(splat, one) <= allowed_move(splat, middle)
         and outline_error(splat, one) < 0.035
@@ -37,57 +37,57 @@ test "keepsakes survive any budget, seen or not" (
   spare: Spare,
   is_seen: Bool,
 ) {
-  capture = cloud(count, seed)
-  plan = Tour { viewpoints: [if is_seen { ahead } else { away }], keepsakes: [corner] }
-  most_bytes = needed_for(capture, plan) + spare
-  file = pack(capture, plan, most_bytes)
+  room = cloud(count, seed)
+  tour = Tour { viewpoints: [if is_seen { ahead } else { away }], keepsakes: [corner] }
+  most_bytes = needed_for(room, tour) + spare
+  file = pack(room, tour, most_bytes)
   expect file.size <= most_bytes
 
-  marked = capture.filter(one => one.position.x >= 0.0 and one.position.y >= 0.0)
-  expect_keepsakes(file, marked, middle_of(capture))
+  protected = room.filter(one => one.position.x >= 0.0 and one.position.y >= 0.0)
+  expect_keepsakes(file, protected, middle_of(room))
 }
 
 test "keepsakes far from the middle, or in a room far from zero, stay close" {
-  (room, shed) = each((F32(0), F32(300)), (0.0, -40_000.0), (1000.0, 1003.0), (1000.0, 0.0))
-  marked = cloud(20, 7).map(one => Splat {
+  (house, shed) = each((F32(0), F32(300)), (0.0, -40_000.0), (1000.0, 1003.0), (1000.0, 0.0))
+  protected = cloud(20, 7).map(one => Splat {
     ..one,
     position: one.position + vec3(shed, 0.0, 0.0),
     size: one.size * 0.1,
   })
 
-  capture =
-    cloud(60, 6).map(one => Splat { ..one, position: one.position + vec3(room, 0.0, 0.0) }) + marked
+  room = cloud(60, 6).map(one => Splat { ..one, position: one.position + vec3(house, 0.0, 0.0) })
+    + protected
   box = Region { name: "shed", low: [shed - 1.0, -1.0, -1.0], high: [shed + 1.0, 1.0, 1.0] }
-  plan = Tour { viewpoints: [ahead], keepsakes: [box] }
-  expect middle_of(capture).x.is_near(room, 1.0)
-  expect_keepsakes(pack(capture, plan, needed_for(capture, plan) + 200), marked, middle_of(capture))
+  tour = Tour { viewpoints: [ahead], keepsakes: [box] }
+  expect middle_of(room).x.is_near(house, 1.0)
+  expect_keepsakes(pack(room, tour, needed_for(room, tour) + 200), protected, middle_of(room))
 }
 
 test "keepsakes stay close when stray splats come at regular places in the capture" {
-  var capture = cloud(2002, 7).map(one => Splat { ..one, size: one.size * 0.1 })
-  for i in 0..1200 by 2 { capture[i].position.x -= 1000.0 }
-  plan = Tour { viewpoints: [ahead], keepsakes: [Region { ..corner, low: [0.8, 0.8, -1.0] }] }
-  marked = capture.filter(one => one.position.x >= 0.8 and one.position.y >= 0.8)
-  expect_keepsakes(pack(capture, plan, needed_for(capture, plan)), marked, vec3(-1.0, 0.0, 0.0))
+  var room = cloud(2002, 7).map(one => Splat { ..one, size: one.size * 0.1 })
+  for i in 0..1200 by 2 { room[i].position.x -= 1000.0 }
+  tour = Tour { viewpoints: [ahead], keepsakes: [Region { ..corner, low: [0.8, 0.8, -1.0] }] }
+  protected = room.filter(one => one.position.x >= 0.8 and one.position.y >= 0.8)
+  expect_keepsakes(pack(room, tour, needed_for(room, tour)), protected, vec3(-1.0, 0.0, 0.0))
 }
 
 test "the size that's reported is exactly enough" {
-  capture = cloud(each(0, 1, 100), 1)
-  plan = Tour { viewpoints: [ahead], keepsakes: [corner] }
-  needed = needed_for(capture, plan)
-  expect pack(capture, plan, needed).size == needed
-  expect pack(capture, plan, needed - 1) fails TooSmall { .. }
+  room = cloud(each(0, 1, 100), 1)
+  tour = Tour { viewpoints: [ahead], keepsakes: [corner] }
+  needed = needed_for(room, tour)
+  expect pack(room, tour, needed).size == needed
+  expect pack(room, tour, needed - 1) fails TooSmall { .. }
 }
 
 test "identical, invisible keepsakes in overlapping regions each stay one splat" {
-  capture = List.filled(50, ball(gray, 0.0, gray, opacity: 0.0))
-  plan = Tour { viewpoints: [ahead], keepsakes: [corner, corner] }
-  expect scene.unpack(pack(capture, plan, each(needed_for(capture, plan), 9999))).size == 50
+  room = List.filled(50, ball(gray, 0.0, gray, opacity: 0.0))
+  tour = Tour { viewpoints: [ahead], keepsakes: [corner, corner] }
+  expect scene.unpack(pack(room, tour, each(needed_for(room, tour), 9999))).size == 50
 }
 
 test "a large budget keeps everything" {
-  capture = cloud(200, 2)
-  expect scene.unpack(pack(capture, Tour { viewpoints: [each(ahead, away)] }, 100_000)).size == 200
+  room = cloud(200, 2)
+  expect scene.unpack(pack(room, Tour { viewpoints: [each(ahead, away)] }, 100_000)).size == 200
 }
 
 type Percent = Int where 5 <= it <= 95
@@ -163,10 +163,10 @@ test "a budget that falls in a jump of 60 bytes" {
 }
 
 test "a keepsake isn't among the other splats too" {
-  capture = cloud(100, 8)
+  room = cloud(100, 8)
   everything = Region { name: "all", low: [-1.0, -1.0, -1.0], high: [1.0, 1.0, 1.0] }
-  plan = Tour { viewpoints: [ahead], keepsakes: [each(corner, everything)] }
-  expect scene.unpack(pack(capture, plan, 100_000)).size == 100
+  tour = Tour { viewpoints: [ahead], keepsakes: [each(corner, everything)] }
+  expect scene.unpack(pack(room, tour, 100_000)).size == 100
 }
 
 test "a small budget goes to what's in view" {
@@ -191,8 +191,8 @@ test "what's too faint to draw stays unseen at any budget" (count: Few, seed: In
     opacity: one.opacity / 255.0,
   })
 
-  plan = Tour { viewpoints: [each(ahead, away)] }
-  unpacked = scene.unpack(pack(haze, plan, needed_for(haze, plan) + spare))
+  tour = Tour { viewpoints: [each(ahead, away)] }
+  unpacked = scene.unpack(pack(haze, tour, needed_for(haze, tour) + spare))
   expect render.draw(Camera(ahead), unpacked).bytes.max() == 0
 }
 
@@ -202,21 +202,21 @@ test "the other splats are in spatial order" {
 }
 
 test "splats of extreme place, size and color are packed" {
-  var capture = cloud(20, 5)
+  var room = cloud(20, 5)
   for place in [F32(0), 3.0, 3e38, -3e38] {
     for size in [F32(0), 1e-30, 1.0, 3e38] {
-      capture.push(ball(vec3(0.0, 0.0, place), size, gray * size, opacity: min(size, 1.0)))
+      room.push(ball(vec3(0.0, 0.0, place), size, gray * size, opacity: min(size, 1.0)))
     }
   }
 
   most_bytes = each(100, 300, 100_000)
-  file = pack(capture, Tour { viewpoints: [ahead] }, most_bytes)
+  file = pack(room, Tour { viewpoints: [ahead] }, most_bytes)
   expect file.size <= most_bytes and not scene.unpack(file).is_empty()
 }
 
 // Generated floats lean toward zeros, the extremes and the very small.
 test "any capture that can be read can be packed" (rows: List<Row>, spare: Spare) {
-  var capture = List<Splat>()
+  var room = List<Splat>()
   for row in rows.first_items(12) {
     var stored: Row = [0.0; 14]
     for k, value in row {
@@ -230,14 +230,14 @@ test "any capture that can be read can be packed" (rows: List<Row>, spare: Spare
       }
     }
 
-    capture.append(ply.decode(Ply([stored]).bytes()).splats catch :bad_splat(_) { [] })
+    room.append(ply.decode(Ply([stored]).bytes()).splats catch :bad_splat(_) { [] })
   }
 
-  plan = Tour { viewpoints: [ahead], keepsakes: [corner] }
-  most_bytes = needed_for(capture, plan) + spare
-  file = pack(capture, plan, most_bytes)
+  tour = Tour { viewpoints: [ahead], keepsakes: [corner] }
+  most_bytes = needed_for(room, tour) + spare
+  file = pack(room, tour, most_bytes)
   expect file.size <= most_bytes
-  expect ply.decode(ply.encode(scene.unpack(file))).splats.size <= capture.size
+  expect ply.decode(ply.encode(scene.unpack(file))).splats.size <= room.size
 }
 
 test "a room can be packed and drawn from any viewpoint that a tour can have" (
@@ -250,16 +250,15 @@ test "a room can be packed and drawn from any viewpoint that a tour can have" (
   [a, b, c] = [from, toward, up].map(point => "[{point[0]}, {point[1]}, {point[2]}]")
     else panic("there are three")
   view = `"from": ` + a + `, "toward": ` + b + `, "up": ` + c + `, "width": 9, "height": 5`
-  plan = tour.decode(`{"viewpoints": [{` + view + `, "degrees": ` + "{degrees}}]}") catch _ {
+  odd_tour = tour.decode(`{"viewpoints": [{` + view + `, "degrees": ` + "{degrees}}]}") catch _ {
     return
   }
 
-  capture =
-    cloud(10, 9) + [ball(tour.vector(from), 1.0, gray), ball(tour.vector(toward), 1.0, gray)]
-  most_bytes = needed_for(capture, plan) + spare
-  file = pack(capture, plan, most_bytes)
+  room = cloud(10, 9) + [ball(tour.vector(from), 1.0, gray), ball(tour.vector(toward), 1.0, gray)]
+  most_bytes = needed_for(room, odd_tour) + spare
+  file = pack(room, odd_tour, most_bytes)
   expect file.size <= most_bytes
-  expect render.draw(Camera(plan.viewpoints[0]), scene.unpack(file)).bytes.size == 3 * 9 * 5
+  expect render.draw(Camera(odd_tour.viewpoints[0]), scene.unpack(file)).bytes.size == 3 * 9 * 5
 }
 
 test "walks pack as their stops' looks would, listed after the tour's own viewpoints" (
@@ -277,9 +276,9 @@ test "walks pack as their stops' looks would, listed after the tour's own viewpo
   typed = own
     + [F32(1.5), 0.5, -0.5].flat_map(z => fixtures.looks_north([0.0, 0.0, z], 12))
     + walks[1].path.flat_map(point => fixtures.looks_north(point, 5))
-  capture = cloud(count, seed)
-  expect pack(capture, Tour { viewpoints: own, walks }, 30 + spare)
-    == pack(capture, Tour { viewpoints: typed }, 30 + spare)
+  room = cloud(count, seed)
+  expect pack(room, Tour { viewpoints: own, walks }, 30 + spare)
+    == pack(room, Tour { viewpoints: typed }, 30 + spare)
 }
 
 // Splats that are alike are merged, dropped or rounded at about the same price, or at exactly the
@@ -328,26 +327,26 @@ fn AlikeRoom.splats(self) -> List<Splat> {
 
 // 50 bytes are 0.5% of 10KB, so that these small rooms stand for larger ones too.
 test "splats, and nothing else, fill all but 50 bytes of a budget that the room doesn't fit in" (
-  room: AlikeRoom,
+  alike: AlikeRoom,
   percent: Percent,
   is_seen: Bool,
   has_keepsake: Bool,
 ) {
   set_time_limit(120s)
-  capture = room.splats()
-  marked: List<Region> = if has_keepsake { [Region { ..corner, low: [0.5; 3] }] } else { [] }
-  plan = Tour { viewpoints: [if is_seen { ahead } else { away }], keepsakes: marked }
-  most_bytes = tight_budget(capture, plan, percent)
-  file = pack(capture, plan, most_bytes)
+  room = alike.splats()
+  boxes: List<Region> = if has_keepsake { [Region { ..corner, low: [0.5; 3] }] } else { [] }
+  tour = Tour { viewpoints: [if is_seen { ahead } else { away }], keepsakes: boxes }
+  most_bytes = tight_budget(room, tour, percent)
+  file = pack(room, tour, most_bytes)
   expect most_bytes - 50 <= file.size <= most_bytes
 
   // It has no padding, no shape that goes unused, and no more splats than there were.
   packed = scene.decode(file)
-  expect packed.encode() == file and packed.splats().size <= capture.size
+  expect packed.encode() == file and packed.splats().size <= room.size
   for index in 0..packed.codebook.size {
     expect packed.others.any(one => one.source == :shared(index))
   }
 
   expect packed.others.map(one => one.cell.rank()).is_sorted()
-  expect packed.keepsakes == keepsakes_alone(capture, plan).keepsakes
+  expect packed.keepsakes == keepsakes_alone(room, tour).keepsakes
 }

@@ -148,7 +148,7 @@ spec fn is_near_color(kept: Vec3<F32>, original: Vec3<F32>) -> Bool {
     and is_near_shade(kept.z, original.z)
 }
 
-// What's promised of a keepsake, in a capture whose middle is `origin`. Its x is its longest axis.
+// What's promised of a keepsake, in a room whose middle is `origin`. Its x is its longest axis.
 pub spec fn is_faithful(kept: Splat, original: Splat, origin: Vec3<F32>) -> Bool {
   opaque
 

@@ -6,8 +6,8 @@ import ./walk { Look, Walk }
 
 pub data Scored { look: Look, likeness: Likeness }
 
-fn likeness_of(look: Look, capture: [Splat], unpacked: [Splat]) -> Likeness {
-  picture.likeness(render.draw(look.camera, capture), render.draw(look.camera, unpacked))
+fn likeness_of(look: Look, room: [Splat], unpacked: [Splat]) -> Likeness {
+  picture.likeness(render.draw(look.camera, room), render.draw(look.camera, unpacked))
 }
 
 // Any score replaces having nothing in view, so such a look is chosen only if all are like it.
@@ -46,22 +46,22 @@ fn find_worst(scores: [Likeness]) -> Size {
 }
 
 // No pictures are kept, since a walk may have thousands.
-pub fn worst_look(route: Walk, capture: [Splat], unpacked: [Splat]) -> Scored {
+pub fn worst_look(walk: Walk, room: [Splat], unpacked: [Splat]) -> Scored {
   // The score is that of the look that's named, and no look of the walk has a worse one.
-  claim identical(result.likeness, likeness_of(result.look, capture, unpacked))
-  claim every look in route.looks() {
-    is_as_bad(result.likeness, likeness_of(look, capture, unpacked))
+  claim identical(result.likeness, likeness_of(result.look, room, unpacked))
+  claim every look in walk.looks() {
+    is_as_bad(result.likeness, likeness_of(look, room, unpacked))
   }
 
   // It's the first of the walk's looks to have that score.
-  claim any i in 0..route.looks().size {
-    identical(result.look, route.looks()[i]) and every k in 0..i {
-      likeness_of(route.looks()[k], capture, unpacked) != result.likeness
+  claim any i in 0..walk.looks().size {
+    identical(result.look, walk.looks()[i]) and every k in 0..i {
+      likeness_of(walk.looks()[k], room, unpacked) != result.likeness
     }
   }
 
-  looks = route.looks()
-  scores = looks.map(look => likeness_of(look, capture, unpacked))
+  looks = walk.looks()
+  scores = looks.map(look => likeness_of(look, room, unpacked))
   worst = find_worst(scores)
   Scored { look: looks[worst], likeness: scores[worst] }
 }

@@ -92,12 +92,17 @@ fn Stop.halfway_to(self, next: Stop) -> Stop {
   Stop { position: (@position + next.position) / 2.0, ahead: @ahead }
 }
 
+const looks_per_place = Way.all.size
+
+// From one stop to the next there are two places: the stop, and the point halfway.
+const looks_per_stop = 2 * looks_per_place
+
 // Returns the looks that the walk is judged by, in order along it.
 pub fn Walk.looks(self) -> List<Look> {
   // No way is left out, at any stop or between any two.
   claim every i, stop in @stops() {
     every way: Way {
-      identical(result[12 * i + Int(way)], Look {
+      identical(result[looks_per_stop * i + Int(way)], Look {
         place: :at_stop(i + 1),
         way,
         camera: @camera(stop, way),
@@ -107,7 +112,7 @@ pub fn Walk.looks(self) -> List<Look> {
 
   claim every i in 0..@stops().size - 1 {
     every way: Way {
-      identical(result[12 * i + 6 + Int(way)], Look {
+      identical(result[looks_per_stop * i + looks_per_place + Int(way)], Look {
         place: :halfway_after(i + 1),
         way,
         camera: @camera(@stops()[i].halfway_to(@stops()[i + 1]), way),
@@ -116,9 +121,10 @@ pub fn Walk.looks(self) -> List<Look> {
   }
 
   stops = @stops()
-  List.filled_by(6 * (2 * stops.size - 1), k => {
-    (i, way) = (k / 12, Way.all[k % 6])
-    if k % 12 < 6 {
+  places = 2 * stops.size - 1  // The last stop has no point halfway after it.
+  List.filled_by(places * looks_per_place, k => {
+    (i, way) = (k / looks_per_stop, Way.all[k % looks_per_place])
+    if k % looks_per_stop < looks_per_place {
       Look { place: :at_stop(i + 1), way, camera: @camera(stops[i], way) }
     } else {
       halfway = stops[i].halfway_to(stops[i + 1])

@@ -41,7 +41,7 @@ test "too many stops are refused, however many more" {
   ).contains("at most 500 stops")
 }
 
-test "the ticket's walk has six stops, and a corner faces the leg that leaves it" {
+test "legs of three steps and two have six stops, and their corner faces the leg that leaves it" {
   (east, north) = (vec3(1.0, 0.0, 0.0), vec3(0.0, 0.0, -1.0))
   expect Walk { path: [[-1.5, 1.5, 1.25], [1.5, 1.5, 1.25], [1.5, 1.5, -0.75]] }.stops() == [
     Stop { position: vec3(-1.5, 1.5, 1.25), ahead: east },
