@@ -1,19 +1,30 @@
 # splatpack
 
-Shrinks a captured room of Gaussian splats to a size that you choose, so that it fits on a tablet.
-It draws the room from your viewpoints and along your walks to find what matters, merges or drops
-the splats that matter least, and rounds the rest. Splats in a keepsake region are never dropped or
-merged.
+`splatpack` shrinks a 3D capture of a room to a size that you choose, so that someone who has moved
+out of a home can keep it on an ordinary tablet and still walk through it.
+
+- A **splat** is a small, translucent blob of color, with a position, a size and a direction. A
+  **capture** is a PLY file that has many of them, and together they look like the room.
+- A **tour** is a JSON file in which you say what matters. It lists *viewpoints* to look from, or
+  *walks* to look around along, and it can mark boxes in the room.
+- A **keepsake** is a box around something that you care about, such as a painting. The splats in it
+  are never dropped or merged.
+- The **budget** is the most bytes that the packed file may take.
+
+`splatpack` draws the room as your tour sees it, merges or drops the splats that matter least, and
+rounds the rest until they fit the budget. It then saves pictures that show what was lost.
 
 ## Try it
+
+You don't need a capture of your own. From the top of this project, these commands build the
+program, make up a sitting room of 17 MB with a tour of it, and pack that into 600 KB:
 
     stet build -o tmp/splatpack
     cd tmp
     ./splatpack sample --out home
     ./splatpack pack home/room.ply --tour home/tour.json --budget 600KB --out tablet
-    ./splatpack unpack tablet/room.splats --out unpacked.ply
 
-`sample` makes up a sitting room of 17 MB, and `pack` prints:
+The sample's tour has two keepsakes and four viewpoints, so `pack` prints:
 
     the painting: 7,031 splats protected
     the clock: 2,699 splats protected
@@ -23,23 +34,62 @@ merged.
     view-3.png: 42.4 dB
     view-4.png: 43.3 dB
 
+The packed room is tablet/room.splats, whose format is described in src/scene.stet. To open it in a
+splat viewer, turn it back into a PLY:
+
+    ./splatpack unpack tablet/room.splats --out unpacked.ply
+
+## The pictures and their scores
+
 Each picture in tablet/ has the original, the packed room, and their difference made four times as
-bright. The decibels are PSNR. In a view that the room fills, above about 40 the two are hard to
-tell apart. Empty space counts as a perfect match, so you get a warning if the room takes under a
-tenth of a viewpoint's picture. `unpack` turns the packed file back into a PLY for a splat viewer.
-Its format is described in src/scene.stet.
+bright. Its score is the peak signal-to-noise ratio in decibels, so higher is better. In a view that
+the room fills, above about 40 the two are hard to tell apart. Empty space counts as a perfect
+match, so you get a warning if the room takes under a tenth of a viewpoint's picture.
 
 Equal pictures are called `identical`. But if the original's is all black, the line says
 `nothing in view`, whatever the packed one has, and you get a warning, since that viewpoint is
 probably mistyped. Its picture is still saved, and `pack` still exits with 0. If you cut the output
 short, as with `| head -1`, all of the files are saved anyway.
 
+## Choosing a budget
+
 A budget of 10KB or more is at least 95% used, and nearly always 99.5%, unless the whole room fits
-in less.
+in less. A capture whose splats have exact twins needs a larger budget to look as good.
 
 If the keepsakes alone don't fit, `pack` writes nothing, says how many bytes they need, and exits
 with 1. Within a few KB of that least budget, the rest of the room is merged into a few huge splats,
 which may tint a keepsake like fog. The pictures show it. A bad option or file exits with 2.
+
+## Your own room
+
+Your capture has to be the binary PLY that Gaussian splat trainers write. Only each splat's base
+color is kept, so shine that changes with the angle is lost, in keepsakes and in the pictures too.
+The decibels don't count that loss, so `pack` warns you if the capture has any shine. It also warns
+of a keepsake that has colors over 4 times a screen's brightest, since they're dimmed to that.
+
+Write your tour in the capture's own coordinates. It needs at least one viewpoint or walk.
+
+```json
+{
+  "viewpoints": [
+    {"from": [0.2, 1.5, 1.8], "toward": [0, 1, -2]},
+    {"from": [-1.7, 1.5, 1.3], "toward": [2, 0.9, -0.9], "degrees": 60, "width": 1280, "height": 800}
+  ],
+  "walks": [{"path": [[-1.5, 1.5, 1.25], [1.5, 1.5, 1.25]], "step": 0.5, "pixels": 800}],
+  "keepsakes": [{"name": "the clock", "low": [1.4, 1.55, -1.95], "high": [1.9, 2.05, -1.85]}]
+}
+```
+
+A view is 70 degrees wide and 640 by 480 pixels unless you say otherwise. If it's upside down, add
+`"up": [0, -1, 0]`. Look at every part of the room that you care about, at about the tablet's
+resolution, since what no viewpoint sees is the first to go.
+
+A keepsake is a box between two corners. A splat is inside it if its center is, and the boundary
+counts as inside. A keepsake with no splats in it gets a warning. The next two sections explain
+walks, and boxes to leave out.
+
+On four cores, with four viewpoints, a million splats take about 3 seconds and 500 MB of memory, and
+five million take 15 to 25 seconds and 3 GB.
 
 ## Walk through it
 
@@ -60,12 +110,18 @@ as it does for viewpoints. That flatters them, so it also judges the six looks h
 two stops. The line and walk-1.png are of the worst look of all. If that's between stops, a smaller
 `step` may help.
 
-A look with nothing in view is passed over, since ceilings often aren't captured. The line says
-`identical` if all the others are, and `nothing in view`, with a warning, if there are no others.
+A look in which the original has nothing in view is passed over, since ceilings often aren't
+captured. The line says `identical` if all the others are, and `nothing in view`, with a warning, if
+there are no others.
+
+A walk has a `step` of 1 and an `up` of `[0, 1, 0]` unless you say otherwise, and its looks are 90
+degrees wide and 512 `pixels` on a side. No leg may run along `up`. A tour may have up to 500 stops
+in all. In the sample room each stop adds about 0.2 seconds, so 500 take a minute and a half.
 
 ## Leave something out
 
-To be rid of packing cartons, or here the sample's table, list boxes in `leave_out`:
+To be rid of packing cartons, or here the sample's table, list boxes in `leave_out`. They're written
+in the same way as keepsakes:
 
     echo '{"viewpoints": [{"from": [0.2,1.5,1.8], "toward": [0,1,-2]}],
       "leave_out": [{"name": "the table", "low": [-0.6,0.1,-0.4], "high": [0.6,0.6,0.4]}]}' > tidy.json
@@ -85,43 +141,12 @@ warning in place of its line.
 A keepsake outranks a box. A splat that's in both stays, the box's line doesn't count it, and a
 warning says how many stayed.
 
-## Your own room
-
-A capture is the binary PLY that Gaussian splat trainers write. Only each splat's base color is
-kept, so shine that changes with the angle is lost, in keepsakes and in the pictures too. The
-decibels don't count that loss, so `pack` warns you if the capture has any shine. It also warns of a
-keepsake that has colors over 4 times a screen's brightest, since they're dimmed to that. A tour is
-a JSON file, in the capture's own coordinates:
-
-```json
-{
-  "viewpoints": [
-    {"from": [0.2, 1.5, 1.8], "toward": [0, 1, -2]},
-    {"from": [-1.7, 1.5, 1.3], "toward": [2, 0.9, -0.9], "degrees": 60, "width": 1280, "height": 800}
-  ],
-  "walks": [{"path": [[-1.5, 1.5, 1.25], [1.5, 1.5, 1.25]], "step": 0.5, "pixels": 800}],
-  "keepsakes": [{"name": "the clock", "low": [1.4, 1.55, -1.95], "high": [1.9, 2.05, -1.85]}]
-}
-```
-
-A capture whose splats have exact twins needs a larger budget to look as good.
-
-A view is 70 degrees wide and 640 by 480 pixels unless you say otherwise. If it's upside down, add
-`"up": [0, -1, 0]`. Look at every part of the room that you care about, at about the tablet's
-resolution, since what no viewpoint sees is the first to go. A keepsake is a box between two corners,
-and a box in `leave_out` is written in the same way.
-
-A walk has a `step` of 1 and an `up` of `[0, 1, 0]` unless you say otherwise, and its looks are 90
-degrees wide and 512 `pixels` on a side. No leg may run along `up`. A tour needs a viewpoint or a
-walk, and may have up to 500 stops in all.
-
-On four cores, with four viewpoints, a million splats take about 3 seconds and 500 MB of memory, and
-five million take 15 to 25 seconds and 3 GB. In the sample room each stop adds about 0.2 seconds, so
-500 take a minute and a half.
-
 ## How sure is it?
 
-**Proved,** for every input, with three limits:
+### What's proved
+
+The compiler proves the rules below for every input, except where a sentence says that something is
+only tested. Three limits apply to all of them:
 - What's said of packing covers the runs that finish.
 - The proofs start from what was read. That the capture, the tour and `--budget` are read as you
   meant them is only tested.
@@ -194,24 +219,28 @@ five million take 15 to 25 seconds and 3 GB. In the sample room each stop adds a
 - A walk's picture and line are of its worst look, or of the first if several tie. A look with
   nothing in view is chosen only if they're all like that.
 
-**Also only tested:**
-- That packing and drawing don't crash, on extreme splats and from odd viewpoints. A huge capture or
-  view can still run out of memory.
-- That a budget of 10KB or more is at least 95% used, unless the whole room fits in less. It's tried
-  on the sample room, and on rooms whose splats share a size, a shape, a color or a place.
-- Picture quality, on the sample room at six budgets from 45 to 800 KB, a point cloud and a mosaic.
-  No real capture was tried.
-- That a splat that's too faint to draw doesn't come to show, and that a shared shape doesn't turn a
-  needle into a ball.
-- That the other splats are close to the originals, are in spatial order and don't repeat a
-  keepsake.
-- That a walk packs exactly as its stops' looks would if they were typed, and that a bad one is
-  refused.
-- That a tour with no walks, or with nothing to leave out, gives the same files as before those were
-  added, on one sample room each.
-- That the warnings about shine and about a mostly empty view are given exactly when they're due.
-- The renderer (against a plain one) and the PNG files.
-- That a kill, a power cut, a failing disk or a second `pack` never leaves a picture of another
-  file.
-
 No rule rests on a check at run time.
+
+### What's only tested
+
+- Packing and drawing don't crash, on extreme splats and from odd viewpoints. A huge capture or view
+  can still run out of memory.
+- A budget of 10KB or more is at least 95% used, unless the whole room fits in less. That's tried on
+  the sample room, and on rooms whose splats share a size, a shape, a color or a position.
+- The pictures' quality is measured on the sample room at six budgets from 45 to 800 KB, on a point
+  cloud and on a mosaic. No real capture has been tried.
+- A splat that's too faint to draw doesn't come to show, and a shape that splats share doesn't turn
+  a needle into a ball.
+- The splats outside the keepsakes are close to the originals, are stored in spatial order and don't
+  repeat a keepsake.
+- A walk packs exactly as its stops' looks would if they were typed as viewpoints, and a bad walk is
+  refused.
+- A tour with no walks, and one with nothing to leave out, give files whose every byte is on record.
+  Each is tried on one sample room.
+- The warnings about shine and about a mostly empty view are given exactly when they're due.
+- The renderer draws what a slow, plain one does, and a separate reader can read the PNG files.
+- A kill, a power cut, a failing disk or a second `pack` never leaves a picture of another file.
+
+To check all of this yourself, run `stet prove --thorough` and `stet test --thorough --scripts`.
+The tests of whole commands are in src/end_to_end/, and the scripts in test/ try the built program
+on large rooms. NOTES.md has the rules that must always hold, and the finer points.
