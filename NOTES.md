@@ -84,8 +84,8 @@
 - Packing treats the stops' looks as viewpoints after the tour's own, walk by walk and stop by stop.
   The looks halfway between two stops face as the earlier stop's do, and never affect room.splats.
 - A walk's worst look is found by unrounded decibels. A tie goes to the earlier place, and then to
-  the earlier of ahead, right, behind, left, up and down. An identical walk's picture is of its first
-  look that sees anything, and that of a walk that sees nothing is of its very first look.
+  the earlier of ahead, right, behind, left, up and down. An identical walk's picture is of its
+  first look that sees anything, and that of a walk that sees nothing is of its very first look.
 
 ### Files and output
 - `pack` replaces room.splats in its folder, and first removes any view-N.png or walk-N.png there,

@@ -160,7 +160,8 @@ only tested. Three limits apply to all of them:
   budget that's asked for, so a second try with it isn't refused.
 - If the room fits however finely it's packed, you get the finest file, or one that takes 99.5% of
   the bytes that the keepsakes leave.
-- What's kept outside the keepsakes, and how good it looks, is only tested, however large the budget.
+- What's kept outside the keepsakes, and how good it looks, is only tested, however large the
+  budget.
 
 *Keepsakes*
 - Each splat in a keepsake region is stored once as a keepsake, even if it has an identical twin.
@@ -187,8 +188,8 @@ only tested. Three limits apply to all of them:
 - Whatever the boxes are, each of the capture's keepsake splats comes back from the saved file.
 
 *Valid splats*
-- Every splat that's unpacked, from any bytes at all, has three positive, finite sizes and an opacity
-  strictly between 0 and 1.
+- Every splat that's unpacked, from any bytes at all, has three positive, finite sizes and an
+  opacity strictly between 0 and 1.
 - The PLY that `unpack` saves has such an opacity for each splat, and the logarithms of its sizes.
   That those give the sizes back is tested, for every size that a file can hold. The rest of the PLY
   is only tested: its header, positions, colors and rotations.
@@ -197,8 +198,9 @@ only tested. Three limits apply to all of them:
 - No packed file, PLY file or tour can crash the code that reads it, short of running out of memory.
   That damage is noticed, and the file refused, is only tested. That includes a capture that's
   longer or shorter than its header says.
-- A packed file gives at most 1,048,576 splats plus one for each of its bytes. One that lists more is
-  refused before any are decoded. The proof is looser: never more than twice that many are decoded.
+- A packed file gives at most 1,048,576 splats plus one for each of its bytes. One that lists more
+  is refused before any are decoded. The proof is looser, and says that never more than twice that
+  many are decoded.
 - Memory use isn't proved. Unpacking was measured at about 260 bytes a splat, so a forged file can
   take some 270 MB, and as much again for each megabyte that it has.
 

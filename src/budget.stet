@@ -125,6 +125,7 @@ pub fn follow_slope(
 
     invariant trials == 0 or over is not none or under is not none
 
+    // A search that uses all of its trials has a gap, or has found that nothing fits.
     invariant if trials == most_trials {
       over is not none and (under is not none or make(highest).size > budget)
     }

@@ -92,9 +92,6 @@ fn splice_gap(most_bytes: Size, take found: Found, forest: Forest, base: Scene) 
   coarse = Draft(forest.cut(price), price, base.origin)
   var file = take found.file
   for refinement in Refinement.all {
-    invariant first.size <= file.size <= most_bytes
-    invariant if is_base(base) and has_keepsakes_of(first, base) { has_keepsakes_of(file, base) }
-
     if budget.is_enough(file.size, most_bytes) { break }
     fine = refinement.draft(gap, forest, base)
     file = budget.halve_steps(most_bytes, file, forest.leaf_count, seam => {
